@@ -1,0 +1,24 @@
+// These tests run the real server on a simulated network, disk and clock.
+import server/scenarios { TestClient, anonymous, as_user, day, wait }
+
+fn with_server(scenario: fn()) { scenarios.run(main, scenario) }
+
+fn sign_up(name: Str) -> TestClient {
+  as_user(name).with_login(anonymous().post("/join", "name={name}&password={name}+password", :form))
+}
+
+test "a member can create a font, and a stranger can't" with scenarios {
+  with_server(() => {
+    expect sign_up("ann").post("/fonts", `{"name":"Grotesk"}`).text_at("name") == "Grotesk"
+    expect anonymous().post("/fonts", `{"name":"Grotesk"}`).status() == 401
+  })
+}
+
+test "an old session needs the password to delete the account" with scenarios {
+  with_server(() => {
+    ann = sign_up("ann")
+    wait(day)
+    expect ann.delete("/me").status() == 403
+    expect ann.call("DELETE", "/me", `{"password":"ann password"}`).status() == 204
+  })
+}
