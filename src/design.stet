@@ -1,0 +1,89 @@
+// What a designer supplies, and the checks that turn it into a font's first spacing.
+import error
+import json { Json }
+import ./letters { Adjustment, Letter, Side }
+import ./sample { Sample }
+import ./spacing { Cell, Groups, Spacing }
+
+pub const max_letters = 500
+
+pub type GroupName = Text where 1 <= it.char_count() <= 40
+
+// A group with no side is used on both.
+pub data Group is Json { name: GroupName, side: Side? = none, letters: List<Letter> }
+
+// `left` and `right` name groups. A letter that's in no group is a group of one, named after
+// itself.
+pub data StartingValue is Json { left: GroupName, right: GroupName, value: Adjustment }
+
+// The font's letters are those in its groups and those in its sample. This refuses anything that
+// would leave a pair with two values.
+pub fn first_spacing(groups: [Group], values: [StartingValue], sample: Sample) -> Spacing {
+  var alphabet = copy sample.letters
+  for group in groups { alphabet.extend(group.letters) }
+  if alphabet.size > max_letters {
+    fail error.bad_request("a font has at most {max_letters} letters", code: "too_many_letters")
+  }
+
+  in_order = alphabet.keys().sorted()
+  left = groups_on(:left, groups, in_order)
+  right = groups_on(:right, groups, in_order)
+  cells = cell_values(values, Set.of(left.values()), Set.of(right.values()))
+  Spacing(left, right, cells)
+}
+
+fn groups_on(side: Side, groups: [Group], alphabet: [Letter]) -> Groups {
+  var assigned = Map<Letter, Text>(), positions = Map<Text, Int>()
+  for at, group in groups {
+    if group.side == side.opposite() { continue }
+    if group.letters.is_empty() { fail invalid("groups[{at}].letters", "can't be empty") }
+    if positions.has(group.name) {
+      fail invalid("groups[{at}].name", "is the name of another {side} group")
+    }
+
+    positions[group.name] = at
+    for letter in group.letters {
+      if assigned.has(letter) {
+        fail invalid("groups[{at}].letters", "has a letter that's already in a {side} group")
+      }
+
+      assigned[letter] = group.name
+    }
+  }
+
+  for letter in alphabet {
+    if assigned.has(letter) { continue }
+    if positions.get("{letter}") is some(at) {
+      fail invalid("groups[{at}].name", "is a letter that's in no {side} group")
+    }
+
+    assigned[letter] = "{letter}"
+  }
+
+  assigned
+}
+
+fn cell_values(
+  values: [StartingValue],
+  left: Set<Text>,
+  right: Set<Text>,
+) -> Map<Cell, Adjustment> {
+  var cells = Map<Cell, Adjustment>()
+  for at, given in values {
+    if not left.has(given.left) { fail invalid("values[{at}].left", "isn't a left group") }
+    if not right.has(given.right) { fail invalid("values[{at}].right", "isn't a right group") }
+
+    cell = Cell { left: given.left, right: given.right }
+    if cells.has(cell) {
+      fail invalid("values[{at}]", "is a second value for these groups")
+    }
+
+    cells[cell] = given.value
+  }
+
+  cells
+}
+
+fn invalid(field: Str, take reason: error.Sentence) -> error.Error {
+  error.with_field(error.bad_request(reason), field)
+}
