@@ -1,6 +1,8 @@
 // Short ways to write test data.
 import ./design { Group, StartingValue }
 import ./letters { Adjustment, Letter, Pair }
+import ./sample { Sample }
+import ./spacing { Spacing }
 
 pub fn letter(char: Char) -> Letter { Letter { char } }
 
@@ -15,4 +17,9 @@ pub fn group(name: Str, letters: Str) -> Group {
 
 pub fn starting(left: Str, right: Str, value: Adjustment) -> StartingValue {
   StartingValue { left, right, value }
+}
+
+// A font with the letters T, V, W and Y, and a group "round" that starts at -10 after T.
+pub fn small_font() -> Spacing {
+  design.first_spacing([group("round", "oecd")], [starting("T", "round", -10)], Sample("TVWY"))
 }

@@ -1,4 +1,4 @@
-// A font's groups and values, which together give every pair its adjustment.
+// A font's groups, values and reviews, which together give every pair its adjustment.
 import ./letters { Adjustment, Letter, Pair, Side }
 
 // The name of each letter's group. A letter has one group for each side of a pair, since D is
@@ -8,10 +8,13 @@ pub type Groups = Map<Letter, Text>
 // A left group and a right group, by name. All the pairs of their letters share one value.
 pub data Cell { left: Text, right: Text }
 
+pub data Review { value: Adjustment, is_approved: Bool }
+
 pub type Spacing {
   pub readonly left_groups: Groups,
   pub readonly right_groups: Groups,
   pub readonly values: Map<Cell, Adjustment>,  // A cell that isn't here has the value 0.
+  pub readonly reviews: Map<Pair, Review> = Map(),
 }
 
 pub fn Spacing.new(
@@ -37,4 +40,51 @@ pub fn Spacing.cell_of(self, pair: Pair) -> Cell? {
 pub fn Spacing.group_value(self, pair: Pair) -> Adjustment {
   cell = @cell_of(pair) else return 0
   @values.get(cell) else 0
+}
+
+pub fn Spacing.approved_value(self, pair: Pair) -> Adjustment? {
+  review = try @reviews.get(pair)
+  if review.is_approved { review.value } else { none }
+}
+
+// A pair's own review comes before its groups' value. Where they differ, the pair is an exception.
+pub fn Spacing.value_of(self, pair: Pair) -> Adjustment {
+  claim never panics
+  claim if @approved_value(pair) is some(approved) { result == approved }
+
+  @reviews.get(pair)?.value else @group_value(pair)
+}
+
+// Records a reviewer's value, which also counts as a vote for the value of the pair's cell.
+pub fn Spacing.approve(edit self, pair: Pair, value: Adjustment) {
+  require @approved_value(pair) is none
+  claim @approved_value(pair) == value
+  claim every other: Pair {
+    other == pair or @reviews.get(other) == (old @reviews).get(other)
+  }
+
+  reviewed = @cell_of(pair) else panic("only a font's own pairs are reviewed")
+  @reviews[pair] = Review { value, is_approved: true }
+  @recount(cell => cell == reviewed)
+}
+
+// Gives each affected cell the value that most of its approved pairs have, if it has any.
+fn Spacing.recount(edit self, is_affected: fn(Cell) -> Bool) {
+  var votes = Map<Cell, Map<Adjustment, Int>>()
+  for pair, review in @reviews {
+    if review.is_approved and @cell_of(pair) is some(cell) and is_affected(cell) {
+      votes.get_or_insert(cell, Map()).increment(review.value)
+    }
+  }
+
+  for cell, counts in votes {
+    @values[cell] = winner(counts, current: @values.get(cell) else 0)
+  }
+}
+
+// A tie goes to the value that's nearest the current one, and then to the lower, so one probe that
+// disagrees doesn't overrule the representative.
+fn winner(counts: Map<Adjustment, Int>, current: Adjustment) -> Adjustment {
+  best = counts.keys().min_by(value => (-counts[value], (value - current).abs(), value))
+  best else panic("a cell is only recounted if it has a vote")
 }
