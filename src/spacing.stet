@@ -8,6 +8,7 @@ pub type Groups = Map<Letter, Text>
 // A left group and a right group, by name. All the pairs of their letters share one value.
 pub data Cell { left: Text, right: Text }
 
+// A review stops being approved when one of its letters is redrawn.
 pub data Review { value: Adjustment, is_approved: Bool }
 
 pub type Spacing {
@@ -87,4 +88,21 @@ fn Spacing.recount(edit self, is_affected: fn(Cell) -> Bool) {
 fn winner(counts: Map<Adjustment, Int>, current: Adjustment) -> Adjustment {
   best = counts.keys().min_by(value => (-counts[value], (value - current).abs(), value))
   best else panic("a cell is only recounted if it has a vote")
+}
+
+// Reopens the reviews that used this letter. Their values stay in use until they're reviewed again.
+pub fn Spacing.redraw(edit self, letter: Letter) {
+  claim every pair: Pair {
+    if pair.left == letter or pair.right == letter {
+      @approved_value(pair) is none and @reviews.has(pair) == (old @reviews).has(pair)
+    } else {
+      @reviews.get(pair) == (old @reviews).get(pair)
+    }
+  }
+
+  claim every pair: Pair { @value_of(pair) == (old self).value_of(pair) }
+
+  for pair, edit review in @reviews {
+    if pair.has(letter) { review.is_approved = false }
+  }
 }

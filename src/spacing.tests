@@ -1,4 +1,4 @@
-import ./helpers { pair, small_font }
+import ./helpers { letter, pair, small_font }
 
 fn Spacing.values_of(self, pairs: Str) -> List<Int> {
   pairs.words().map(text => Int(@value_of(pair(text))))
@@ -20,3 +20,20 @@ test "a review that disagrees is an exception, until most reviews share its valu
 }
 
 expect winner(Map.of_pairs([(10, 1), (-10, 1), (-30, 1)]), current: 0) == -10
+
+test "a redraw reopens the letter's reviews on both sides, and no others" {
+  var spacing = small_font()
+  for text in ["To", "oT", "Te"] { spacing.approve(pair(text), -80) }
+  spacing.redraw(letter('o'))
+  expect spacing.approved_value(pair(each("To", "oT"))) is none
+  expect spacing.approved_value(pair("Te")) == -80
+  expect spacing.values_of("To oT Tc") == [-80, -80, -80]
+}
+
+test "a reopened review has no vote" {
+  var spacing = small_font()
+  for text in ["To", "Te", "Tc"] { spacing.approve(pair(text), -80) }
+  spacing.redraw(letter('T'))
+  spacing.approve(pair("To"), -50)
+  expect spacing.values_of("To Te Td") == [-50, -80, -50]
+}
