@@ -8,6 +8,20 @@ pub type Groups = Map<Letter, Text>
 // A left group and a right group, by name. All the pairs of their letters share one value.
 pub data Cell { left: Text, right: Text }
 
+pub fn Cell.on(self, side: Side) -> Str {
+  match side {
+    :left => @left
+    :right => @right
+  }
+}
+
+fn Cell.with_group(self, side: Side, name: Str) -> Cell {
+  match side {
+    :left => Cell { left: name, right: @right }
+    :right => Cell { left: @left, right: name }
+  }
+}
+
 // A review stops being approved when one of its letters is redrawn.
 pub data Review { value: Adjustment, is_approved: Bool }
 
@@ -105,4 +119,31 @@ pub fn Spacing.redraw(edit self, letter: Letter) {
   for pair, edit review in @reviews {
     if pair.has(letter) { review.is_approved = false }
   }
+}
+
+// Moves some of a group's letters into a new group, and returns its name. Each half then follows
+// its own reviews, and keeps the shared value in the cells where it has none.
+pub fn Spacing.split(edit self, side: Side, group: Str, leavers: Set<Letter>) -> Text {
+  claim identical(@reviews, old @reviews)
+  claim every pair: Pair {
+    if (old self).approved_value(pair) is some(approved) { @value_of(pair) == approved }
+  }
+
+  name = @unused_name(side, group)
+  for cell, value in @values.filter((each_cell, _) => each_cell.on(side) == group) {
+    @values[cell.with_group(side, name)] = value
+  }
+
+  edit groups = if side is :left { @left_groups } else { @right_groups }
+  for letter in leavers { groups[letter] = name }
+
+  @recount(cell => cell.on(side) == group or cell.on(side) == name)
+  name
+}
+
+fn Spacing.unused_name(self, side: Side, parent: Str) -> Text {
+  used = Set.of(@groups(side).values())
+  var number = 2
+  while used.has("{parent}.{number}") { number += 1 }
+  "{parent}.{number}"
 }

@@ -37,3 +37,20 @@ test "a reopened review has no vote" {
   spacing.approve(pair("To"), -50)
   expect spacing.values_of("To Te Td") == [-50, -80, -50]
 }
+
+test "each half of a split group follows its own reviews" {
+  var spacing = small_font()
+  spacing.approve(pair("To"), -80)
+  spacing.approve(pair("Te"), -40)
+  spacing.approve(pair("Vo"), -30)
+  expect spacing.split(:right, "round", Set.of([letter('e'), letter('c')])) == "round.2"
+  expect spacing.values_of("To Td Te Tc") == [-80, -80, -40, -40]
+  expect spacing.values_of("Vo Ve") == [-30, -30]
+  expect spacing.cell_of(pair("ee")) == Cell { left: "round", right: "round.2" }
+}
+
+test "a split never takes a name that's in use" {
+  var spacing = small_font()
+  expect spacing.split(:left, "round", Set.of([letter('e')])) == "round.2"
+  expect spacing.split(:left, "round", Set.of([letter('c')])) == "round.3"
+}
