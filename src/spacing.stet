@@ -62,6 +62,9 @@ pub fn Spacing.approved_value(self, pair: Pair) -> Adjustment? {
   if review.is_approved { review.value } else { none }
 }
 
+// Whether the pair is approved at its cell's value, so that other pairs can be compared with it.
+pub fn Spacing.is_typical(self, pair: Pair) -> Bool { @approved_value(pair) == @group_value(pair) }
+
 // A pair's own review comes before its groups' value. Where they differ, the pair is an exception.
 pub fn Spacing.value_of(self, pair: Pair) -> Adjustment {
   claim never panics

@@ -1,0 +1,68 @@
+import ./helpers { letter, pair, small_font }
+
+// Approves each pair at one value, and returns the splits that follow.
+fn review(edit spacing: Spacing, pairs: Str, value: Adjustment) -> List<Split> {
+  var splits = List<Split>()
+  for text in pairs.words() { splits += apply_review(edit spacing, pair(text), value, 3) }
+  splits
+}
+
+test "a letter leaves its group when it disagrees for the third time" {
+  var spacing = small_font()
+  expect review(edit spacing, "To Vo Wo", -80) == []
+  expect review(edit spacing, "Td Vd", 0) == []
+  expect review(edit spacing, "Wd", 0)
+    == [Split { side: :right, from: "round", into: "round.2", letters: [letter('d')] }]
+  expect spacing.is_typical(pair(each("To", "Td", "Vd", "Wd")))
+  expect spacing.value_of(pair("Te")) == -80
+  expect spacing.left_groups[letter('d')] == "round"
+}
+
+test "a left group splits too" {
+  var spacing = small_font()
+  _ = review(edit spacing, "oT oV oW", -80)
+  expect review(edit spacing, "dT dV dW", 0) is [Split { side: :left, .. }]
+}
+
+test "a letter that disagrees in the same way leaves too" {
+  var spacing = small_font()
+  _ = review(edit spacing, "To Vo Wo Te", -80)
+  _ = review(edit spacing, "Tc", 0)
+  expect review(edit spacing, "Td Vd Wd", 0)[0].letters == [letter('c'), letter('d')]
+}
+
+test "a letter stays if it disagrees in another way, or has also agreed" {
+  var spacing = small_font()
+  _ = review(edit spacing, "To Vo Wo Te", -80)
+  if each(true, false) {
+    _ = review(edit spacing, "Tc", -120)
+  } else {
+    _ = review(edit spacing, "Tc", 0)
+    _ = review(edit spacing, "Vc", -80)
+  }
+
+  expect review(edit spacing, "Td Vd Wd", 0)[0].letters == [letter('d')]
+}
+
+test "if the representative is the odd one out, it's the one that leaves" {
+  var spacing = small_font()
+  _ = review(edit spacing, "To Vo Wo", -80)
+  expect review(edit spacing, "Te Tc Ve Vc We Wc", 0).map(split => split.letters) == [[letter('o')]]
+  expect spacing.value_of(pair("Td")) == 0 and spacing.value_of(pair("To")) == -80
+}
+
+test "a letter isn't blamed for its partner's difference" {
+  var spacing = small_font()
+  _ = review(edit spacing, "oo oe", -80)
+  _ = review(edit spacing, "od ed", 0)
+  expect stances(spacing, :left, "round").all((_, stance) => stance.dissents.is_empty())
+  expect stances(spacing, :right, "round")[letter('d')].dissents.size == 1
+}
+
+test "disagreements about an old drawing don't count" {
+  var spacing = small_font()
+  _ = review(edit spacing, "To Vo Wo", -80)
+  _ = review(edit spacing, "Td Vd", 0)
+  spacing.redraw(letter('d'))
+  expect review(edit spacing, "Wd", 0) == []
+}
