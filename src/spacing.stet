@@ -47,9 +47,21 @@ pub fn Spacing.groups(self, side: Side) -> read Groups {
   }
 }
 
+pub fn Spacing.letters(self) -> List<Letter> { @left_groups.keys().sorted() }
+
+pub fn Spacing.pairs(self) -> List<Pair> {
+  alphabet = @letters()
+  alphabet.flat_map(left => alphabet.map(right => Pair { left, right }))
+}
+
 // Returns none if the font lacks one of the letters.
 pub fn Spacing.cell_of(self, pair: Pair) -> Cell? {
   Cell { left: try @left_groups.get(pair.left), right: try @right_groups.get(pair.right) }
+}
+
+// The same, for a pair that came from this font.
+pub fn Spacing.own_cell(self, pair: Pair) -> Cell {
+  @cell_of(pair) else panic("the pair isn't one of the font's")
 }
 
 pub fn Spacing.group_value(self, pair: Pair) -> Adjustment {
@@ -81,7 +93,7 @@ pub fn Spacing.approve(edit self, pair: Pair, value: Adjustment) {
     other == pair or @reviews.get(other) == (old @reviews).get(other)
   }
 
-  reviewed = @cell_of(pair) else panic("only a font's own pairs are reviewed")
+  reviewed = @own_cell(pair)
   @reviews[pair] = Review { value, is_approved: true }
   @recount(cell => cell == reviewed)
 }

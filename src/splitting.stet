@@ -23,7 +23,7 @@ pub fn apply_review(
     }
   }
 
-  cell = spacing.cell_of(pair) else panic("only a font's own pairs are reviewed")
+  cell = spacing.own_cell(pair)
   spacing.approve(pair, value)
 
   var splits = List<Split>()

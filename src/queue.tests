@@ -1,0 +1,47 @@
+import ./design
+import ./helpers { group, letter, pair }
+
+const text = "Ve Ve Ve Ve Wo Wo Wo oV oV We"
+
+fn two_groups() -> Spacing {
+  design.first_spacing([group("round", "oec"), group("diagonal", "VW")], [], Sample(text))
+}
+
+fn queued(spacing: Spacing, held: Str = "") -> List<Text> {
+  jobs = open_jobs(spacing, Sample(text), Set.of(held.words().map(pair)))
+  jobs.map(job => "{job.pair.left}{job.pair.right} {job.reason}")
+}
+
+test "each cell's most frequent pair stands for it, and cells outside the sample come last" {
+  expect queued(two_groups())
+    == ["Ve representative", "oV representative", "VV representative", "cc representative"]
+}
+
+test "a cell waits while its representative is claimed" {
+  expect queued(two_groups(), held: "Ve VV cc") == ["oV representative"]
+}
+
+test "once the representative is approved, each other member is probed" {
+  var spacing = two_groups()
+  spacing.approve(pair("Ve"), -50)
+  expect queued(spacing, held: "oV VV cc") == ["We probe", "Vc probe", "Vo probe"]
+}
+
+test "a letter is probed beside its most frequent partner that fits the cell, and only once" {
+  var fits = two_groups()
+  fits.approve(pair("Ve"), -50)
+  var differs = copy fits
+  fits.approve(pair("We"), -50)
+  differs.approve(pair("We"), -20)
+  expect queued(fits, held: "oV VV cc") == ["Wo probe", "Vc probe"]
+  expect queued(fits, held: "oV VV cc Vo") == ["Vc probe"]
+  expect queued(differs, held: "oV VV cc") == ["Vc probe", "Vo probe"]
+}
+
+test "a redraw puts its letter's reviews back in the queue" {
+  var spacing = two_groups()
+  for reviewed in ["Ve", "We", "Wo", "Vc"] { spacing.approve(pair(reviewed), -50) }
+  expect queued(spacing, held: "oV VV cc") == []
+  spacing.redraw(letter('W'))
+  expect queued(spacing, held: "oV VV cc") == ["Wo reopened", "We reopened"]
+}
