@@ -77,13 +77,15 @@ pub fn Spacing.approved_value(self, pair: Pair) -> Adjustment? {
 // Whether the pair is approved at its cell's value, so that other pairs can be compared with it.
 pub fn Spacing.is_typical(self, pair: Pair) -> Bool { @approved_value(pair) == @group_value(pair) }
 
-// A pair's own review comes before its groups' value. Where they differ, the pair is an exception.
+// A pair's own review comes before its groups' value.
 pub fn Spacing.value_of(self, pair: Pair) -> Adjustment {
   claim never panics
   claim if @approved_value(pair) is some(approved) { result == approved }
 
   @reviews.get(pair)?.value else @group_value(pair)
 }
+
+pub fn Spacing.is_exception(self, pair: Pair) -> Bool { @value_of(pair) != @group_value(pair) }
 
 // Records a reviewer's value, which also counts as a vote for the value of the pair's cell.
 pub fn Spacing.approve(edit self, pair: Pair, value: Adjustment) {
