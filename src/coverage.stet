@@ -1,0 +1,59 @@
+// How much of a font its reviews speak for.
+import json { Json }
+import ./letters { Pair }
+import ./sample { Sample }
+import ./spacing { Cell, Spacing }
+
+pub type Status =
+  | approved
+  | reopened
+  | inferred  // Another pair of its cell is approved.
+  | unreviewed
+
+pub Status is Json
+
+pub data Tally { approved: Int = 0, reopened: Int = 0, inferred: Int = 0, unreviewed: Int = 0 }
+
+// `pairs` counts each pair once, and `sample` as often as it occurs in the sample text.
+pub data Coverage is Json { pairs: Tally = Tally {}, sample: Tally = Tally {} }
+
+pub fn measure(spacing: Spacing, sample: Sample) -> Coverage {
+  cells = approved_cells(spacing)
+  var coverage = Coverage {}
+  for pair in spacing.pairs() {
+    status = status_among(cells, spacing, pair)
+    coverage.pairs.add(status, 1)
+    coverage.sample.add(status, sample.frequency(pair))
+  }
+
+  coverage
+}
+
+pub fn status_of(spacing: Spacing, pair: Pair) -> Status {
+  status_among(approved_cells(spacing), spacing, pair)
+}
+
+fn status_among(approved: Set<Cell>, spacing: Spacing, pair: Pair) -> Status {
+  match spacing.reviews.get(pair) {
+    some(review) => if review.is_approved { :approved } else { :reopened }
+    none => if approved.has(spacing.own_cell(pair)) { :inferred } else { :unreviewed }
+  }
+}
+
+fn approved_cells(spacing: Spacing) -> Set<Cell> {
+  var cells = Set<Cell>()
+  for pair, review in spacing.reviews {
+    if review.is_approved { cells.add(spacing.own_cell(pair)) }
+  }
+
+  cells
+}
+
+fn Tally.add(edit self, status: Status, count: Int) {
+  match status {
+    :approved => @approved += count
+    :reopened => @reopened += count
+    :inferred => @inferred += count
+    :unreviewed => @unreviewed += count
+  }
+}

@@ -1,0 +1,14 @@
+import ./helpers { letter, pair, small_font }
+
+test "coverage is counted by pairs, and by how often they occur" {
+  var spacing = small_font()
+  spacing.approve(pair("To"), -80)
+  spacing.approve(pair("Vo"), -30)
+  spacing.redraw(letter('V'))
+
+  coverage = measure(spacing, Sample("To To To To Te Te Vo Vo Vo Ve"))
+  expect coverage.pairs == Tally { approved: 1, reopened: 1, inferred: 3, unreviewed: 59 }
+  expect coverage.sample == Tally { approved: 4, reopened: 3, inferred: 2, unreviewed: 1 }
+  expect ["To", "Vo", "Te", "Ve"].map(text => status_of(spacing, pair(text)))
+    == [:approved, :reopened, :inferred, :unreviewed]
+}
