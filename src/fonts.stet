@@ -1,19 +1,99 @@
 // The routes for a font as a whole.
+import error
 import json { Json }
 import server/http { Created, Reply, Request, Response, SignedIn }
 import server/private_rows { Private }
 import server/verbs { Verbs }
-import ./state { database, Font, FontName }
+import ./access { Viewer }
+import ./design { Group, StartingValue }
+import ./sample { Sample }
+import ./spacing { Groups }
+import ./splitting { SplitAfter }
+import ./state { database, Font, FontName, Role, State }
 
-pub fn add_routes(edit router: http.Router<Text>) { router.write("POST /fonts", create) }
+const max_fonts_per_designer = 100
 
-data NewFont is Json { name: FontName }
-data FontResponse is Json { id: Text, name: Text }
+pub fn add_routes(edit router: http.Router<Text>) {
+  router.with(http.Options { max_body: 2_000_000 }, group => group.write("POST /fonts", create))
+  router.read("GET /fonts", list)
+  router.read("GET /fonts/:font", show)
+  router.write("DELETE /fonts/:font", delete)
+}
+
+data NewFont is Json {
+  name: FontName,
+  groups: List<Group>,
+  values: List<StartingValue> = [],
+  sample: Text,
+  split_after: SplitAfter = 3,
+}
+
+data FontSummary is Json { id: Text, name: Text, role: Role }
+
+fn summary(state: State, viewer: Viewer) -> FontSummary {
+  FontSummary { id: viewer.font_id(), name: viewer.font(state).name, role: viewer.role }
+}
 
 fn create(caller: SignedIn<Text>, request: Request, new: NewFont) -> Response {
+  sample = request.compute(() => Sample(new.sample))
+  spacing = design.first_spacing(new.groups, new.values, sample)
   database.write(request, caller, (state, tx) => {
-    id = tx.new_id()
-    state.fonts.insert(id, Private(id, Font { name: new.name }))
-    Created(FontResponse { id, name: new.name }).respond()
+    if state.roles.count_by(it => it.designer, tx.user_id) >= max_fonts_per_designer {
+      fail error.conflict("you already have {max_fonts_per_designer} fonts", code: "too_many_fonts")
+    }
+
+    font = tx.new_id()
+    state.fonts.insert(font, Private(font, Font { name: new.name, split_after: new.split_after }))
+    state.samples.insert(font, Private(font, sample))
+    state.spacings.insert(font, Private(font, spacing))
+    state.roles.insert((font, tx.user_id), :designer)
+    Created(FontSummary { id: font, name: new.name, role: :designer }).respond()
+  })
+}
+
+data FontsWanted is http.Query { from: Text = "" }
+
+data FontList { fonts: List<FontSummary>, next: Text? }
+FontList is Json { writes_null = true }
+
+fn list(caller: SignedIn<Text>, request: Request, wanted: FontsWanted) -> FontList {
+  database.read(request, state => {
+    roles = state.roles.all_with_key(it => it.member, caller.id)
+    page = roles.page(wanted.from, 100, ((font, _), _) => {
+      summary(state, access.team_member(state, caller, font))
+    })
+
+    FontList { fonts: page.items, next: page.next }
+  })
+}
+
+data FontDetails is Json {
+  id: Text,
+  name: Text,
+  split_after: Int,
+  left_groups: Groups,
+  right_groups: Groups,
+}
+
+fn show(caller: SignedIn<Text>, request: Request, font: Str) -> FontDetails {
+  database.read(request, state => {
+    viewer = access.team_member(state, caller, font)
+    Font { name, split_after } = viewer.font(state)
+    spacing = viewer.spacing(state)
+    FontDetails {
+      id: font,
+      name,
+      split_after,
+      left_groups: spacing.left_groups,
+      right_groups: spacing.right_groups,
+    }
+  })
+}
+
+fn delete(caller: SignedIn<Text>, request: Request, font: Str) -> Response {
+  database.write(request, caller, (state, tx) => {
+    _ = access.designer(state, caller, font)
+    state.remove_font(font)
+    http.empty(204)
   })
 }

@@ -8,10 +8,15 @@ import server/auth
 import server/config
 import server/http
 import server/members
+import server/private_rows
 import server/saved_state
+import ./access
 import ./accounts
 import ./fonts
 import ./state { database }
+
+// A font's rows can only be read for someone on its team.
+claim never uses private_rows.read_as except [access.team_member]
 
 fn add_routes(edit router: http.Router<Text>) {
   accounts.add_routes(edit router)

@@ -1,4 +1,5 @@
 // A font's groups, values and reviews, which together give every pair its adjustment.
+import server/store
 import ./letters { Adjustment, Letter, Pair, Side }
 
 // The name of each letter's group. A letter has one group for each side of a pair, since D is
@@ -31,6 +32,8 @@ pub type Spacing {
   pub readonly values: Map<Cell, Adjustment>,  // A cell that isn't here has the value 0.
   pub readonly reviews: Map<Pair, Review> = Map(),
 }
+
+pub Spacing is store.Row
 
 pub fn Spacing.new(
   take left_groups: Groups,

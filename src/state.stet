@@ -1,25 +1,74 @@
 // The stored data, and the rules that every change to it has to pass.
+import json { Json }
 import server/private_rows { Private }
 import server/saved_state { Tx }
 import server/store
+import ./sample { Sample }
+import ./spacing { Spacing }
+import ./splitting { SplitAfter }
 
 pub type FontName = Text where 1 <= it.char_count() <= 100
 
-pub data Font { name: FontName }
+pub data Font { name: FontName, split_after: SplitAfter }
 
-// A private row's owner is the id of the font that it's part of.
-pub type State { pub fonts: store.Table<Text, Private<Font>> = store.Table() }
+pub type Role = designer | reviewer
+pub Role is Json
+
+pub data RoleIndexes { member: store.Index<Text>, designer: store.Index<Text> }
+
+pub RoleIndexes is store.Indexes<(Text, Text), Role> {
+  fn add_keys(edit self, key: (Text, Text), role: Role) {
+    (_, member) = key
+    @member.add(member)
+    if role is :designer { @designer.add(member) }
+  }
+}
+
+// Every key begins with a font's id, which is also the owner of a private row.
+pub type State {
+  pub fonts: store.Table<Text, Private<Font>> = store.Table(),
+  pub samples: store.Table<Text, Private<Sample>> = store.Table(),
+  pub spacings: store.Table<Text, Private<Spacing>> = store.Table(),
+  // By font and member.
+  pub roles: store.Table<(Text, Text), Role, store.InMemory, RoleIndexes> = store.Table(),
+}
+
 pub State is store.Tables
 
 pub const database = saved_state.Database<State>.new()
 
+pub fn State.remove_font(edit self, font: Str) {
+  // A new table won't compile until it's listed here.
+  State { fonts: _, samples: _, spacings: _, roles: _ } = self
+  @fonts.remove(font)
+  @samples.remove(font)
+  @spacings.remove(font)
+  _ = @roles.remove_range(:under(font))
+}
+
+// The library calls this, as the member, once their account has been deleted.
+pub fn State.remove_member(edit self, edit tx: Tx, _member_id: Str) {
+  for (font, _) in @roles.all_with_key(it => it.designer, tx.user_id).keys() { @remove_font(font) }
+}
+
+// A font that doesn't exist yet may be set up by anyone who is signed in.
+fn State.may_design(self, font: Str, member: Str) -> Bool {
+  if @fonts.has(font) { @roles.get((font, member)) == :designer } else { member != "" }
+}
+
 pub State is saved_state.Stored {
   keeps_members = true
 
+  // This runs after every change, whichever route made it. If a rule is broken, nothing is saved.
   fn rules(before: State, after: State, edit tx: Tx) {
-    State { fonts } = after  // A new table won't compile until it's listed here.
+    // A new table won't compile until it's listed here.
+    State { fonts, samples, spacings, roles } = after
+    user = copy tx.user_id
 
-    true_owner = fonts.all_changes(before.fonts, (id, _, row) => row is none or row?.owner == id)
-    tx.guard_rule("a row belongs to the font in its key", true_owner)
+    by_designer = fonts.all_changes(before.fonts, (font, _, _) => before.may_design(font, user))
+      and samples.all_changes(before.samples, (font, _, _) => before.may_design(font, user))
+      and spacings.all_changes(before.spacings, (font, _, _) => before.may_design(font, user))
+      and roles.all_changes(before.roles, ((font, _), _, _) => before.may_design(font, user))
+    tx.guard_rule("only its designer sets up or removes a font and its team", by_designer)
   }
 }

@@ -25,7 +25,7 @@ fn main() {
   login = Login { name: "ann", password: "a long password" }
   token = api.post_json<Joined>("/join", json.encode(login)).token
   api.auth = web.bearer_from_secret(copy token, url)
-  _ = api.post_json<Font>("/fonts", json.encode(Font { name: "Grotesk" }))
+  _ = api.post_json<Font>("/fonts", `{"name":"Grotesk","groups":[],"sample":"AV"}`)
 
   // On Windows, :term is a kill.
   stopped = exec.stop(server, :term, 10s)

@@ -1,0 +1,39 @@
+// Who may do what. Handlers read a font's rows only through a Viewer, and don't test roles
+// themselves.
+import error
+import server/http { SignedIn }
+import server/private_rows { Private, Reader }
+import ./sample { Sample }
+import ./spacing { Spacing }
+import ./state { Font, Role, State }
+
+// The right to read one font.
+pub check Viewer { reader: Reader, pub readonly role: Role }
+
+// Anyone who isn't the font's designer or one of its reviewers gets 404, as if it didn't exist.
+pub fn team_member(state: State, caller: SignedIn<Text>, font: Str) -> Viewer {
+  claim if succeeds {
+    result.reader.owner == font and state.roles.row((font, caller.id)) is not none
+  }
+
+  role = error.found(state.roles.get((font, caller.id)))
+  Viewer { reader: private_rows.read_as(font), role }
+}
+
+pub fn designer(state: State, caller: SignedIn<Text>, font: Str) -> Viewer {
+  viewer = team_member(state, caller, font)
+  if viewer.role is not :designer { fail error.forbidden("only the font's designer may do this") }
+  viewer
+}
+
+pub fn Viewer.font_id(self) -> Str { @reader.owner }
+
+pub fn Viewer.font(self, state: State) -> Font { @open(state.fonts.get(@font_id())) }
+
+pub fn Viewer.sample(self, state: State) -> Sample { @open(state.samples.get(@font_id())) }
+
+pub fn Viewer.spacing(self, state: State) -> Spacing { @open(state.spacings.get(@font_id())) }
+
+fn Viewer.open<T: Copy + Owned>(self, stored: Private<T>?) -> T {
+  stored?.read(@reader) else panic("a font that has a team has all of its rows")
+}
