@@ -26,6 +26,15 @@ pub fn designer(state: State, caller: SignedIn<Text>, font: Str) -> Viewer {
   viewer
 }
 
+// The designer may remove a reviewer, and a reviewer may leave.
+pub fn permit_removal(state: State, caller: SignedIn<Text>, font: Str, member: Str) {
+  _ = if member == caller.id {
+    team_member(state, caller, font)
+  } else {
+    designer(state, caller, font)
+  }
+}
+
 pub fn Viewer.font_id(self) -> Str { @reader.owner }
 
 pub fn Viewer.font(self, state: State) -> Font { @open(state.fonts.get(@font_id())) }

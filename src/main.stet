@@ -14,6 +14,7 @@ import ./access
 import ./accounts
 import ./fonts
 import ./state { database }
+import ./team
 
 // A font's rows can only be read for someone on its team.
 claim never uses private_rows.read_as except [access.team_member]
@@ -21,6 +22,7 @@ claim never uses private_rows.read_as except [access.team_member]
 fn add_routes(edit router: http.Router<Text>) {
   accounts.add_routes(edit router)
   fonts.add_routes(edit router)
+  team.add_routes(edit router)
   router.health("/healthz", () => true)
 }
 

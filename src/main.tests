@@ -74,3 +74,39 @@ test "an old session needs the password to delete the account" with scenarios {
     expect ann.call("DELETE", "/me", `{"password":"ann password"}`).status() == 204
   })
 }
+
+// Signs someone up, and adds them to the font's team.
+fn add_reviewer(designer: TestClient, font: Str, name: Str) -> TestClient {
+  reviewer = sign_up(name)
+  expect designer.post("{font}/team", json.object().put("name", name).finish()).status() == 201
+  reviewer
+}
+
+fn team_path(asker: TestClient, font: Str, name: Str) -> Text {
+  listed = json.parse(asker.get("{font}/team").body)
+  for teammate in listed.at("team").items() {
+    if teammate.at("name").text() == name { return "{font}/team/{teammate.at("id").text()}" }
+  }
+
+  panic("they aren't on the team")
+}
+
+test "only the designer manages the font and its team" with scenarios {
+  with_server(() => {
+    ann = sign_up("ann")
+    font = add_font(ann)
+    (bo, cy) = (add_reviewer(ann, font, "bo"), add_reviewer(ann, font, "cy"))
+    expect bo.get("/fonts").text_at("fonts.0.role") == "reviewer"
+    expect ann.post("{font}/team", `{"name":"nobody"}`).status() == 400
+    expect ann.post("{font}/team", `{"name":"ann"}`).status() == 409
+    expect ann.delete(team_path(ann, font, "ann")).status() == 409
+
+    expect bo.post("{font}/team", `{"name":"cy"}`).status() == 403
+    expect bo.delete(team_path(bo, font, "cy")).status() == 403
+    expect bo.delete(font).status() == 403
+
+    expect bo.delete(team_path(bo, font, "bo")).status() == 204
+    expect ann.delete(team_path(ann, font, "cy")).status() == 204
+    expect bo.get(font).status() == 404 and cy.get(font).status() == 404
+  })
+}

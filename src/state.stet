@@ -46,9 +46,15 @@ pub fn State.remove_font(edit self, font: Str) {
   _ = @roles.remove_range(:under(font))
 }
 
+// Their reviews stay.
+pub fn State.remove_reviewer(edit self, font: Str, member: Str) { @roles.remove((font, member)) }
+
 // The library calls this, as the member, once their account has been deleted.
 pub fn State.remove_member(edit self, edit tx: Tx, _member_id: Str) {
   for (font, _) in @roles.all_with_key(it => it.designer, tx.user_id).keys() { @remove_font(font) }
+  for (font, member) in @roles.all_with_key(it => it.member, tx.user_id).keys() {
+    @remove_reviewer(font, member)
+  }
 }
 
 // A font that doesn't exist yet may be set up by anyone who is signed in.
@@ -68,7 +74,12 @@ pub State is saved_state.Stored {
     by_designer = fonts.all_changes(before.fonts, (font, _, _) => before.may_design(font, user))
       and samples.all_changes(before.samples, (font, _, _) => before.may_design(font, user))
       and spacings.all_changes(before.spacings, (font, _, _) => before.may_design(font, user))
-      and roles.all_changes(before.roles, ((font, _), _, _) => before.may_design(font, user))
-    tx.guard_rule("only its designer sets up or removes a font and its team", by_designer)
+    tx.guard_rule("only its designer sets up or removes a font", by_designer)
+
+    team_by_designer = roles.all_changes(before.roles, ((font, member), _, role) => {
+      before.may_design(font, user) or (member == user and role is none)
+    })
+
+    tx.guard_rule("only the designer changes the team, unless a member leaves", team_by_designer)
   }
 }
