@@ -91,7 +91,7 @@ fn show(caller: SignedIn<Text>, request: Request, font: Str) -> FontDetails {
 }
 
 fn delete(caller: SignedIn<Text>, request: Request, font: Str) -> Response {
-  database.write(request, caller, (state, tx) => {
+  database.write(request, caller, (state, _) => {
     _ = access.designer(state, caller, font)
     state.remove_font(font)
     http.empty(204)

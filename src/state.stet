@@ -3,6 +3,7 @@ import json { Json }
 import server/private_rows { Private }
 import server/saved_state { Tx }
 import server/store
+import ./queue { Job }
 import ./sample { Sample }
 import ./spacing { Spacing }
 import ./splitting { SplitAfter }
@@ -24,6 +25,24 @@ pub RoleIndexes is store.Indexes<(Text, Text), Role> {
   }
 }
 
+// A reviewer's hold on a pair, which keeps it out of the queue.
+pub data Claim { job: Job, expires: Moment }
+
+pub fn Claim.is_live(self, now: Moment) -> Bool { now < @expires }
+
+// The font, the reviewer and the claim's own id.
+pub type ClaimKey = (Text, Text, Text)
+
+pub data ClaimIndexes { pair: store.Index<(Text, Int, Int)> }
+
+// The store refuses any change that would leave two claims on one pair.
+pub ClaimIndexes is store.Indexes<ClaimKey, Private<Claim>> {
+  fn add_keys(edit self, key: ClaimKey, stored: Private<Claim>) {
+    pair = stored.read_for_index(@pair).job.pair
+    @pair.add_unique((key.0, Int(pair.left.char), Int(pair.right.char)))
+  }
+}
+
 // Every key begins with a font's id, which is also the owner of a private row.
 pub type State {
   pub fonts: store.Table<Text, Private<Font>> = store.Table(),
@@ -31,6 +50,7 @@ pub type State {
   pub spacings: store.Table<Text, Private<Spacing>> = store.Table(),
   // By font and member.
   pub roles: store.Table<(Text, Text), Role, store.InMemory, RoleIndexes> = store.Table(),
+  pub claims: store.Table<ClaimKey, Private<Claim>, store.InMemory, ClaimIndexes> = store.Table(),
 }
 
 pub State is store.Tables
@@ -39,15 +59,19 @@ pub const database = saved_state.Database<State>.new()
 
 pub fn State.remove_font(edit self, font: Str) {
   // A new table won't compile until it's listed here.
-  State { fonts: _, samples: _, spacings: _, roles: _ } = self
+  State { fonts: _, samples: _, spacings: _, roles: _, claims: _ } = self
   @fonts.remove(font)
   @samples.remove(font)
   @spacings.remove(font)
   _ = @roles.remove_range(:under(font))
+  _ = @claims.remove_range(:under(font))
 }
 
-// Their reviews stay.
-pub fn State.remove_reviewer(edit self, font: Str, member: Str) { @roles.remove((font, member)) }
+// Their reviews stay, and the pairs that they hold go back in the queue.
+pub fn State.remove_reviewer(edit self, font: Str, member: Str) {
+  @roles.remove((font, member))
+  _ = @claims.remove_range(:under((font, member)))
+}
 
 // The library calls this, as the member, once their account has been deleted.
 pub fn State.remove_member(edit self, edit tx: Tx, _member_id: Str) {
@@ -68,7 +92,7 @@ pub State is saved_state.Stored {
   // This runs after every change, whichever route made it. If a rule is broken, nothing is saved.
   fn rules(before: State, after: State, edit tx: Tx) {
     // A new table won't compile until it's listed here.
-    State { fonts, samples, spacings, roles } = after
+    State { fonts, samples, spacings, roles, claims } = after
     user = copy tx.user_id
 
     by_designer = fonts.all_changes(before.fonts, (font, _, _) => before.may_design(font, user))
@@ -81,5 +105,11 @@ pub State is saved_state.Stored {
     })
 
     tx.guard_rule("only the designer changes the team, unless a member leaves", team_by_designer)
+
+    own_claims = claims.all_changes(before.claims, ((font, member, _), _, held) => {
+      held is none or (member == user and roles.has((font, user)))
+    })
+
+    tx.guard_rule("only the team claims pairs, each for themselves", own_claims)
   }
 }
