@@ -14,17 +14,19 @@ import ./access
 import ./accounts
 import ./claims
 import ./fonts
+import ./reviews
 import ./state { database }
 import ./team
 
-// A font's rows can only be read for someone on its team.
-claim never uses private_rows.read_as except [access.team_member]
+// A font's rows can only be read for someone on its team, or to check a change against the rules.
+claim never uses private_rows.read_as except [access.team_member, state.State.rules]
 
 fn add_routes(edit router: http.Router<Text>) {
   accounts.add_routes(edit router)
   fonts.add_routes(edit router)
   team.add_routes(edit router)
   claims.add_routes(edit router)
+  reviews.add_routes(edit router)
   router.health("/healthz", () => true)
 }
 

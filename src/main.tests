@@ -188,3 +188,62 @@ test "a reviewer holds at most 50 of a font's pairs" with scenarios {
     expect claim_pair(ann, font).text_at("error") == "too_many_claims"
   })
 }
+
+fn send_review(reviewer: TestClient, font: Str, claimed: Reply, value: Int) -> Reply {
+  reviewer.post("{claim_path(font, claimed)}/review", json.object().put("value", value).finish())
+}
+
+// Claims the next pair, which has to be the expected one, and returns this value for it.
+fn review_next(reviewer: TestClient, font: Str, expected: Str, value: Int) -> Reply {
+  claimed = claim_pair(reviewer, font)
+  expect pair_in(claimed) == expected
+  reply = send_review(reviewer, font, claimed, value)
+  expect reply.status() == 200
+  reply
+}
+
+test "probes become exceptions, and the third disagreement splits the group" with scenarios {
+  with_server(() => {
+    ann = sign_up("ann")
+    font = add_font(ann)
+    bo = add_reviewer(ann, font, "bo")
+    for pair in ["To", "Vo", "Wo"] {
+      expect review_next(bo, font, pair, -80).json_at("is_exception") == "false"
+    }
+
+    for pair in ["Td", "Vd"] {
+      expect review_next(bo, font, pair, -5).json_at("is_exception") == "true"
+    }
+
+    third = review_next(bo, font, "Wd", -5)
+    expect third.json_at("is_exception") == "false"
+    expect third.json_at("splits")
+      == `[{"side":"right","from":"round","into":"round.2","letters":["d"]}]`
+  })
+}
+
+test "a review needs a whole number, and a claim that its sender still holds" with scenarios {
+  with_server(() => {
+    ann = sign_up("ann")
+    font = add_font(ann)
+    bo = add_reviewer(ann, font, "bo")
+    held = claim_pair(bo, font)
+    for body in [`{"value":1.5}`, `{"value":32768}`, `{"value":"5"}`, `{}`] {
+      expect bo.post("{claim_path(font, held)}/review", body).status() == 400
+    }
+
+    expect send_review(ann, font, held, -80).status() == 404
+    move_clock(2h)
+    expect send_review(bo, font, held, -80).status() == 404
+  })
+}
+
+test "of two answers to one claim, only one is accepted" with scenarios {
+  with_server(() => {
+    ann = sign_up("ann")
+    font = add_font(ann)
+    held = claim_pair(ann, font)
+    replies = simulate(only: [], () => tasks.map_index(2, i => send_review(ann, font, held, i)))
+    expect replies.map(reply => reply.status()).sorted() == [200, 404]
+  })
+}

@@ -3,6 +3,7 @@ import json { Json }
 import server/private_rows { Private }
 import server/saved_state { Tx }
 import server/store
+import ./letters { Pair }
 import ./queue { Job }
 import ./sample { Sample }
 import ./spacing { Spacing }
@@ -35,11 +36,14 @@ pub type ClaimKey = (Text, Text, Text)
 
 pub data ClaimIndexes { pair: store.Index<(Text, Int, Int)> }
 
+fn pair_key(font: Str, pair: Pair) -> (Text, Int, Int) {
+  (font, Int(pair.left.char), Int(pair.right.char))
+}
+
 // The store refuses any change that would leave two claims on one pair.
 pub ClaimIndexes is store.Indexes<ClaimKey, Private<Claim>> {
   fn add_keys(edit self, key: ClaimKey, stored: Private<Claim>) {
-    pair = stored.read_for_index(@pair).job.pair
-    @pair.add_unique((key.0, Int(pair.left.char), Int(pair.right.char)))
+    @pair.add_unique(pair_key(key.0, stored.read_for_index(@pair).job.pair))
   }
 }
 
@@ -86,6 +90,34 @@ fn State.may_design(self, font: Str, member: Str) -> Bool {
   if @fonts.has(font) { @roles.get((font, member)) == :designer } else { member != "" }
 }
 
+fn State.holds(self, font: Str, member: Str, pair: Pair) -> Bool {
+  @claims.find(it => it.pair, pair_key(font, pair)) is some(((_, holder, _), _))
+    and holder == member
+}
+
+// The rules for a change that `tx.user_id` makes to an existing font's spacing.
+fn guard_reviews(before: State, font: Str, was: Spacing, now: Spacing, edit tx: Tx) {
+  values_kept =
+    was.reviews.all((pair, review) => not review.is_approved or now.value_of(pair) == review.value)
+  tx.guard_rule("an approved value never changes", values_kept)
+
+  none_reopened = was.reviews.all(
+    (pair, review) => not review.is_approved or now.approved_value(pair) is not none
+  )
+  tx.guard_rule(
+    "only the designer reopens a review",
+    none_reopened or before.may_design(font, tx.user_id),
+  )
+
+  all_claimed = now.reviews.all((pair, review) => {
+    not review.is_approved
+      or was.approved_value(pair) is not none
+      or before.holds(font, tx.user_id, pair)
+  })
+
+  tx.guard_rule("a pair is only approved by the reviewer who claimed it", all_claimed)
+}
+
 pub State is saved_state.Stored {
   keeps_members = true
 
@@ -97,7 +129,6 @@ pub State is saved_state.Stored {
 
     by_designer = fonts.all_changes(before.fonts, (font, _, _) => before.may_design(font, user))
       and samples.all_changes(before.samples, (font, _, _) => before.may_design(font, user))
-      and spacings.all_changes(before.spacings, (font, _, _) => before.may_design(font, user))
     tx.guard_rule("only its designer sets up or removes a font", by_designer)
 
     team_by_designer = roles.all_changes(before.roles, ((font, member), _, role) => {
@@ -111,5 +142,15 @@ pub State is saved_state.Stored {
     })
 
     tx.guard_rule("only the team claims pairs, each for themselves", own_claims)
+
+    by_team = spacings.all_changes(before.spacings, (font, old_row, new_row) => {
+      reader = private_rows.read_as(font)
+      was = old_row?.read(reader) else return before.may_design(font, user)
+      now = new_row?.read(reader) else return before.may_design(font, user)
+      guard_reviews(before, font, was, now, edit tx)
+      before.roles.has((font, user))
+    })
+
+    tx.guard_rule("only the team changes a font's spacing", by_team)
   }
 }
