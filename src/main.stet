@@ -14,6 +14,7 @@ import ./access
 import ./accounts
 import ./claims
 import ./fonts
+import ./reports
 import ./reviews
 import ./state { database }
 import ./team
@@ -27,6 +28,7 @@ fn add_routes(edit router: http.Router<Text>) {
   team.add_routes(edit router)
   claims.add_routes(edit router)
   reviews.add_routes(edit router)
+  reports.add_routes(edit router)
   router.health("/healthz", () => true)
 }
 

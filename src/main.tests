@@ -247,3 +247,49 @@ test "of two answers to one claim, only one is accepted" with scenarios {
     expect replies.map(reply => reply.status()).sorted() == [200, 404]
   })
 }
+
+fn look_up(asker: TestClient, font: Str, pair: Str) -> Text {
+  reply = asker.get("{font}/pair?left={pair[..1]}&right={pair[1..]}")
+  "{reply.int_at("value")} {reply.text_at("status")}"
+}
+
+test "each pair's value can be looked up, and the table exported with its coverage" with scenarios {
+  with_server(() => {
+    ann = sign_up("ann")
+    font = add_font(ann)
+    expect look_up(ann, font, "Te") == "-10 unreviewed"
+    for (pair, value) in [("To", -80), ("Vo", -30), ("Wo", 0), ("Td", -5)] {
+      _ = review_next(ann, font, pair, value)
+    }
+
+    expect look_up(ann, font, "Td") == "-5 approved"
+    expect look_up(ann, font, "Te") == "-80 inferred"
+    expect ann.get("{font}/pair?left=T&right=x").status() == 404
+    expect ann.get("{font}/pair?left=T&right=oe").status() == 400
+
+    exported = ann.get("{font}/table")
+    expect exported.json_at("spacing.values") == `{"T":{"round":-80},"V":{"round":-30}}`
+    expect exported.json_at("spacing.exceptions") == `{"T":{"d":-5}}`
+    expect exported.json_at("coverage.sample")
+      == `{"approved":10,"reopened":0,"inferred":2,"unreviewed":0}`
+  })
+}
+
+test "whatever fails, an acknowledged review is kept and a retry is safe" with scenarios {
+  with_server(() => {
+    ann = sign_up("ann")
+    font = add_font(ann)
+    held = [claim_pair(ann, font), claim_pair(ann, font)]
+    senders = ["first", "second"].map(key => ann.with_header("idempotency-key", key))
+    replies = simulate(() => tasks.map_index(2, i => send_review(senders[i], font, held[i], -80)))
+
+    for i, reply in replies {
+      if reply.end is :status(200) {
+        expect look_up(ann, font, pair_in(held[i])) == "-80 approved"
+      }
+
+      expect send_review(senders[i], font, held[i], -80).status() == 200
+      expect look_up(ann, font, pair_in(held[i])) == "-80 approved"
+    }
+  })
+}
