@@ -2,7 +2,8 @@
 import json
 import tasks
 import server/scenarios {
-  Reply, TestClient, anonymous, as_user, becomes_true, day, move_clock, stored_rows, wait,
+  Reply, TestClient, anonymous, as_user, becomes_true, day, move_clock, power_loss, start,
+  stored_rows, wait,
 }
 import ./helpers { group, starting }
 
@@ -291,5 +292,49 @@ test "whatever fails, an acknowledged review is kept and a retry is safe" with s
       expect send_review(senders[i], font, held[i], -80).status() == 200
       expect look_up(ann, font, pair_in(held[i])) == "-80 approved"
     }
+  })
+}
+
+test "a redraw reopens its letter's reviews and ends its claims, and leaves the rest"
+    with scenarios {
+  with_server(() => {
+    ann = sign_up("ann")
+    font = add_font(ann)
+    bo = add_reviewer(ann, font, "bo")
+    for pair in ["To", "Vo", "Wo"] { _ = review_next(bo, font, pair, -80) }
+    (stale, unrelated) = (claim_pair(bo, font), claim_pair(bo, font))
+    expect pair_in(stale) == "Td" and pair_in(unrelated) == "Vd"
+
+    expect bo.post("{font}/redraws", `{"letter":"T"}`).status() == 403
+    expect ann.post("{font}/redraws", `{"letter":"x"}`).status() == 404
+    expect ann.post("{font}/redraws", `{"letter":"T"}`).json_at("reopened")
+      == `[{"left":"T","right":"o"}]`
+
+    power_loss()
+    start([])
+    expect look_up(bo, font, "To") == "-80 reopened" and look_up(bo, font, "Vo") == "-80 approved"
+    expect send_review(bo, font, stale, -5).status() == 404
+    expect send_review(bo, font, unrelated, -5).status() == 200
+    _ = review_next(bo, font, "To", -60)
+    expect look_up(bo, font, "Td") == "-60 inferred"
+  })
+}
+
+test "a review that races with a redraw never ends up approved" with scenarios {
+  with_server(() => {
+    ann = sign_up("ann")
+    font = add_font(ann)
+    bo = add_reviewer(ann, font, "bo")
+    held = claim_pair(bo, font)
+    (reviewed, redrawn) = simulate(
+      only: [],
+      () => tasks.all(
+        () => send_review(bo, font, held, -80).status(),
+        () => ann.post("{font}/redraws", `{"letter":"o"}`).status(),
+      ),
+    )
+
+    expect redrawn == 200
+    expect (reviewed, look_up(ann, font, "To")) is (200, "-80 reopened") | (404, "-10 unreviewed")
   })
 }

@@ -1,15 +1,17 @@
 // The routes that change a font's spacing.
+import error
 import json { Json }
 import server/http { Request, Response, SignedIn }
 import server/private_rows { Private }
 import server/verbs { Verbs }
 import ./access
-import ./letters { Adjustment, Letter }
+import ./letters { Adjustment, Letter, Pair }
 import ./splitting { Split }
 import ./state { database }
 
 pub fn add_routes(edit router: http.Router<Text>) {
   router.write("POST /fonts/:font/claims/:id/review", review)
+  router.write("POST /fonts/:font/redraws", redraw)
 }
 
 data NewReview is Json { value: Adjustment }
@@ -44,5 +46,24 @@ fn review(
 
     state.spacings.put(font, Private(font, spacing))
     http.json_of(200, outcome)
+  })
+}
+
+data NewRedraw is Json { letter: Letter }
+data Reopened is Json { reopened: List<Pair> }
+
+fn redraw(caller: SignedIn<Text>, request: Request, font: Str, new: NewRedraw) -> Response {
+  database.write(request, caller, (state, _) => {
+    viewer = access.designer(state, caller, font)
+    var spacing = viewer.spacing(state)
+    if not spacing.letters().has(new.letter) { fail error.not_found("the font has no such letter") }
+
+    spacing.redraw(new.letter)
+    reopened = spacing.reviews.keys().filter(pair => pair.has(new.letter))
+    state.spacings.put(font, Private(font, spacing))
+
+    // Whoever holds one of these is looking at the old drawing.
+    viewer.end_claims(edit state, held => held.job.pair.has(new.letter))
+    http.json_of(200, Reopened { reopened })
   })
 }
