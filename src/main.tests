@@ -1,6 +1,8 @@
 // These tests run the real server on a simulated network, disk and clock.
 import json
 import tasks
+import server/access_test { Customer }
+import server/request_search
 import server/scenarios {
   Reply, TestClient, anonymous, as_user, becomes_true, day, move_clock, power_loss, start,
   stored_rows, wait,
@@ -87,9 +89,11 @@ fn add_reviewer(designer: TestClient, font: Str, name: Str) -> TestClient {
 }
 
 fn team_path(asker: TestClient, font: Str, name: Str) -> Text {
-  listed = json.parse(asker.get("{font}/team").body)
-  for teammate in listed.at("team").items() {
-    if teammate.at("name").text() == name { return "{font}/team/{teammate.at("id").text()}" }
+  listed = asker.get("{font}/team")
+  for i in 0..listed.int_at("team.size") {
+    if listed.text_at("team.{i}.name") == name {
+      return "{font}/team/{listed.text_at("team.{i}.id")}"
+    }
   }
 
   panic("they aren't on the team")
@@ -337,4 +341,37 @@ test "a review that races with a redraw never ends up approved" with scenarios {
     expect redrawn == 200
     expect (reviewed, look_up(ann, font, "To")) is (200, "-80 reopened") | (404, "-10 unreviewed")
   })
+}
+
+// A designer and two reviewers, with a font that's partway through its reviews.
+fn set_up_customer(name: Str) -> Customer {
+  designer = sign_up(name)
+  one_sided =
+    `{"name":"Caps","groups":[{"name":"O","side":"left","letters":["O","D"]}],"sample":"DO"}`
+  expect designer.post("/fonts", one_sided).status() == 201
+  font = add_font(designer, "{name} Sans")
+  reviewer = add_reviewer(designer, font, "{name}2")
+  spare = add_reviewer(designer, font, "{name}3")
+  _ = review_next(reviewer, font, "To", -80)
+  _ = review_next(designer, font, "Vo", -30)
+  _ = look_up(designer, font, "To")
+  _ = designer.post("{font}/redraws", `{"letter":"V"}`)
+  for person in [designer, reviewer, spare] { _ = claim_pair(person, font) }
+
+  Customer {
+    people: [designer, reviewer],
+    refused: [(reviewer, "POST /fonts/:font/redraws"), (reviewer, "DELETE /fonts/:font")],
+    leavers: [(spare, designer.new_request("DELETE", team_path(designer, font, "{name}3"), ""))],
+  }
+}
+
+test "each route keeps one font's team out of another's" with scenarios {
+  set_time_limit(5m)
+
+  // One person may review for several designers, so any member can be added by name.
+  access_test.run(with_server, set_up_customer, [:shared_input("POST /fonts/:font/team", "name")])
+}
+
+test "no sequence of requests breaks a rule" (seed: request_search.Seed) with scenarios {
+  request_search.run(with_server, seed, set_up_customer)
 }
