@@ -40,14 +40,20 @@ fn ClaimView.new(id: Str, held: Claim, spacing: Spacing) -> ClaimView {
   ClaimView { id, expires: held.expires, job: JobView(held.job, spacing) }
 }
 
-fn open_jobs(state: State, viewer: Viewer, spacing: Spacing, now: Moment) -> List<Job> {
+fn open_jobs(
+  state: State,
+  viewer: Viewer,
+  spacing: Spacing,
+  now: Moment,
+  limit: Size,
+) -> List<Job> {
   live = viewer.all_claims(state).filter(held => held.is_live(now))
-  queue.open_jobs(spacing, viewer.sample(state), Set.of(live.map(held => held.job.pair)))
+  queue.open_jobs(spacing, viewer.sample(state), Set.of(live.map(held => held.job.pair)), limit)
 }
 
 type QueueLength = Int where 1 <= it <= 1_000
 data QueueWanted is http.Query { limit: QueueLength = 50 }
-data QueueView is Json { open: Int, jobs: List<JobView> }
+data QueueView is Json { jobs: List<JobView> }
 
 fn show_queue(
   caller: SignedIn<Text>,
@@ -59,9 +65,8 @@ fn show_queue(
   database.read(request, state => {
     viewer = access.team_member(state, caller, font)
     spacing = viewer.spacing(state)
-    jobs = open_jobs(state, viewer, spacing, now)
-    first = jobs.first_items(wanted.limit)
-    QueueView { open: jobs.size, jobs: first.map(job => JobView(job, spacing)) }
+    jobs = open_jobs(state, viewer, spacing, now, wanted.limit)
+    QueueView { jobs: jobs.map(job => JobView(job, spacing)) }
   })
 }
 
@@ -91,8 +96,7 @@ fn claim_next(caller: SignedIn<Text>, request: Request, font: Str) -> Response {
     }
 
     spacing = viewer.spacing(state)
-    jobs = open_jobs(state, viewer, spacing, tx.now)
-    job = jobs.first() else return http.empty(204)
+    [job] = open_jobs(state, viewer, spacing, tx.now, limit: 1) else return http.empty(204)
 
     id = tx.new_id()
     held = Claim { job, expires: tx.now + claim_lifetime }

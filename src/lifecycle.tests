@@ -30,7 +30,7 @@ fn exported_value(document: json.Doc, pair: Pair) -> Int {
 // Reviews until the queue is empty, and returns how many reviews that took.
 fn finish(edit spacing: Spacing, split_after: Int, judge: fn(Pair) -> Adjustment) -> Int {
   var count = 0
-  while queue.open_jobs(spacing, Sample(text), Set()).first() is some(job) {
+  while queue.open_jobs(spacing, Sample(text), Set(), limit: 1).first() is some(job) {
     _ = splitting.apply_review(edit spacing, job.pair, judge(job.pair), split_after)
     count += 1
   }
@@ -50,7 +50,7 @@ test "whatever reviewers say, approvals are kept and the queue can be finished" 
   for step in steps {
     match step {
       :review(choice, opinion) => {
-        jobs = queue.open_jobs(spacing, Sample(text), Set())
+        jobs = queue.open_jobs(spacing, Sample(text), Set(), limit: 100)
         if jobs.is_empty() { continue }
         pair = jobs[Int(choice) % jobs.size].pair
         for split in splitting.apply_review(edit spacing, pair, opinion * 10, split_after) {

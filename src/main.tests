@@ -130,7 +130,6 @@ test "pairs are claimed most frequent first, until none is open" with scenarios 
     ann = sign_up("ann")
     font = add_font(ann)
     queued = ann.get("{font}/queue?limit=1")
-    expect queued.int_at("open") == 16
     expect queued.json_at("jobs")
       == `[{"left":"T","right":"o","value":-10,"frequency":4,"reason":"representative"}]`
 

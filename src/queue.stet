@@ -14,8 +14,8 @@ pub Reason is Json
 
 pub data Job { pair: Pair, frequency: Int, reason: Reason }
 
-// `held` is the pairs that reviewers have claimed.
-pub fn open_jobs(spacing: Spacing, sample: Sample, held: Set<Pair>) -> List<Job> {
+// Returns the first `limit` jobs. `held` is the pairs that reviewers have claimed.
+pub fn open_jobs(spacing: Spacing, sample: Sample, held: Set<Pair>, limit: Size) -> List<Job> {
   claim every job in result {
     not held.has(job.pair) and spacing.approved_value(job.pair) is none
   }
@@ -29,6 +29,7 @@ pub fn open_jobs(spacing: Spacing, sample: Sample, held: Set<Pair>) -> List<Job>
 
   var jobs = List<Job>()
   for (pair, frequency) in by_frequency(spacing, sample) {
+    if jobs.size == limit { break }
     if held.has(pair) or spacing.approved_value(pair) is not none { continue }
     reason = progress.reason_for(spacing, pair) else continue
     progress.add(spacing, pair)

@@ -8,7 +8,7 @@ fn two_groups() -> Spacing {
 }
 
 fn queued(spacing: Spacing, held: Str = "") -> List<Text> {
-  jobs = open_jobs(spacing, Sample(text), Set.of(held.words().map(pair)))
+  jobs = open_jobs(spacing, Sample(text), Set.of(held.words().map(pair)), limit: 100)
   jobs.map(job => "{job.pair.left}{job.pair.right} {job.reason}")
 }
 
