@@ -7,7 +7,7 @@ import ./spacing { Cell, Spacing }
 pub type Status =
   | approved
   | reopened
-  | inferred  // Another pair of its cell is approved.
+  | inferred  // Another pair of its cell is approved at the value that it has.
   | unreviewed
 
 pub Status is Json
@@ -18,7 +18,7 @@ pub data Tally { approved: Int = 0, reopened: Int = 0, inferred: Int = 0, unrevi
 pub data Coverage is Json { pairs: Tally = Tally {}, sample: Tally = Tally {} }
 
 pub fn measure(spacing: Spacing, sample: Sample) -> Coverage {
-  cells = approved_cells(spacing)
+  cells = confirmed_cells(spacing)
   var coverage = Coverage {}
   for pair in spacing.pairs() {
     status = status_among(cells, spacing, pair)
@@ -30,20 +30,20 @@ pub fn measure(spacing: Spacing, sample: Sample) -> Coverage {
 }
 
 pub fn status_of(spacing: Spacing, pair: Pair) -> Status {
-  status_among(approved_cells(spacing), spacing, pair)
+  status_among(confirmed_cells(spacing), spacing, pair)
 }
 
-fn status_among(approved: Set<Cell>, spacing: Spacing, pair: Pair) -> Status {
+fn status_among(confirmed: Set<Cell>, spacing: Spacing, pair: Pair) -> Status {
   match spacing.reviews.get(pair) {
     some(review) => if review.is_approved { :approved } else { :reopened }
-    none => if approved.has(spacing.own_cell(pair)) { :inferred } else { :unreviewed }
+    none => if confirmed.has(spacing.own_cell(pair)) { :inferred } else { :unreviewed }
   }
 }
 
-fn approved_cells(spacing: Spacing) -> Set<Cell> {
+fn confirmed_cells(spacing: Spacing) -> Set<Cell> {
   var cells = Set<Cell>()
-  for pair, review in spacing.reviews {
-    if review.is_approved { cells.add(spacing.own_cell(pair)) }
+  for pair, _ in spacing.reviews {
+    if spacing.is_typical(pair) { cells.add(spacing.own_cell(pair)) }
   }
 
   cells

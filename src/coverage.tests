@@ -12,3 +12,11 @@ test "coverage is counted by pairs, and by how often they occur" {
   expect ["To", "Vo", "Te", "Ve"].map(text => status_of(spacing, pair(text)))
     == [:approved, :reopened, :inferred, :unreviewed]
 }
+
+test "a value that rests on a reopened review doesn't count as covered" {
+  var spacing = small_font()
+  spacing.approve(pair("To"), -80)
+  spacing.approve(pair("Te"), -40)
+  spacing.redraw(letter('o'))
+  expect spacing.value_of(pair("Tc")) == -80 and status_of(spacing, pair("Tc")) == :unreviewed
+}
