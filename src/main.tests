@@ -342,6 +342,17 @@ test "a review that races with a redraw never ends up approved" with scenarios {
   })
 }
 
+test "someone outside the team can read nothing about a font" with scenarios {
+  with_server(() => {
+    (ann, bo) = (sign_up("ann"), sign_up("bo"))
+    font = add_font(ann)
+    for part in ["", "/team", "/queue", "/claims", "/pair?left=T&right=o", "/table"] {
+      expect ann.get(font + part).status() == 200
+      expect bo.get(font + part).status() == 404
+    }
+  })
+}
+
 // A designer and two reviewers, with a font that's partway through its reviews.
 fn set_up_customer(name: Str) -> Customer {
   designer = sign_up(name)
