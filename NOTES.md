@@ -17,3 +17,22 @@
 5. Reviewers get the most frequent open pair first, and no two hold the same pair at once.
 6. Only a font's designer and the reviewers they added can see or change it.
 7. A review that the service has acknowledged is never lost.
+
+## Other rules
+- A letter is one Unicode character, so there are no ligatures or alternates. The sample is put in
+  NFC first, and no pair spans a space or an invisible character.
+- A font's letters, sample and starting values can't be edited once it's created.
+- A starting value is between two groups. One for a single member of a larger group is refused, as
+  are two values for one cell and a letter in two groups on the same side.
+- A reviewer sends the pair's whole adjustment, and not a change to the current one.
+- Pairs that aren't in the sample are queued too, last. Equally frequent pairs go in Unicode order.
+- A cell's probes wait for its representative's review, so an empty queue may fill again.
+- If a cell's reviews tie, it takes the tied value nearest its current one, and then the lower.
+- A disagreement counts against a letter only if a groupmate was approved at the cell's value beside
+  the same partner. Reopened reviews don't count, and don't vote.
+- A review splits each of its two groups at most once. A split is on one side only, names the new
+  group like `round.2`, and is never undone. Where a half has no approvals, it keeps the shared value.
+- A claim that has expired, been answered or been ended by a redraw gets 404.
+- The designer may review too, and may add any member as a reviewer without asking them.
+- A reviewer who leaves loses their claims, but their reviews stay. A designer's fonts are deleted
+  with their account.

@@ -1,5 +1,14 @@
 // A service that hands letter pairs to type reviewers, and builds a spacing table from their
 // answers.
+//
+// What must never happen, and what stops it:
+// - A pair has no value, or two. `Spacing.value_of` is total, and design.stet refuses ambiguity.
+// - An approved value changes. See the claims on `apply_review` and `compact`, and `State.rules`.
+// - A redraw misses a review, or reopens another letter's. See the claims on `Spacing.redraw`.
+// - A judgment of an old drawing is accepted. A redraw ends the letter's claims in the same change,
+//   and `State.rules` refuses an approval that has no claim.
+// - Two reviewers hold one pair. The claims table has a unique index.
+// - Someone outside a font's team reads or changes it. See access.stet and `State.rules`.
 
 import cores
 import settings
