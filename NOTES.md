@@ -36,3 +36,4 @@
 - The designer may review too, and may add any member as a reviewer without asking them.
 - A reviewer who leaves loses their claims, but their reviews stay. A designer's fonts are deleted
   with their account.
+- A member's name is only a handle. One that looks like an email address isn't verified.

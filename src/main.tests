@@ -119,6 +119,14 @@ test "only the designer manages the font and its team" with scenarios {
   })
 }
 
+test "a member whose name looks like an address can be added" with scenarios {
+  with_server(() => {
+    ann = sign_up("ann")
+    font = add_font(ann)
+    expect add_reviewer(ann, font, "bo@example.com").get(font).status() == 200
+  })
+}
+
 fn claim_pair(reviewer: TestClient, font: Str) -> Reply { reviewer.post("{font}/claims", "") }
 
 fn pair_in(claimed: Reply) -> Text { claimed.text_at("job.left") + claimed.text_at("job.right") }

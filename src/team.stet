@@ -39,7 +39,9 @@ data NewReviewer is Json { name: Text }
 fn add(caller: SignedIn<Text>, request: Request, font: Str, new: NewReviewer) -> Response {
   database.write(request, caller, (state, tx) => {
     _ = access.designer(state, caller, font)
-    account = error.check_field("name", tx.members.by_name(new.name), "isn't anyone's name")
+
+    // This service sends no mail, so a name that looks like an address is never confirmed.
+    account = error.check_field("name", tx.members.any_by_name(new.name), "isn't anyone's name")
     if state.roles.has((font, account.id)) {
       fail error.conflict("they're already on the team", code: "already_added")
     }
