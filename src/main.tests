@@ -81,10 +81,14 @@ test "an old session needs the password to delete the account" with scenarios {
   })
 }
 
+fn add_to_team(designer: TestClient, font: Str, name: Str) -> Reply {
+  designer.post("{font}/team", json.object().put("name", name).finish())
+}
+
 // Signs someone up, and adds them to the font's team.
 fn add_reviewer(designer: TestClient, font: Str, name: Str) -> TestClient {
   reviewer = sign_up(name)
-  expect designer.post("{font}/team", json.object().put("name", name).finish()).status() == 201
+  expect add_to_team(designer, font, name).status() == 201
   reviewer
 }
 
@@ -124,6 +128,27 @@ test "a member whose name looks like an address can be added" with scenarios {
     ann = sign_up("ann")
     font = add_font(ann)
     expect add_reviewer(ann, font, "bo@example.com").get(font).status() == 200
+  })
+}
+
+test "a team has at most 100 people, even if two are added at once" with scenarios {
+  set_time_limit(120s)
+  with_server(() => {
+    ann = sign_up("ann")
+    (font, other_font) = (add_font(ann), add_font(ann))
+    for i in 0..98 { _ = add_reviewer(ann, font, "reviewer{i}") }
+    names = ["bo", "cy"]
+    for name in names { _ = sign_up(name) }
+
+    replies = simulate(only: [], () => tasks.map_index(2, i => add_to_team(ann, font, names[i])))
+    expect replies.map(reply => reply.status()).sorted() == [201, 409]
+    expect ann.get("{font}/team").int_at("team.size") == 100
+
+    left_out = if replies[0].status() == 409 { "bo" } else { "cy" }
+    expect add_to_team(ann, font, left_out).text_at("error") == "team_full"
+    expect add_to_team(ann, other_font, left_out).status() == 201
+    expect ann.delete(team_path(ann, font, "reviewer0")).status() == 204
+    expect add_to_team(ann, font, left_out).status() == 201
   })
 }
 
