@@ -19,20 +19,82 @@ pub data StartingValue is Json { left: GroupName, right: GroupName, value: Adjus
 // The font's letters are those in its groups and those in its sample. This refuses anything that
 // would leave a pair with two values.
 pub fn first_spacing(groups: [Group], values: [StartingValue], sample: Sample) -> Spacing {
-  var alphabet = copy sample.letters
-  for group in groups { alphabet.extend(group.letters) }
+  claim if succeeds {
+    every letter: Letter {
+      result.has_letter(letter) == (sample.letters.has(letter) or is_listed(letter, groups))
+    }
+  }
+
+  claim if succeeds {
+    follows(result.left_groups, :left, groups) and follows(result.right_groups, :right, groups)
+  }
+
+  claim if succeeds {
+    result.reviews.is_empty() and has_just(result.values, values)
+  }
+
+  alphabet = alphabet_of(groups, sample)
   if alphabet.size > max_letters {
     fail error.bad_request("a font has at most {max_letters} letters", code: "too_many_letters")
   }
 
-  in_order = alphabet.keys().sorted()
-  left = groups_on(:left, groups, in_order)
-  right = groups_on(:right, groups, in_order)
+  left = groups_on(:left, groups, alphabet)
+  right = groups_on(:right, groups, alphabet)
   cells = cell_values(values, Set.of(left.values()), Set.of(right.values()))
   Spacing(left, right, cells)
 }
 
+spec fn is_listed(letter: Letter, groups: [Group]) -> Bool {
+  any group in groups { group.letters.has(letter) }
+}
+
+// Whether each letter is in the group that the designer put it in on this side.
+spec fn follows(assigned: Groups, side: Side, groups: [Group]) -> Bool {
+  every group in groups {
+    if group.side is none or group.side == side {
+      every letter in group.letters { assigned.get(letter) == group.name }
+    }
+  }
+}
+
+// Whether the cells have each of the starting values, and no others.
+spec fn has_just(cells: Map<Cell, Adjustment>, values: [StartingValue]) -> Bool {
+  (every given in values {
+    cells.get(Cell { left: given.left, right: given.right }) == given.value
+  })
+    and every cell, _ in cells {
+      any given in values { given.left == cell.left and given.right == cell.right }
+    }
+}
+
+fn alphabet_of(groups: [Group], sample: Sample) -> List<Letter> {
+  claim every letter: Letter {
+    result.has(letter) == (sample.letters.has(letter) or is_listed(letter, groups))
+  }
+
+  var alphabet = copy sample.letters
+  for at, group in groups {
+    invariant every letter: Letter {
+      alphabet.has(letter) == (sample.letters.has(letter) or is_listed(letter, groups[..at]))
+    }
+
+    alphabet.extend(group.letters)
+  }
+
+  alphabet.keys().sorted()
+}
+
 fn groups_on(side: Side, groups: [Group], alphabet: [Letter]) -> Groups {
+  proved require every letter: Letter {
+    if is_listed(letter, groups) { alphabet.has(letter) }
+  }
+
+  claim if succeeds {
+    every letter: Letter { result.has(letter) == alphabet.has(letter) }
+  }
+
+  claim if succeeds { follows(result, side, groups) }
+
   var assigned = Map<Letter, Text>(), positions = Map<Text, Int>()
   for at, group in groups {
     if group.side == side.opposite() { continue }
@@ -68,6 +130,8 @@ fn cell_values(
   left: Set<Text>,
   right: Set<Text>,
 ) -> Map<Cell, Adjustment> {
+  claim if succeeds { has_just(result, values) }
+
   var cells = Map<Cell, Adjustment>()
   for at, given in values {
     if not left.has(given.left) { fail invalid("values[{at}].left", "isn't a left group") }

@@ -56,7 +56,7 @@ fn redraw(caller: SignedIn<Text>, request: Request, font: Str, new: NewRedraw) -
   database.write(request, caller, (state, _) => {
     viewer = access.designer(state, caller, font)
     var spacing = viewer.spacing(state)
-    if not spacing.letters().has(new.letter) { fail error.not_found("the font has no such letter") }
+    if not spacing.has_letter(new.letter) { fail error.not_found("the font has no such letter") }
 
     spacing.redraw(new.letter)
     reopened = spacing.reviews.keys().filter(pair => pair.has(new.letter))

@@ -32,6 +32,17 @@ pub type Spacing {
   pub readonly values: Map<Cell, Adjustment>,  // A cell that isn't here has the value 0.
   pub readonly reviews: Map<Pair, Review> = Map(),
 }
+  // A Map gives a letter at most one group, so each letter has exactly one on each side.
+  claim every letter, _ in @left_groups { @right_groups.has(letter) }
+  claim every letter, _ in @right_groups { @left_groups.has(letter) }
+  claim every pair, _ in @reviews {
+    @left_groups.has(pair.left) and @right_groups.has(pair.right)
+  }
+
+  // A font never gains or loses a letter.
+  claim every method {
+    every letter: Letter { @has_letter(letter) == (old self).has_letter(letter) }
+  }
 
 pub Spacing is store.Row
 
@@ -40,6 +51,8 @@ pub fn Spacing.new(
   take right_groups: Groups,
   take values: Map<Cell, Adjustment>,
 ) -> Spacing {
+  proved require every letter: Letter { left_groups.has(letter) == right_groups.has(letter) }
+
   Spacing { left_groups, right_groups, values }
 }
 
@@ -50,15 +63,36 @@ pub fn Spacing.groups(self, side: Side) -> read Groups {
   }
 }
 
-pub fn Spacing.letters(self) -> List<Letter> { @left_groups.keys().sorted() }
+pub fn Spacing.has_letter(self, letter: Letter) -> Bool { @left_groups.has(letter) }
 
-pub fn Spacing.pairs(self) -> List<Pair> {
-  alphabet = @letters()
-  alphabet.flat_map(left => alphabet.map(right => Pair { left, right }))
+pub spec fn Spacing.has_pair(self, pair: Pair) -> Bool {
+  @has_letter(pair.left) and @has_letter(pair.right)
 }
 
-// Returns none if the font lacks one of the letters.
+pub fn Spacing.letters(self) -> List<Letter> {
+  claim every letter: Letter { result.has(letter) == @has_letter(letter) }
+
+  @left_groups.keys().sorted()
+}
+
+pub fn Spacing.pairs(self) -> List<Pair> {
+  claim every pair: Pair { result.has(pair) == @has_pair(pair) }
+
+  alphabet = @letters()
+  alphabet.flat_map(left => pairs_from(left, alphabet))
+}
+
+fn pairs_from(left: Letter, alphabet: [Letter]) -> List<Pair> {
+  claim every pair: Pair {
+    result.has(pair) == (pair.left == left and alphabet.has(pair.right))
+  }
+
+  alphabet.map(right => Pair { left, right })
+}
+
 pub fn Spacing.cell_of(self, pair: Pair) -> Cell? {
+  claim (result is not none) == @has_pair(pair)
+
   Cell { left: try @left_groups.get(pair.left), right: try @right_groups.get(pair.right) }
 }
 
@@ -84,6 +118,11 @@ pub fn Spacing.is_typical(self, pair: Pair) -> Bool { @approved_value(pair) == @
 pub fn Spacing.value_of(self, pair: Pair) -> Adjustment {
   claim never panics
   claim if @approved_value(pair) is some(approved) { result == approved }
+
+  // A pair of the font's letters never reads as 0 for want of a group.
+  claim if @has_pair(pair) and not @reviews.has(pair) {
+    @cell_of(pair) is some(cell) and result == (@values.get(cell) else 0)
+  }
 
   @reviews.get(pair)?.value else @group_value(pair)
 }
@@ -144,6 +183,7 @@ pub fn Spacing.redraw(edit self, letter: Letter) {
 // Moves some of a group's letters into a new group, and returns its name. Each half then follows
 // its own reviews, and keeps the shared value in the cells where it has none.
 pub fn Spacing.split(edit self, side: Side, group: Str, leavers: Set<Letter>) -> Text {
+  proved require every letter in leavers { @groups(side).get(letter) == group }
   claim identical(@reviews, old @reviews)
   claim every pair: Pair {
     if (old self).approved_value(pair) is some(approved) { @value_of(pair) == approved }
@@ -154,11 +194,25 @@ pub fn Spacing.split(edit self, side: Side, group: Str, leavers: Set<Letter>) ->
     @values[cell.with_group(side, name)] = value
   }
 
-  edit groups = if side is :left { @left_groups } else { @right_groups }
-  for letter in leavers { groups[letter] = name }
+  match side {
+    :left => move_letters(edit @left_groups, leavers, name)
+    :right => move_letters(edit @right_groups, leavers, name)
+  }
 
   @recount(cell => cell.on(side) == group or cell.on(side) == name)
   name
+}
+
+fn move_letters(edit groups: Groups, leavers: Set<Letter>, name: Str) {
+  claim every letter: Letter {
+    if leavers.has(letter) {
+      groups.get(letter) == name
+    } else {
+      groups.get(letter) == (old groups).get(letter)
+    }
+  }
+
+  for letter in leavers { groups[letter] = name }
 }
 
 fn Spacing.unused_name(self, side: Side, parent: Str) -> Text {

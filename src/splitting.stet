@@ -43,6 +43,8 @@ data Stance { agrees: Set<Text> = Set(), dissents: Map<Text, Adjustment> = Map()
 // A pair that differs from its cell could be either letter's doing. So it only counts against a
 // letter if a groupmate was approved at the cell's value beside the same partner.
 fn stances(spacing: Spacing, side: Side, group: Str) -> Map<Letter, Stance> {
+  claim every letter, _ in result { spacing.groups(side).get(letter) == group }
+
   approved = spacing.reviews.filter((pair, review) => {
     review.is_approved and spacing.groups(side)[pair.on(side)] == group
   })
@@ -69,6 +71,10 @@ fn stances(spacing: Spacing, side: Side, group: Str) -> Map<Letter, Stance> {
 
 // Returns the letter that dissents most, if it does so often enough, and those that side with it.
 fn breakaway(members: Map<Letter, Stance>, split_after: SplitAfter) -> Set<Letter>? {
+  claim if result is some(leavers) {
+    every letter in leavers { members.has(letter) }
+  }
+
   leader = try members.keys().min_by(letter => (-members[letter].dissents.size, letter))
   if members[leader].dissents.size < split_after { return none }
 
