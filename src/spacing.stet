@@ -129,12 +129,30 @@ pub fn Spacing.value_of(self, pair: Pair) -> Adjustment {
 
 pub fn Spacing.is_exception(self, pair: Pair) -> Bool { @value_of(pair) != @group_value(pair) }
 
+pub spec fn Spacing.cell_value(self, cell: Cell) -> Int { @values.get(cell) else 0 }
+
+// Whether one of the cell's pairs is approved at this value.
+pub spec fn Spacing.backs(self, cell: Cell, value: Int) -> Bool {
+  any pair, review in @reviews {
+    review.is_approved and review.value == value and @cell_of(pair) == cell
+  }
+}
+
 // Records a reviewer's value, which also counts as a vote for the value of the pair's cell.
 pub fn Spacing.approve(edit self, pair: Pair, value: Adjustment) {
   require @approved_value(pair) is none
   claim @approved_value(pair) == value
   claim every other: Pair {
     other == pair or @reviews.get(other) == (old @reviews).get(other)
+  }
+
+  claim identical(@left_groups, old @left_groups) and identical(@right_groups, old @right_groups)
+  claim every cell: Cell {
+    if @cell_of(pair) == cell {
+      @backs(cell, @cell_value(cell))
+    } else {
+      @cell_value(cell) == (old self).cell_value(cell)
+    }
   }
 
   reviewed = @own_cell(pair)
@@ -144,21 +162,72 @@ pub fn Spacing.approve(edit self, pair: Pair, value: Adjustment) {
 
 // Gives each affected cell the value that most of its approved pairs have, if it has any.
 fn Spacing.recount(edit self, is_affected: fn(Cell) -> Bool) {
-  var votes = Map<Cell, Map<Adjustment, Int>>()
+  claim identical(@left_groups, old @left_groups) and identical(@right_groups, old @right_groups)
+  claim identical(@reviews, old @reviews)
+  claim every cell: Cell {
+    @cell_value(cell) == (old self).cell_value(cell)
+      or (is_affected(cell) and @backs(cell, @cell_value(cell)))
+  }
+
+  claim every pair, review in @reviews {
+    if review.is_approved and @cell_of(pair) is some(cell) and is_affected(cell) {
+      @backs(cell, @cell_value(cell))
+    }
+  }
+
+  votes = @votes(is_affected)
+  elect(edit @values, votes)
+}
+
+// For each cell, how many of its pairs are approved at each value.
+type Votes = Map<Cell, Map<Adjustment, Int>>
+
+spec fn has_vote(votes: Votes, cell: Cell, value: Adjustment) -> Bool {
+  votes.get(cell) is some(counts) and counts.has(value)
+}
+
+fn Spacing.votes(self, is_affected: fn(Cell) -> Bool) -> Votes {
+  claim every cell: Cell {
+    every value: Adjustment {
+      if has_vote(result, cell, value) { is_affected(cell) and @backs(cell, value) }
+    }
+  }
+
+  claim every pair, review in @reviews {
+    if review.is_approved and @cell_of(pair) is some(cell) and is_affected(cell) {
+      result.has(cell)
+    }
+  }
+
+  var votes: Votes = Map()
   for pair, review in @reviews {
     if review.is_approved and @cell_of(pair) is some(cell) and is_affected(cell) {
       votes.get_or_insert(cell, Map()).increment(review.value)
     }
   }
 
+  votes
+}
+
+fn elect(edit values: Map<Cell, Adjustment>, votes: Votes) {
+  claim every cell: Cell {
+    if votes.has(cell) {
+      values.get(cell) is some(value) and has_vote(votes, cell, value)
+    } else {
+      values.get(cell) == (old values).get(cell)
+    }
+  }
+
   for cell, counts in votes {
-    @values[cell] = winner(counts, current: @values.get(cell) else 0)
+    values[cell] = winner(counts, current: values.get(cell) else 0)
   }
 }
 
 // A tie goes to the value that's nearest the current one, and then to the lower, so one probe that
 // disagrees doesn't overrule the representative.
 fn winner(counts: Map<Adjustment, Int>, current: Adjustment) -> Adjustment {
+  claim counts.has(result) and every _, count in counts { count <= counts[result] }
+
   best = counts.keys().min_by(value => (-counts[value], (value - current).abs(), value))
   best else panic("a cell is only recounted if it has a vote")
 }
@@ -189,11 +258,23 @@ pub fn Spacing.split(edit self, side: Side, group: Str, leavers: Set<Letter>) ->
     if (old self).approved_value(pair) is some(approved) { @value_of(pair) == approved }
   }
 
-  name = @unused_name(side, group)
-  for cell, value in @values.filter((each_cell, _) => each_cell.on(side) == group) {
-    @values[cell.with_group(side, name)] = value
+  // The leavers, and nobody else, move to a group that had no letters.
+  claim identical(@groups(side.opposite()), (old self).groups(side.opposite()))
+  claim every letter, was in (old self).groups(side) {
+    was != result and @groups(side).get(letter) == if leavers.has(letter) { result } else { was }
   }
 
+  // A value only changes within the group, and then to one that's approved in the same half.
+  claim every pair: Pair {
+    if @group_value(pair) != (old self).group_value(pair) {
+      (old self).groups(side).get(pair.on(side)) == group
+        and @cell_of(pair) is some(cell)
+        and @backs(cell, @group_value(pair))
+    }
+  }
+
+  name = unused_name(group, @names_in_use(side))
+  copy_values(edit @values, side, from: group, into: name)
   match side {
     :left => move_letters(edit @left_groups, leavers, name)
     :right => move_letters(edit @right_groups, leavers, name)
@@ -201,6 +282,30 @@ pub fn Spacing.split(edit self, side: Side, group: Str, leavers: Set<Letter>) ->
 
   @recount(cell => cell.on(side) == group or cell.on(side) == name)
   name
+}
+
+fn copy_values(edit values: Map<Cell, Adjustment>, side: Side, from: Str, into: Str) {
+  proved require from != into and every cell, _ in values { cell.on(side) != into }
+  claim every cell: Cell {
+    values.get(cell)
+      == (old values).get(if cell.on(side) == into { cell.with_group(side, from) } else { cell })
+  }
+
+  inherited = values.filter((cell, _) => cell.on(side) == from)
+  for cell, value in inherited {
+    invariant every other: Cell {
+      if other.on(side) != into { values.get(other) == (old values).get(other) }
+    }
+
+    invariant every other: Cell {
+      if other.on(side) == into {
+        source = other.with_group(side, from)
+        values.get(other) == if _rest.has(source) { none } else { (old values).get(source) }
+      }
+    }
+
+    values[cell.with_group(side, into)] = value
+  }
 }
 
 fn move_letters(edit groups: Groups, leavers: Set<Letter>, name: Str) {
@@ -215,9 +320,22 @@ fn move_letters(edit groups: Groups, leavers: Set<Letter>, name: Str) {
   for letter in leavers { groups[letter] = name }
 }
 
-fn Spacing.unused_name(self, side: Side, parent: Str) -> Text {
-  used = Set.of(@groups(side).values())
+fn Spacing.names_in_use(self, side: Side) -> Set<Text> {
+  claim every _, name in @groups(side) { result.has(name) }
+  claim every cell, _ in @values { result.has(cell.on(side)) }
+
+  var used = Set.of(@groups(side).values())
+  for cell, _ in @values { used.add(cell.on(side)) }
+  used
+}
+
+fn unused_name(parent: Str, used: Set<Text>) -> Text {
+  claim not used.has(result)
+
   var number = 2
-  while used.has("{parent}.{number}") { number += 1 }
-  "{parent}.{number}"
+  loop {
+    name = "{parent}.{number}"
+    if not used.has(name) { return name }
+    number += 1
+  }
 }

@@ -23,18 +23,108 @@ pub fn apply_review(
     }
   }
 
-  cell = spacing.own_cell(pair)
-  spacing.approve(pair, value)
-
-  var splits = List<Split>()
-  for side in Side.all {
-    from = cell.on(side)
-    leavers = breakaway(stances(spacing, side, from), split_after) else continue
-    into = spacing.split(side, from, leavers)
-    splits.push(Split { side, from, into, letters: leavers.keys().sorted() })
+  // No other pair is approved, reopened or forgotten.
+  claim every other: Pair {
+    other == pair or spacing.reviews.get(other) == (old spacing).reviews.get(other)
   }
 
+  // Only the pair's own groups split, and a letter only moves if the result says so.
+  claim every split in result { divides(split, old spacing, pair) }
+  claim every side: Side {
+    every letter: Letter {
+      spacing.groups(side).get(letter) == (old spacing).groups(side).get(letter)
+        or any split in result { split.side == side and split.letters.has(letter) }
+    }
+  }
+
+  claim every split in result {
+    every letter in split.letters { spacing.groups(split.side).get(letter) == split.into }
+  }
+
+  // A value only changes in the pair's own cell, or in a group that was split.
+  claim every other: Pair {
+    spacing.value_of(other) == (old spacing).value_of(other)
+      or (old spacing).cell_of(other) == (old spacing).cell_of(pair)
+      or any split in result { divides(split, old spacing, other) }
+  }
+
+  claim invents_no_value(old spacing, spacing)
+
+  cell = spacing.own_cell(pair)
+  spacing.approve(pair, value)
+  spec unsplit = spacing
+  prove invents_no_value(old spacing, unsplit)
+  left = split_if_due(edit spacing, :left, cell.left, split_after)
+  spec halfway = spacing
+  proof still_invents_none(old spacing, unsplit, halfway)
+  right = split_if_due(edit spacing, :right, cell.right, split_after)
+  proof still_invents_none(old spacing, halfway, spacing)
+
+  var splits = List<Split>()
+  if left is some(split) { splits.push(split) }
+  if right is some(split) { splits.push(split) }
   splits
+}
+
+fn split_if_due(edit spacing: Spacing, side: Side, from: Str, split_after: SplitAfter) -> Split? {
+  claim if result is none { identical(spacing, old spacing) }
+  claim identical(spacing.reviews, (old spacing).reviews)
+  claim identical(spacing.groups(side.opposite()), (old spacing).groups(side.opposite()))
+  claim if result is some(split) {
+    split.side == side and split.from == from and every letter: Letter {
+      was = (old spacing).groups(side).get(letter)
+      was != split.into
+        and if split.letters.has(letter) {
+          was == from and spacing.groups(side).get(letter) == split.into
+        } else {
+          spacing.groups(side).get(letter) == was
+        }
+    }
+  }
+
+  claim every pair: Pair {
+    if spacing.group_value(pair) != (old spacing).group_value(pair) {
+      (old spacing).groups(side).get(pair.on(side)) == from
+        and spacing.cell_of(pair) is some(cell)
+        and spacing.backs(cell, spacing.group_value(pair))
+    }
+  }
+
+  claim invents_no_value(old spacing, spacing) and merges_no_cells(old spacing, spacing)
+
+  leavers = try breakaway(stances(spacing, side, from), split_after)
+  into = spacing.split(side, from, leavers)
+  Split { side, from, into, letters: leavers.keys().sorted() }
+}
+
+// Whether the split is of one of the two groups that the pair was in.
+pub spec fn divides(split: Split, before: Spacing, pair: Pair) -> Bool {
+  before.groups(split.side).get(pair.on(split.side)) == split.from
+}
+
+// Whether each new value is one that a reviewer approved for a pair that was in the same cell.
+pub spec fn invents_no_value(before: Spacing, after: Spacing) -> Bool {
+  every pair: Pair {
+    after.group_value(pair) == before.group_value(pair) or any judged, review in after.reviews {
+      review.is_approved
+        and review.value == after.group_value(pair)
+        and before.cell_of(judged) == before.cell_of(pair)
+    }
+  }
+}
+
+spec fn merges_no_cells(before: Spacing, after: Spacing) -> Bool {
+  every a: Pair {
+    every b: Pair {
+      if after.cell_of(a) == after.cell_of(b) { before.cell_of(a) == before.cell_of(b) }
+    }
+  }
+}
+
+proof fn still_invents_none(first: Spacing, second: Spacing, third: Spacing) {
+  require invents_no_value(first, second), merges_no_cells(first, second)
+  require invents_no_value(second, third), identical(third.reviews, second.reviews)
+  claim invents_no_value(first, third)
 }
 
 // How one letter's approved pairs compare with their cells, by the name of the opposite group.
