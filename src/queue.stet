@@ -1,5 +1,7 @@
 // Works out which pairs need a reviewer. The queue isn't stored, so it can't fall out of step with
 // a split or a redraw.
+part proofs/queue
+
 import json { Json }
 import ./letters { Letter, Pair, Side }
 import ./sample { Sample }
@@ -14,6 +16,61 @@ pub Reason is Json
 
 pub data Job { pair: Pair, frequency: Int, reason: Reason }
 
+// Why the pair needs a reviewer, if it does, once the `held` pairs and these jobs are seen to.
+pub spec fn need(spacing: Spacing, held: Set<Pair>, jobs: [Job], pair: Pair) -> Reason? {
+  if not spacing.has_pair(pair) or held.has(pair) or is_queued(jobs, pair) { return none }
+  if spacing.reviews.get(pair) is some(review) {
+    return if review.is_approved { none } else { :reopened }
+  }
+
+  if not is_started(spacing, held, jobs, pair) { return :representative }
+  if not is_tried(spacing, held, jobs, pair, :left) and fits(spacing, pair, :right) {
+    return :probe
+  }
+
+  if not is_tried(spacing, held, jobs, pair, :right) and fits(spacing, pair, :left) {
+    return :probe
+  }
+
+  none
+}
+
+pub spec fn is_queued(jobs: [Job], pair: Pair) -> Bool {
+  any job in jobs { job.pair == pair }
+}
+
+spec fn is_seen(spacing: Spacing, held: Set<Pair>, jobs: [Job], pair: Pair) -> Bool {
+  spacing.reviews.has(pair) or held.has(pair) or is_queued(jobs, pair)
+}
+
+spec fn is_started(spacing: Spacing, held: Set<Pair>, jobs: [Job], pair: Pair) -> Bool {
+  any other: Pair {
+    is_seen(spacing, held, jobs, other) and share_cell(spacing, other, pair)
+  }
+}
+
+// Whether the pair's letter on this side has been seen in its cell, beside any partner.
+spec fn is_tried(spacing: Spacing, held: Set<Pair>, jobs: [Job], pair: Pair, side: Side) -> Bool {
+  any other: Pair {
+    is_seen(spacing, held, jobs, other) and share_member(spacing, other, pair, side)
+  }
+}
+
+// Whether that letter has been approved at the cell's value.
+spec fn fits(spacing: Spacing, pair: Pair, side: Side) -> Bool {
+  any other: Pair {
+    spacing.is_typical(other) and share_member(spacing, other, pair, side)
+  }
+}
+
+spec fn share_cell(spacing: Spacing, a: Pair, b: Pair) -> Bool {
+  spacing.cell_of(a) == spacing.cell_of(b)
+}
+
+spec fn share_member(spacing: Spacing, a: Pair, b: Pair, side: Side) -> Bool {
+  a.on(side) == b.on(side) and share_cell(spacing, a, b)
+}
+
 // Returns the first `limit` jobs. `held` is the pairs that reviewers have claimed.
 pub fn open_jobs(spacing: Spacing, sample: Sample, held: Set<Pair>, limit: Size) -> List<Job> {
   claim every job in result {
@@ -23,17 +80,65 @@ pub fn open_jobs(spacing: Spacing, sample: Sample, held: Set<Pair>, limit: Size)
   claim every job in result { job.frequency == sample.frequency(job.pair) }
   claim every i in 1..result.size { result[i - 1].frequency >= result[i].frequency }
 
-  var progress = Progress {}
-  for pair, _ in spacing.reviews { progress.add(spacing, pair) }
-  for pair in held { progress.add(spacing, pair) }
+  // Each job is still needed after those ahead of it, so no pair comes twice.
+  claim result.size <= limit
+  claim every i, job in result { need(spacing, held, result[..i], job.pair) == job.reason }
 
-  var jobs = List<Job>()
-  for (pair, frequency) in by_frequency(spacing, sample) {
+  // A pair that's needed is only left out if the queue is full of pairs that are as frequent.
+  claim every pair: Pair {
+    if need(spacing, held, result, pair) is not none {
+      result.size == limit and every job in result { job.frequency >= sample.frequency(pair) }
+    }
+  }
+
+  // So a reviewer is never sent away while there's work, or given a rarer pair than they could be.
+  claim every pair: Pair {
+    if limit > 0 and need(spacing, held, [], pair) is not none {
+      result.size > 0 and result[0].frequency >= sample.frequency(pair)
+    }
+  }
+
+  // Whatever else has been reviewed, a reopened pair is never forgotten.
+  claim every pair, review in spacing.reviews {
+    review.is_approved or held.has(pair) or is_queued(result, pair) or result.size == limit
+  }
+
+  // The work is never over while a cell has no approved pair.
+  claim if result.is_empty() and held.is_empty() and limit > 0 {
+    every pair: Pair {
+      not spacing.has_pair(pair) or any judged, review in spacing.reviews {
+        review.is_approved and share_cell(spacing, judged, pair)
+      }
+    }
+  }
+
+  var progress = Progress(spacing, held), jobs = List<Job>()
+  ranked = by_frequency(spacing, sample)
+  for at, (pair, frequency) in ranked {
+    invariant progress.describes(spacing, held, jobs)
+    invariant jobs.size <= limit
+    invariant every i in at..ranked.size { not is_queued(jobs, ranked[i].0) }
+    invariant all_needed(spacing, held, jobs)
+    invariant every i in 0..at { need(spacing, held, jobs, ranked[i].0) is none }
+    invariant every job in jobs {
+      every i in at..ranked.size { job.frequency >= ranked[i].1 }
+    }
+
+    invariant every i in 0..at {
+      if need(spacing, held, [], ranked[i].0) is not none {
+        jobs.size > 0 and jobs[0].frequency >= ranked[i].1
+      }
+    }
+
     if jobs.size == limit { break }
     if held.has(pair) or spacing.approved_value(pair) is not none { continue }
+    prove not is_queued(jobs, pair)
+    proof reason_is_need(progress, spacing, held, jobs, pair)
     reason = progress.reason_for(spacing, pair) else continue
+    job = Job { pair, frequency, reason }
+    proof one_more_job(spacing, held, jobs, job)
     progress.add(spacing, pair)
-    jobs.push(Job { pair, frequency, reason })
+    jobs.push(job)
   }
 
   jobs
@@ -41,6 +146,11 @@ pub fn open_jobs(spacing: Spacing, sample: Sample, held: Set<Pair>, limit: Size)
 
 // Every pair of the font's letters, most frequent first. Ties are in the order of their letters.
 fn by_frequency(spacing: Spacing, sample: Sample) -> List<(Pair, Int)> {
+  claim every pair: Pair {
+    spacing.has_pair(pair) == any entry in result { entry.0 == pair }
+  }
+
+  claim result.all_distinct(entry => entry.0)
   claim every entry in result { entry.1 == sample.frequency(entry.0) }
   claim every i in 0..result.size {
     every j in i..result.size { result[i].1 >= result[j].1 }
@@ -64,7 +174,36 @@ type Progress {
   fitting: Set<Member> = Set(),  // These have been approved at their cell's value.
 }
 
+fn Progress.new(spacing: Spacing, held: Set<Pair>) -> Progress {
+  claim result.describes(spacing, held, [])
+
+  var progress = Progress {}
+  seen = spacing.reviews.keys() + held.keys()
+  for at, pair in seen {
+    invariant progress.covers(spacing, seen[..at])
+
+    progress.add(spacing, pair)
+  }
+
+  prove every pair: Pair { seen.has(pair) == is_seen(spacing, held, [], pair) }
+  progress
+}
+
+fn Progress.has_started(self, spacing: Spacing, pair: Pair) -> Bool {
+  @started.has(spacing.own_cell(pair))
+}
+
+fn Progress.has_tried(self, spacing: Spacing, pair: Pair, side: Side) -> Bool {
+  @tried.has(member(spacing, pair, side))
+}
+
+fn Progress.has_fitted(self, spacing: Spacing, pair: Pair, side: Side) -> Bool {
+  @fitting.has(member(spacing, pair, side))
+}
+
 fn Progress.add(edit self, spacing: Spacing, pair: Pair) {
+  claim @extends(old self, spacing, pair)
+
   @started.add(spacing.own_cell(pair))
   for side in Side.all {
     @tried.add(member(spacing, pair, side))
@@ -76,11 +215,10 @@ fn Progress.add(edit self, spacing: Spacing, pair: Pair) {
 // so that a disagreement can be put down to that letter.
 fn Progress.reason_for(self, spacing: Spacing, pair: Pair) -> Reason? {
   if spacing.reviews.has(pair) { return :reopened }
-  if not @started.has(spacing.own_cell(pair)) { return :representative }
+  if not @has_started(spacing, pair) { return :representative }
 
   is_probe = Side.all.any(side => {
-    not @tried.has(member(spacing, pair, side))
-      and @fitting.has(member(spacing, pair, side.opposite()))
+    not @has_tried(spacing, pair, side) and @has_fitted(spacing, pair, side.opposite())
   })
 
   if is_probe { :probe } else { none }

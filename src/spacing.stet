@@ -71,18 +71,31 @@ pub spec fn Spacing.has_pair(self, pair: Pair) -> Bool {
 
 pub fn Spacing.letters(self) -> List<Letter> {
   claim every letter: Letter { result.has(letter) == @has_letter(letter) }
+  claim result.all_distinct(letter => letter)
 
   @left_groups.keys().sorted()
 }
 
 pub fn Spacing.pairs(self) -> List<Pair> {
   claim every pair: Pair { result.has(pair) == @has_pair(pair) }
+  claim result.all_distinct(pair => pair)
 
   alphabet = @letters()
-  alphabet.flat_map(left => pairs_from(left, alphabet))
+  var pairs = List<Pair>()
+  for at, left in alphabet {
+    invariant pairs.all_distinct(pair => pair)
+    invariant every pair: Pair {
+      pairs.has(pair) == (alphabet[..at].has(pair.left) and alphabet.has(pair.right))
+    }
+
+    pairs.append(pairs_from(left, alphabet))
+  }
+
+  pairs
 }
 
 fn pairs_from(left: Letter, alphabet: [Letter]) -> List<Pair> {
+  claim if alphabet.all_distinct(letter => letter) { result.all_distinct(pair => pair) }
   claim every pair: Pair {
     result.has(pair) == (pair.left == left and alphabet.has(pair.right))
   }

@@ -1,0 +1,91 @@
+// Why the sets that a Progress keeps give the same answers as `need`.
+part of queue
+
+spec fn Progress.describes(self, spacing: Spacing, held: Set<Pair>, jobs: [Job]) -> Bool {
+  every pair: Pair {
+    if spacing.has_pair(pair) {
+      @has_started(spacing, pair) == is_started(spacing, held, jobs, pair) and every side: Side {
+        @has_tried(spacing, pair, side) == is_tried(spacing, held, jobs, pair, side)
+          and @has_fitted(spacing, pair, side) == fits(spacing, pair, side)
+      }
+    }
+  }
+}
+
+// Whether this is what comes of adding just the `seen` pairs.
+spec fn Progress.covers(self, spacing: Spacing, seen: [Pair]) -> Bool {
+  every pair: Pair {
+    if spacing.has_pair(pair) {
+      @has_started(spacing, pair) == (any other in seen { share_cell(spacing, other, pair) })
+        and every side: Side {
+          @has_tried(spacing, pair, side)
+              == (any other in seen { share_member(spacing, other, pair, side) })
+            and @has_fitted(spacing, pair, side) == any other in seen {
+              spacing.is_typical(other) and share_member(spacing, other, pair, side)
+            }
+        }
+    }
+  }
+}
+
+// Whether this is what comes of adding one pair to `before`.
+spec fn Progress.extends(self, before: Progress, spacing: Spacing, added: Pair) -> Bool {
+  every pair: Pair {
+    if spacing.has_pair(pair) {
+      @has_started(spacing, pair)
+          == (before.has_started(spacing, pair) or share_cell(spacing, added, pair))
+        and every side: Side {
+          is_shared = share_member(spacing, added, pair, side)
+          @has_tried(spacing, pair, side) == (before.has_tried(spacing, pair, side) or is_shared)
+            and @has_fitted(spacing, pair, side)
+              == (before.has_fitted(spacing, pair, side)
+                or (is_shared and spacing.is_typical(added)))
+        }
+    }
+  }
+}
+
+spec fn all_needed(spacing: Spacing, held: Set<Pair>, jobs: [Job]) -> Bool {
+  every i, job in jobs { need(spacing, held, jobs[..i], job.pair) == job.reason }
+}
+
+proof fn reason_is_need(
+  progress: Progress,
+  spacing: Spacing,
+  held: Set<Pair>,
+  jobs: [Job],
+  pair: Pair,
+) {
+  require progress.describes(spacing, held, jobs), spacing.has_pair(pair)
+  require not held.has(pair), not is_queued(jobs, pair), spacing.approved_value(pair) is none
+  claim if progress.reason_for(spacing, pair) returns reason {
+    reason == need(spacing, held, jobs, pair)
+  }
+}
+
+proof fn one_more_job(spacing: Spacing, held: Set<Pair>, jobs: [Job], job: Job) {
+  claim every pair: Pair {
+    is_queued(jobs + [job], pair) == (is_queued(jobs, pair) or job.pair == pair)
+  }
+
+  claim every pair: Pair {
+    is_started(spacing, held, jobs + [job], pair)
+      == (is_started(spacing, held, jobs, pair) or share_cell(spacing, job.pair, pair))
+  }
+
+  claim every pair: Pair {
+    every side: Side {
+      is_tried(spacing, held, jobs + [job], pair, side)
+        == (is_tried(spacing, held, jobs, pair, side)
+          or share_member(spacing, job.pair, pair, side))
+    }
+  }
+
+  claim every pair: Pair {
+    if need(spacing, held, jobs, pair) is none { need(spacing, held, jobs + [job], pair) is none }
+  }
+
+  claim if all_needed(spacing, held, jobs) and need(spacing, held, jobs, job.pair) == job.reason {
+    all_needed(spacing, held, jobs + [job])
+  }
+}
