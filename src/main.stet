@@ -25,11 +25,15 @@ import ./claims
 import ./fonts
 import ./reports
 import ./reviews
+import ./spacing
 import ./state { database }
 import ./team
 
 // A font's rows can only be read for someone on its team, or to check a change against the rules.
 claim never uses private_rows.read_as except [access.team_member, state.State.rules]
+
+// The rules can tell that a change is one letter's redraw, but not that anyone asked for it.
+claim never uses spacing.Spacing.redraw except [reviews.redraw]
 
 fn add_routes(edit router: http.Router<Text>) {
   accounts.add_routes(edit router)

@@ -3,7 +3,8 @@ import json { Json }
 import server/private_rows { Private }
 import server/saved_state { Tx }
 import server/store
-import ./letters { Pair }
+import ./history
+import ./letters { Letter, Pair }
 import ./queue { Job }
 import ./sample { Sample }
 import ./spacing { Spacing }
@@ -90,24 +91,41 @@ fn State.may_design(self, font: Str, member: Str) -> Bool {
   if @fonts.has(font) { @roles.get((font, member)) == :designer } else { member != "" }
 }
 
+fn State.has_all_or_none(self, font: Str) -> Bool {
+  @samples.has(font) == @fonts.has(font) and @spacings.has(font) == @fonts.has(font)
+}
+
 fn State.holds(self, font: Str, member: Str, pair: Pair) -> Bool {
   @claims.find(it => it.pair, pair_key(font, pair)) is some(((_, holder, _), _))
     and holder == member
 }
 
-// The rules for a change that `tx.user_id` makes to an existing font's spacing.
-fn guard_reviews(before: State, font: Str, was: Spacing, now: Spacing, edit tx: Tx) {
-  values_kept =
-    was.reviews.all((pair, review) => not review.is_approved or now.value_of(pair) == review.value)
-  tx.guard_rule("an approved value never changes", values_kept)
+fn State.has_claim_on(self, font: Str, letter: Letter) -> Bool {
+  reader = private_rows.read_as(font)
+  @claims.all().under(font).values().any(stored => {
+    stored.read(reader) is some(held) and held.job.pair.has(letter)
+  })
+}
 
-  none_reopened = was.reviews.all(
-    (pair, review) => not review.is_approved or now.approved_value(pair) is not none
-  )
+// A rule can't see the request, but a redrawn letter is one of the two in any pair that it reopens.
+fn reopens_only_by_redraw(after: State, font: Str, was: Spacing, now: Spacing) -> Bool {
+  pair = history.reopened_pair(was, now) else return true
+  [pair.left, pair.right].any(letter => {
+    history.is_redraw(was, now, letter) and not after.has_claim_on(font, letter)
+  })
+}
+
+// The rules for a change that `tx.user_id` makes to an existing font's spacing.
+fn guard_reviews(before: State, after: State, font: Str, was: Spacing, now: Spacing, edit tx: Tx) {
+  tx.guard_rule("a font keeps its letters", history.keeps_letters(was, now))
+  tx.guard_rule("an approved value never changes", history.keeps_approved_values(was, now))
+  tx.guard_rule("a review is never erased", history.keeps_reviews(was, now))
   tx.guard_rule(
     "only the designer reopens a review",
-    none_reopened or before.may_design(font, tx.user_id),
+    history.reopened_pair(was, now) is none or before.may_design(font, tx.user_id),
   )
+
+  tx.guard_rule("only a redraw reopens a review", reopens_only_by_redraw(after, font, was, now))
 
   all_claimed = now.reviews.all((pair, review) => {
     not review.is_approved
@@ -131,6 +149,12 @@ pub State is saved_state.Stored {
       and samples.all_changes(before.samples, (font, _, _) => before.may_design(font, user))
     tx.guard_rule("only its designer sets up or removes a font", by_designer)
 
+    // Otherwise a font's reviews could be erased in two steps, by removing its spacing and adding
+    // one.
+    is_whole = fonts.all_changes(before.fonts, (font, _, _) => after.has_all_or_none(font))
+      and samples.all_changes(before.samples, (font, _, _) => after.has_all_or_none(font))
+    tx.guard_rule("a font's rows are added and removed together", is_whole)
+
     team_by_designer = roles.all_changes(before.roles, ((font, member), _, role) => {
       before.may_design(font, user) or (member == user and role is none)
     })
@@ -145,9 +169,10 @@ pub State is saved_state.Stored {
 
     by_team = spacings.all_changes(before.spacings, (font, old_row, new_row) => {
       reader = private_rows.read_as(font)
+      tx.guard_rule("a font's rows are added and removed together", after.has_all_or_none(font))
       was = old_row?.read(reader) else return before.may_design(font, user)
-      now = new_row?.read(reader) else return before.may_design(font, user)
-      guard_reviews(before, font, was, now, edit tx)
+      now = new_row?.read(reader) else return new_row is none and before.may_design(font, user)
+      guard_reviews(before, after, font, was, now, edit tx)
       before.roles.has((font, user))
     })
 

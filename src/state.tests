@@ -1,15 +1,19 @@
 // These tests break each rule in `State.rules` on purpose, since the routes never do.
 import ./helpers { letter, pair, small_font }
 
-// Ann designs the font, and Bo reviews it. To is approved, and Bo holds Te.
+// Ann designs the font, and Bo reviews it. To, Td, Vo and VW are approved, YY has been reopened,
+// Bo holds Te and Ann holds cc.
 fn font_in_review() -> State {
   var state = State {}, spacing = small_font()
-  spacing.approve(pair("To"), -80)
+  for text in ["To", "Td", "Vo", "VW", "YY"] { spacing.approve(pair(text), -80) }
+  spacing.redraw(letter('Y'))
   state.fonts.insert("f", Private("f", Font { name: "Grotesk", split_after: 3 }))
+  state.samples.insert("f", Private("f", Sample("")))
   state.spacings.insert("f", Private("f", spacing))
   state.roles.insert(("f", "ann"), :designer)
   state.roles.insert(("f", "bo"), :reviewer)
   state.hold("bo", "Te")
+  state.hold("ann", "cc")
   state
 }
 
@@ -41,7 +45,6 @@ fn allowed_for(make_edit: fn(edit State)) -> List<Text> {
 
 test "only the designer removes the font or changes its team, but a reviewer may leave" {
   expect allowed_for(state => state.remove_font("f")) == ["ann"]
-  expect allowed_for(state => state.fonts.remove("f")) == ["ann"]
   expect allowed_for(state => state.roles.put(("f", "cy"), :reviewer)) == ["ann"]
   expect allowed_for(state => state.remove_reviewer("f", "bo")) == ["ann", "bo"]
 }
@@ -65,4 +68,82 @@ test "a pair is only approved by the reviewer who claimed it" {
 test "only the designer reopens a review, and nobody changes an approved value" {
   expect allowed_for(state => state.edit_spacing(it => it.redraw(letter('o')))) == ["ann"]
   expect allowed_for(state => state.spacings.put("f", Private("f", small_font()))) == []
+}
+
+fn State.redraw(edit self, redrawn: Str) {
+  for char in redrawn.chars { @edit_spacing(it => it.redraw(letter(char))) }
+}
+
+// Replaces the spacing with one that gives every pair the same value, but has only these reviews.
+fn State.keep_reviews(edit self, pairs: Str) {
+  @edit_spacing(it => {
+    it = Spacing(it.left_groups, it.right_groups, it.values)
+    for text in pairs.words() { it.approve(pair(text), -80) }
+    it.redraw(letter('Y'))
+  })
+}
+
+test "not even the designer erases a review, whether it's approved or reopened" {
+  expect allowed_for(state => state.keep_reviews("YY VW Vo Td To")) == ["ann", "bo"]
+  expect allowed_for(state => state.keep_reviews("To Td Vo YY")) == []
+  expect allowed_for(state => state.keep_reviews("To Td Vo VW")) == []
+}
+
+test "a reopened review keeps its value" {
+  expect allowed_for(state => {
+    state.edit_spacing(it => it.approve(pair("YY"), 5))
+    state.redraw("Y")
+  }) == []
+}
+
+test "a redraw reopens no other letter's reviews" {
+  expect allowed_for(state => state.redraw("W")) == ["ann"]
+  expect allowed_for(state => state.redraw("oW")) == []
+}
+
+test "a redraw misses none of its letter's reviews" {
+  // To is reopened alone, though Td has its left letter and Vo its right.
+  expect allowed_for(state => {
+    state.redraw("o")
+    state.edit_spacing(it => it.approve(pair("Vo"), -80))
+  }) == []
+}
+
+test "a redraw ends the claims on its letter" {
+  expect allowed_for(state => state.redraw("T")) == []
+  expect allowed_for(state => {
+    state.redraw("T")
+    state.claims.remove(("f", "bo", "Te"))
+  }) == ["ann"]
+}
+
+test "a review or a split by the designer reopens nothing" {
+  expect allowed_for(state => state.edit_spacing(it => it.approve(pair("cc"), 0))) == ["ann"]
+  expect allowed_for(state => {
+    state.edit_spacing(it => it.approve(pair("cc"), 0))
+    state.redraw("W")
+  }) == []
+
+  expect allowed_for(state => {
+    state.edit_spacing(it => { _ = it.split(:left, "round", Set.of([letter('d')])) })
+    state.redraw("W")
+  }) == []
+}
+
+test "a font keeps its letters" {
+  expect allowed_for(state => {
+    state.edit_spacing(it => {
+      groups = it.left_groups.filter((member, _) => member != letter('e'))
+      it = Spacing(groups, groups, it.values)
+    })
+
+    state.keep_reviews("To Td Vo VW YY")
+  }) == []
+}
+
+test "a font's rows go together, and stay its own" {
+  expect allowed_for(state => state.fonts.remove("f")) == []
+  expect allowed_for(state => state.samples.remove("f")) == []
+  expect allowed_for(state => state.spacings.remove("f")) == []
+  expect allowed_for(state => state.spacings.put("f", Private("other", small_font()))) == []
 }

@@ -1,0 +1,41 @@
+// How a font's reviews may differ after a change. `State.rules` judges every route by these, so
+// they don't call the functions that make the changes.
+import ./letters { Letter, Pair }
+import ./spacing { Review, Spacing }
+
+pub fn keeps_approved_values(was: Spacing, now: Spacing) -> Bool {
+  was.reviews.all((pair, review) => not review.is_approved or now.value_of(pair) == review.value)
+}
+
+// A review is never erased, and only a new approval replaces its value.
+pub fn keeps_reviews(was: Spacing, now: Spacing) -> Bool {
+  was.reviews.all((pair, review) => {
+    now.reviews.get(pair) is some(kept) and (kept.is_approved or kept.value == review.value)
+  })
+}
+
+pub fn keeps_letters(was: Spacing, now: Spacing) -> Bool {
+  was.left_groups.all((letter, _) => now.has_letter(letter))
+    and now.left_groups.all((letter, _) => was.has_letter(letter))
+}
+
+// Returns one of the pairs that have lost their approval, if any has.
+pub fn reopened_pair(was: Spacing, now: Spacing) -> Pair? {
+  for pair, review in was.reviews {
+    if review.is_approved and now.approved_value(pair) is none { return pair }
+  }
+
+  none
+}
+
+// Whether all of the letter's reviews are reopened, and nothing else is different.
+pub fn is_redraw(was: Spacing, now: Spacing, letter: Letter) -> Bool {
+  now.left_groups == was.left_groups
+    and now.right_groups == was.right_groups
+    and now.values == was.values
+    and now.reviews.all((pair, _) => was.reviews.has(pair))
+    and was.reviews.all((pair, review) => {
+      is_approved = review.is_approved and pair.left != letter and pair.right != letter
+      now.reviews.get(pair) == Review { ..review, is_approved }
+    })
+}
