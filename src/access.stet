@@ -3,36 +3,46 @@
 import error
 import server/http { SignedIn }
 import server/private_rows { Private, Reader }
+import server/saved_state { Tx }
 import ./sample { Sample }
 import ./spacing { Spacing }
-import ./state { Claim, Font, Role, State }
+import ./state { Claim, ClaimKey, Font, Role, State }
 
 // The right to read one font.
 pub check Viewer { reader: Reader, member: Text, pub readonly role: Role }
 
-// Anyone who isn't the font's designer or one of its reviewers gets 404, as if it didn't exist.
 pub fn team_member(state: State, caller: SignedIn<Text>, font: Str) -> Viewer {
   claim if succeeds {
     result.reader.owner == font and state.roles.row((font, caller.id)) is not none
   }
 
-  role = error.found(state.roles.get((font, caller.id)))
-  Viewer { reader: private_rows.read_as(font), member: caller.id, role }
+  admit(state, caller.id, font)
 }
 
-pub fn designer(state: State, caller: SignedIn<Text>, font: Str) -> Viewer {
-  viewer = team_member(state, caller, font)
+// The same, within a change. It asks `tx` who the caller is, as the rules do.
+pub fn writer(state: State, tx: Tx, font: Str) -> Viewer { admit(state, tx.user_id, font) }
+
+// Anyone who isn't the font's designer or one of its reviewers gets 404, as if it didn't exist.
+fn admit(state: State, member: Str, font: Str) -> Viewer {
+  role = error.found(state.roles.get((font, member)))
+  if not state.has_all_rows(font) { panic("a font that has a team has all of its rows") }
+  Viewer { reader: private_rows.read_as(font), member, role }
+}
+
+pub fn designer(state: State, tx: Tx, font: Str) -> Viewer {
+  viewer = writer(state, tx, font)
   if viewer.role is not :designer { fail error.forbidden("only the font's designer may do this") }
   viewer
 }
 
+// Any member may create a font, but not a change that's made for nobody.
+pub fn permit_creation(tx: Tx) {
+  if tx.user_id == "" { fail error.forbidden() }
+}
+
 // The designer may remove a reviewer, and a reviewer may leave.
-pub fn permit_removal(state: State, caller: SignedIn<Text>, font: Str, member: Str) {
-  _ = if member == caller.id {
-    team_member(state, caller, font)
-  } else {
-    designer(state, caller, font)
-  }
+pub fn permit_removal(state: State, tx: Tx, font: Str, member: Str) {
+  _ = if member == tx.user_id { writer(state, tx, font) } else { designer(state, tx, font) }
 }
 
 pub fn Viewer.font_id(self) -> Str { @reader.owner }
@@ -64,7 +74,33 @@ pub fn Viewer.give_up_claim(self, edit state: State, id: Str, now: Moment) -> Cl
 
 // Ends the font's claims that match, whoever holds them.
 pub fn Viewer.end_claims(self, edit state: State, is_over: fn(Claim) -> Bool) {
-  for (key, stored) in state.claims.all().under(@font_id()).to_list() {
+  claim identical(state, State { ..old state, claims: state.claims })
+  claim every key: ClaimKey {
+    was = (old state).claims.row(key)
+    if key.0 == @font_id() and was?.read(@reader) is some(held) and is_over(held) {
+      state.claims.row(key) is none
+    } else {
+      identical(state.claims.row(key), was)
+    }
+  }
+
+  rows = state.claims.all().under(@font_id()).to_list()
+  for at, (key, stored) in rows {
+    invariant every other: ClaimKey {
+      was = (old state).claims.row(other)
+      identical(state.claims.row(other), was)
+        or (state.claims.row(other) is none
+          and other.0 == @font_id()
+          and was?.read(@reader) is some(held)
+          and is_over(held))
+    }
+
+    invariant every i in 0..at {
+      if rows[i].1.read(@reader) is some(held) and is_over(held) {
+        state.claims.row(rows[i].0) is none
+      }
+    }
+
     if is_over(@open(stored)) { state.claims.remove(key) }
   }
 }

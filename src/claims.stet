@@ -86,7 +86,7 @@ fn list(caller: SignedIn<Text>, request: Request, font: Str) -> ClaimList {
 
 fn claim_next(caller: SignedIn<Text>, request: Request, font: Str) -> Response {
   database.write(request, caller, (state, tx) => {
-    viewer = access.team_member(state, caller, font)
+    viewer = access.writer(state, tx, font)
     viewer.end_claims(edit state, held => not held.is_live(tx.now))
     if state.claims.count_under((font, tx.user_id)) >= max_claims_per_reviewer {
       fail error.conflict(
@@ -107,7 +107,7 @@ fn claim_next(caller: SignedIn<Text>, request: Request, font: Str) -> Response {
 
 fn release(caller: SignedIn<Text>, request: Request, font: Str, id: Str) -> Response {
   database.write(request, caller, (state, tx) => {
-    _ = access.team_member(state, caller, font).give_up_claim(edit state, id, tx.now)
+    _ = access.writer(state, tx, font).give_up_claim(edit state, id, tx.now)
     http.empty(204)
   })
 }

@@ -38,6 +38,7 @@ fn create(caller: SignedIn<Text>, request: Request, new: NewFont) -> Response {
   sample = request.compute(() => Sample(new.sample))
   spacing = design.first_spacing(new.groups, new.values, sample)
   database.write(request, caller, (state, tx) => {
+    access.permit_creation(tx)
     if state.roles.count_by(it => it.designer, tx.user_id) >= max_fonts_per_designer {
       fail error.conflict("you already have {max_fonts_per_designer} fonts", code: "too_many_fonts")
     }
@@ -91,8 +92,8 @@ fn show(caller: SignedIn<Text>, request: Request, font: Str) -> FontDetails {
 }
 
 fn delete(caller: SignedIn<Text>, request: Request, font: Str) -> Response {
-  database.write(request, caller, (state, _) => {
-    _ = access.designer(state, caller, font)
+  database.write(request, caller, (state, tx) => {
+    _ = access.designer(state, tx, font)
     state.remove_font(font)
     http.empty(204)
   })

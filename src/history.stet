@@ -15,12 +15,22 @@ pub fn keeps_reviews(was: Spacing, now: Spacing) -> Bool {
 }
 
 pub fn keeps_letters(was: Spacing, now: Spacing) -> Bool {
+  claim result == every letter: Letter { now.has_letter(letter) == was.has_letter(letter) }
+
   was.left_groups.all((letter, _) => now.has_letter(letter))
     and now.left_groups.all((letter, _) => was.has_letter(letter))
 }
 
 // Returns one of the pairs that have lost their approval, if any has.
 pub fn reopened_pair(was: Spacing, now: Spacing) -> Pair? {
+  claim if result is some(pair) {
+    was.approved_value(pair) is not none and now.approved_value(pair) is none
+  } else {
+    every pair: Pair {
+      was.approved_value(pair) is none or now.approved_value(pair) is not none
+    }
+  }
+
   for pair, review in was.reviews {
     if review.is_approved and now.approved_value(pair) is none { return pair }
   }
@@ -38,4 +48,13 @@ pub fn is_redraw(was: Spacing, now: Spacing, letter: Letter) -> Bool {
       is_approved = review.is_approved and pair.left != letter and pair.right != letter
       now.reviews.get(pair) == Review { ..review, is_approved }
     })
+}
+
+// A rule can't see the request, but a redrawn letter is one of the two in any pair that it reopens.
+pub fn reopens_only_by_redraw(was: Spacing, now: Spacing) -> Bool {
+  claim result
+    == (reopened_pair(was, now) is none or any letter: Letter { is_redraw(was, now, letter) })
+
+  pair = reopened_pair(was, now) else return true
+  is_redraw(was, now, pair.left) or is_redraw(was, now, pair.right)
 }

@@ -30,7 +30,7 @@ import ./state { database }
 import ./team
 
 // A font's rows can only be read for someone on its team, or to check a change against the rules.
-claim never uses private_rows.read_as except [access.team_member, state.State.rules]
+claim never uses private_rows.read_as except [access.admit, state.State.rules]
 
 // The rules can tell that a change is one letter's redraw, but not that anyone asked for it.
 claim never uses spacing.Spacing.redraw except [reviews.redraw]

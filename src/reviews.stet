@@ -5,6 +5,7 @@ import server/http { Request, Response, SignedIn }
 import server/private_rows { Private }
 import server/verbs { Verbs }
 import ./access
+import ./history
 import ./letters { Adjustment, Letter, Pair }
 import ./splitting { Split }
 import ./state { database }
@@ -32,10 +33,12 @@ fn review(
   new: NewReview,
 ) -> Response {
   database.write(request, caller, (state, tx) => {
-    viewer = access.team_member(state, caller, font)
+    viewer = access.writer(state, tx, font)
     pair = viewer.give_up_claim(edit state, id, tx.now).job.pair
     var spacing = viewer.spacing(state)
+    spec was = spacing
     splits = splitting.apply_review(edit spacing, pair, new.value, viewer.font(state).split_after)
+    prove history.keeps_letters(was, spacing)
     outcome = Outcome {
       left: pair.left,
       right: pair.right,
@@ -53,12 +56,15 @@ data NewRedraw is Json { letter: Letter }
 data Reopened is Json { reopened: List<Pair> }
 
 fn redraw(caller: SignedIn<Text>, request: Request, font: Str, new: NewRedraw) -> Response {
-  database.write(request, caller, (state, _) => {
-    viewer = access.designer(state, caller, font)
+  database.write(request, caller, (state, tx) => {
+    viewer = access.designer(state, tx, font)
     var spacing = viewer.spacing(state)
     if not spacing.has_letter(new.letter) { fail error.not_found("the font has no such letter") }
 
+    spec was = spacing
     spacing.redraw(new.letter)
+    prove history.is_redraw(was, spacing, new.letter)
+    prove history.reopens_only_by_redraw(was, spacing)
     reopened = spacing.reviews.keys().filter(pair => pair.has(new.letter))
     state.spacings.put(font, Private(font, spacing))
 

@@ -256,6 +256,8 @@ pub fn Spacing.redraw(edit self, letter: Letter) {
   }
 
   claim every pair: Pair { @value_of(pair) == (old self).value_of(pair) }
+  claim identical(@left_groups, old @left_groups) and identical(@right_groups, old @right_groups)
+  claim identical(@values, old @values)
 
   for pair, edit review in @reviews {
     if pair.has(letter) { review.is_approved = false }

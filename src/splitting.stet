@@ -48,6 +48,10 @@ pub fn apply_review(
       or any split in result { divides(split, old spacing, other) }
   }
 
+  claim every letter: Letter {
+    spacing.has_letter(letter) == (old spacing).has_letter(letter)
+  }
+
   claim invents_no_value(old spacing, spacing)
 
   cell = spacing.own_cell(pair)

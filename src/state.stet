@@ -80,6 +80,10 @@ pub fn State.remove_reviewer(edit self, font: Str, member: Str) {
 
 // The library calls this, as the member, once their account has been deleted.
 pub fn State.remove_member(edit self, edit tx: Tx, _member_id: Str) {
+  claim every font: Text {
+    @spacings.row(font) is none or identical(@spacings.row(font), (old @spacings).row(font))
+  }
+
   for (font, _) in @roles.all_with_key(it => it.designer, tx.user_id).keys() { @remove_font(font) }
   for (font, member) in @roles.all_with_key(it => it.member, tx.user_id).keys() {
     @remove_reviewer(font, member)
@@ -88,52 +92,57 @@ pub fn State.remove_member(edit self, edit tx: Tx, _member_id: Str) {
 
 // A font that doesn't exist yet may be set up by anyone who is signed in.
 fn State.may_design(self, font: Str, member: Str) -> Bool {
-  if @fonts.has(font) { @roles.get((font, member)) == :designer } else { member != "" }
+  @roles.get((font, member)) == :designer or (not @fonts.has(font) and member != "")
+}
+
+pub fn State.has_all_rows(self, font: Str) -> Bool {
+  @fonts.has(font) and @samples.has(font) and @spacings.has(font)
 }
 
 fn State.has_all_or_none(self, font: Str) -> Bool {
   @samples.has(font) == @fonts.has(font) and @spacings.has(font) == @fonts.has(font)
 }
 
+fn State.claimed_pair(self, key: ClaimKey) -> Pair? {
+  stored = try @claims.get(key)
+  stored.read(private_rows.read_as(key.0))?.job.pair
+}
+
 fn State.holds(self, font: Str, member: Str, pair: Pair) -> Bool {
-  @claims.find(it => it.pair, pair_key(font, pair)) is some(((_, holder, _), _))
-    and holder == member
+  claim every id: Text {
+    if @claimed_pair((font, member, id)) == pair { result }
+  }
+
+  @claims.keys_in(:under((font, member))).any(key => @claimed_pair(key) == pair)
 }
 
 fn State.has_claim_on(self, font: Str, letter: Letter) -> Bool {
-  reader = private_rows.read_as(font)
-  @claims.all().under(font).values().any(stored => {
-    stored.read(reader) is some(held) and held.job.pair.has(letter)
-  })
+  @claims.keys_in(:under(font)).any(key => @claimed_pair(key) is some(pair) and pair.has(letter))
 }
 
-// A rule can't see the request, but a redrawn letter is one of the two in any pair that it reopens.
-fn reopens_only_by_redraw(after: State, font: Str, was: Spacing, now: Spacing) -> Bool {
-  pair = history.reopened_pair(was, now) else return true
-  [pair.left, pair.right].any(letter => {
-    history.is_redraw(was, now, letter) and not after.has_claim_on(font, letter)
-  })
-}
-
-// The rules for a change that `tx.user_id` makes to an existing font's spacing.
-fn guard_reviews(before: State, after: State, font: Str, was: Spacing, now: Spacing, edit tx: Tx) {
-  tx.guard_rule("a font keeps its letters", history.keeps_letters(was, now))
-  tx.guard_rule("an approved value never changes", history.keeps_approved_values(was, now))
-  tx.guard_rule("a review is never erased", history.keeps_reviews(was, now))
-  tx.guard_rule(
-    "only the designer reopens a review",
-    history.reopened_pair(was, now) is none or before.may_design(font, tx.user_id),
-  )
-
-  tx.guard_rule("only a redraw reopens a review", reopens_only_by_redraw(after, font, was, now))
-
-  all_claimed = now.reviews.all((pair, review) => {
+fn approves_only_claimed(
+  before: State,
+  font: Str,
+  member: Str,
+  was: Spacing,
+  now: Spacing,
+) -> Bool {
+  now.reviews.all((pair, review) => {
     not review.is_approved
       or was.approved_value(pair) is not none
-      or before.holds(font, tx.user_id, pair)
+      or before.holds(font, member, pair)
   })
+}
 
-  tx.guard_rule("a pair is only approved by the reviewer who claimed it", all_claimed)
+// Tests each existing font whose spacing was edited, with what that was and what it is now.
+inline fn all_edits(before: State, after: State, rule: fn(Str, Spacing, Spacing) -> Bool) -> Bool {
+  after.spacings.all_changes(before.spacings, (font, old_row, new_row) => {
+    if old_row is none or new_row is none { return true }
+    reader = private_rows.read_as(font)
+    old_row?.read(reader) is some(was)
+      and new_row?.read(reader) is some(now)
+      and rule(font, was, now)
+  })
 }
 
 pub State is saved_state.Stored {
@@ -147,35 +156,77 @@ pub State is saved_state.Stored {
 
     by_designer = fonts.all_changes(before.fonts, (font, _, _) => before.may_design(font, user))
       and samples.all_changes(before.samples, (font, _, _) => before.may_design(font, user))
-    tx.guard_rule("only its designer sets up or removes a font", by_designer)
+    kept_by_designer = tx.keeps_rule("only its designer sets up or removes a font", by_designer)
+    proved require kept_by_designer
 
     // Otherwise a font's reviews could be erased in two steps, by removing its spacing and adding
     // one.
     is_whole = fonts.all_changes(before.fonts, (font, _, _) => after.has_all_or_none(font))
       and samples.all_changes(before.samples, (font, _, _) => after.has_all_or_none(font))
-    tx.guard_rule("a font's rows are added and removed together", is_whole)
+      and spacings.all_changes(before.spacings, (font, _, _) => after.has_all_or_none(font))
+    kept_is_whole = tx.keeps_rule("a font's rows are added and removed together", is_whole)
+    proved require kept_is_whole
 
     team_by_designer = roles.all_changes(before.roles, ((font, member), _, role) => {
       before.may_design(font, user) or (member == user and role is none)
     })
 
-    tx.guard_rule("only the designer changes the team, unless a member leaves", team_by_designer)
+    kept_team_by_designer =
+      tx.keeps_rule("only the designer changes the team, unless a member leaves", team_by_designer)
+    proved require kept_team_by_designer
 
     own_claims = claims.all_changes(before.claims, ((font, member, _), _, held) => {
       held is none or (member == user and roles.has((font, user)))
     })
 
-    tx.guard_rule("only the team claims pairs, each for themselves", own_claims)
+    kept_own_claims = tx.keeps_rule("only the team claims pairs, each for themselves", own_claims)
+    proved require kept_own_claims
 
-    by_team = spacings.all_changes(before.spacings, (font, old_row, new_row) => {
-      reader = private_rows.read_as(font)
-      tx.guard_rule("a font's rows are added and removed together", after.has_all_or_none(font))
-      was = old_row?.read(reader) else return before.may_design(font, user)
-      now = new_row?.read(reader) else return new_row is none and before.may_design(font, user)
-      guard_reviews(before, after, font, was, now, edit tx)
-      before.roles.has((font, user))
+    by_team = all_edits(before, after, (font, _, _) => before.roles.has((font, user)))
+    kept_by_team = tx.keeps_rule("only the team changes a font's spacing", by_team)
+    proved require kept_by_team
+
+    same_letters = all_edits(before, after, (_, was, now) => history.keeps_letters(was, now))
+    kept_same_letters = tx.keeps_rule("a font keeps its letters", same_letters)
+    proved require kept_same_letters
+
+    same_values = all_edits(before, after, (_, was, now) => history.keeps_approved_values(was, now))
+    kept_same_values = tx.keeps_rule("an approved value never changes", same_values)
+    proved require kept_same_values
+
+    none_erased = all_edits(before, after, (_, was, now) => history.keeps_reviews(was, now))
+    kept_none_erased = tx.keeps_rule("a review is never erased", none_erased)
+    proved require kept_none_erased
+
+    reopened_by_designer = all_edits(
+      before,
+      after,
+      (font, was, now) => history.reopened_pair(was, now) is none or before.may_design(font, user),
+    )
+    kept_reopened_by_designer =
+      tx.keeps_rule("only the designer reopens a review", reopened_by_designer)
+    proved require kept_reopened_by_designer
+
+    by_redraw = all_edits(before, after, (_, was, now) => history.reopens_only_by_redraw(was, now))
+    kept_by_redraw = tx.keeps_rule("only a redraw reopens a review", by_redraw)
+    proved require kept_by_redraw
+
+    claims_ended = all_edits(before, after, (font, was, now) => {
+      pair = history.reopened_pair(was, now) else return true
+      [pair.left, pair.right].any(letter => {
+        history.is_redraw(was, now, letter) and not after.has_claim_on(font, letter)
+      })
     })
 
-    tx.guard_rule("only the team changes a font's spacing", by_team)
+    tx.guard_rule("a redraw ends the claims on its letter", claims_ended)
+
+    all_claimed = all_edits(
+      before,
+      after,
+      (font, was, now) => approves_only_claimed(before, font, user, was, now),
+    )
+    kept_all_claimed =
+      tx.keeps_rule("a pair is only approved by the reviewer who claimed it", all_claimed)
+    proved require kept_all_claimed
   }
 }

@@ -38,7 +38,7 @@ data NewReviewer is Json { name: Text }
 
 fn add(caller: SignedIn<Text>, request: Request, font: Str, new: NewReviewer) -> Response {
   database.write(request, caller, (state, tx) => {
-    _ = access.designer(state, caller, font)
+    _ = access.designer(state, tx, font)
 
     // This service sends no mail, so a name that looks like an address is never confirmed.
     account = error.check_field("name", tx.members.any_by_name(new.name), "isn't anyone's name")
@@ -57,7 +57,7 @@ fn add(caller: SignedIn<Text>, request: Request, font: Str, new: NewReviewer) ->
 
 fn remove(caller: SignedIn<Text>, request: Request, font: Str, member: Str) -> Response {
   database.write(request, caller, (state, tx) => {
-    access.permit_removal(state, caller, font, member)
+    access.permit_removal(state, tx, font, member)
     if error.found(state.roles.get((font, member))) is :designer {
       fail error.conflict("a font can't lose its designer", code: "is_designer")
     }
