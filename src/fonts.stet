@@ -44,6 +44,7 @@ fn create(caller: SignedIn<Text>, request: Request, new: NewFont) -> Response {
     }
 
     font = tx.new_id()
+    if state.roles.count_under(font) > 0 { panic("a new id has no team yet") }
     state.fonts.insert(font, Private(font, Font { name: new.name, split_after: new.split_after }))
     state.samples.insert(font, Private(font, sample))
     state.spacings.insert(font, Private(font, spacing))

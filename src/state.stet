@@ -14,6 +14,8 @@ pub type FontName = Text where 1 <= it.char_count() <= 100
 
 pub data Font { name: FontName, split_after: SplitAfter }
 
+pub const max_team_size = 100
+
 pub type Role = designer | reviewer
 pub Role is Json
 
@@ -84,9 +86,11 @@ pub fn State.remove_member(edit self, edit tx: Tx, _member_id: Str) {
     @spacings.row(font) is none or identical(@spacings.row(font), (old @spacings).row(font))
   }
 
-  for (font, _) in @roles.all_with_key(it => it.designer, tx.user_id).keys() { @remove_font(font) }
-  for (font, member) in @roles.all_with_key(it => it.member, tx.user_id).keys() {
-    @remove_reviewer(font, member)
+  for ((font, member), role) in @roles.all_with_key(it => it.member, tx.user_id).to_list() {
+    match role {
+      :designer => @remove_font(font)
+      :reviewer => @remove_reviewer(font, member)
+    }
   }
 }
 
@@ -174,6 +178,24 @@ pub State is saved_state.Stored {
     kept_team_by_designer =
       tx.keeps_rule("only the designer changes the team, unless a member leaves", team_by_designer)
     proved require kept_team_by_designer
+
+    has_room = roles.all_changes(before.roles, ((font, _), _, role) => {
+      role is none or roles.count_under(font) <= max_team_size
+    })
+
+    kept_has_room = tx.keeps_rule("nobody joins a full team", has_room)
+    proved require kept_has_room
+
+    designer_stays = roles.all_changes(before.roles, ((font, _), was, now) => {
+      was != :designer or now == :designer or not fonts.has(font)
+    })
+
+    kept_designer_stays = tx.keeps_rule("a font keeps its designer", designer_stays)
+    proved require kept_designer_stays
+
+    same_sample = samples.all_changes(before.samples, (_, was, now) => was is none or now is none)
+    kept_same_sample = tx.keeps_rule("a font's sample is never edited", same_sample)
+    proved require kept_same_sample
 
     own_claims = claims.all_changes(before.claims, ((font, member, _), _, held) => {
       held is none or (member == user and roles.has((font, user)))

@@ -147,3 +147,18 @@ test "a font's rows go together, and stay its own" {
   expect allowed_for(state => state.spacings.remove("f")) == []
   expect allowed_for(state => state.spacings.put("f", Private("other", small_font()))) == []
 }
+
+test "a font keeps its designer and its sample" {
+  expect allowed_for(state => state.remove_reviewer("f", "ann")) == []
+  expect allowed_for(state => state.roles.put(("f", "ann"), :reviewer)) == []
+  expect allowed_for(state => state.samples.put("f", Private("f", Sample("To")))) == []
+}
+
+fn State.grow_team(edit self, size: Int) {
+  for i in @roles.size()..size { @roles.insert(("f", "reviewer{i}"), :reviewer) }
+}
+
+test "a team has at most 100 people" {
+  expect allowed_for(state => state.grow_team(100)) == ["ann"]
+  expect allowed_for(state => state.grow_team(101)) == []
+}

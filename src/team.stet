@@ -4,9 +4,7 @@ import json { Json }
 import server/http { Created, Reply, Request, Response, SignedIn }
 import server/verbs { Verbs }
 import ./access
-import ./state { database, Role }
-
-const max_team_size = 100
+import ./state { database, max_team_size, Role }
 
 pub fn add_routes(edit router: http.Router<Text>) {
   router.read("GET /fonts/:font/team", list)
