@@ -4,6 +4,7 @@ import error
 import server/http { SignedIn }
 import server/private_rows { Private, Reader }
 import server/saved_state { Tx }
+import ./letters { Pair }
 import ./sample { Sample }
 import ./spacing { Spacing }
 import ./state { Claim, ClaimKey, Font, Role, State }
@@ -53,9 +54,35 @@ pub fn Viewer.sample(self, state: State) -> Sample { @open(state.samples.get(@fo
 
 pub fn Viewer.spacing(self, state: State) -> Spacing { @open(state.spacings.get(@font_id())) }
 
-// Everyone's claims on the font, including those that have expired.
-pub fn Viewer.all_claims(self, state: State) -> List<Claim> {
-  state.claims.all().under(@font_id()).values().map(stored => @open(stored))
+pub fn Viewer.save_spacing(self, edit state: State, take spacing: Spacing) {
+  state.spacings.put(@font_id(), Private(@font_id(), spacing))
+}
+
+// The font's pairs that anyone holds now.
+pub fn Viewer.held_pairs(self, state: State, now: Moment) -> Set<Pair> {
+  claim every pair: Pair {
+    result.has(pair)
+      == any key: ClaimKey { key.0 == @font_id() and @is_hold(state, key, pair, now) }
+  }
+
+  var pairs = Set<Pair>()
+  keys = state.claims.keys_in(:under(@font_id()))
+  for at, key in keys {
+    invariant every pair: Pair {
+      pairs.has(pair) == any i in 0..at { @is_hold(state, keys[i], pair, now) }
+    }
+
+    held = @open(state.claims.get(key))
+    if held.is_live(now) { pairs.add(held.job.pair) }
+  }
+
+  pairs
+}
+
+pub spec fn Viewer.is_hold(self, state: State, key: ClaimKey, pair: Pair, now: Moment) -> Bool {
+  state.claims.row(key)?.read(@reader) is some(held)
+    and held.job.pair == pair
+    and now < held.expires
 }
 
 // Returns none unless the viewer holds this claim now.

@@ -47,8 +47,7 @@ fn open_jobs(
   now: Moment,
   limit: Size,
 ) -> List<Job> {
-  live = viewer.all_claims(state).filter(held => held.is_live(now))
-  queue.open_jobs(spacing, viewer.sample(state), Set.of(live.map(held => held.job.pair)), limit)
+  queue.open_jobs(spacing, viewer.sample(state), viewer.held_pairs(state, now), limit)
 }
 
 type QueueLength = Int where 1 <= it <= 1_000

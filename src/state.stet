@@ -107,7 +107,7 @@ fn State.has_all_or_none(self, font: Str) -> Bool {
   @samples.has(font) == @fonts.has(font) and @spacings.has(font) == @fonts.has(font)
 }
 
-fn State.claimed_pair(self, key: ClaimKey) -> Pair? {
+pub fn State.claimed_pair(self, key: ClaimKey) -> Pair? {
   stored = try @claims.get(key)
   stored.read(private_rows.read_as(key.0))?.job.pair
 }
