@@ -25,9 +25,38 @@ pub fn writer(state: State, tx: Tx, font: Str) -> Viewer { admit(state, tx.user_
 
 // Anyone who isn't the font's designer or one of its reviewers gets 404, as if it didn't exist.
 fn admit(state: State, member: Str, font: Str) -> Viewer {
+  claim succeeds == (state.roles.row((font, member)) is not none)
+  claim if succeeds {
+    result.reader.owner == font
+      and result.member == member
+      and state.roles.row((font, member)) == result.role
+  }
+
   role = error.found(state.roles.get((font, member)))
   if not state.has_all_rows(font) { panic("a font that has a team has all of its rows") }
   Viewer { reader: private_rows.read_as(font), member, role }
+}
+
+// An outsider's refusal is the same whatever is stored. Nothing calls this, but it's proved.
+pub fn refusal_tells_nothing(
+  one: State,
+  another: State,
+  caller: SignedIn<Text>,
+  font: Str,
+) -> ProofOnly<Bool> fails nothing {
+  claim result
+
+  if one.roles.has((font, caller.id)) or another.roles.has((font, caller.id)) {
+    return proof_only(true)
+  }
+
+  (first, second) = (refusal(one, caller, font), refusal(another, caller, font))
+  proof_only(first is not none and identical(first, second))
+}
+
+fn refusal(state: State, caller: SignedIn<Text>, font: Str) -> error.Error? {
+  _ = team_member(state, caller, font) catch refused { return refused }
+  none
 }
 
 pub fn designer(state: State, tx: Tx, font: Str) -> Viewer {

@@ -7,6 +7,7 @@ import server/scenarios {
   Reply, TestClient, anonymous, as_user, becomes_true, day, move_clock, power_loss, start,
   stored_rows, wait,
 }
+import server/two_worlds
 import ./helpers { group, starting }
 
 fn with_server(scenario: fn()) { scenarios.run(main, scenario) }
@@ -383,6 +384,39 @@ test "someone outside the team can read nothing about a font" with scenarios {
       expect ann.get(font + part).status() == 200
       expect bo.get(font + part).status() == 404
     }
+  })
+}
+
+test "an outsider can't tell that a font exists" with scenarios {
+  set_time_limit(5m)
+  two_worlds.run(with_server, worlds => {
+    (ann, bo) = (sign_up("ann"), sign_up("bo"))
+    _ = add_font(bo, "Antiqua")
+    _ = worlds.secretly(
+      owner: ann,
+      outsiders: [bo, anonymous()],
+      () => ann.post("/fonts", font_design("Grotesk")),
+    )
+    worlds.also_get(["/fonts/:font/pair?left=T&right=o"])
+  })
+}
+
+test "a reviewer who was removed can't tell what's approved afterward" with scenarios {
+  set_time_limit(5m)
+  two_worlds.run(with_server, worlds => {
+    ann = sign_up("ann")
+    font = add_font(ann)
+    bo = add_reviewer(ann, font, "bo")
+    _ = (claim_pair(bo, font), look_up(bo, font, "To"))
+    expect ann.delete(team_path(ann, font, "bo")).status() == 204
+
+    held = claim_pair(ann, font)
+    _ = worlds.secretly_either(
+      owner: ann,
+      outsiders: [bo],
+      () => send_review(ann, font, held, -80),
+      () => send_review(ann, font, held, 0),
+    )
   })
 }
 
