@@ -58,6 +58,11 @@ test "whatever reviewers say, approvals are kept and the queue can be finished" 
         }
 
         approved[pair] = opinion * 10
+
+        // The cell takes a value that no other outvotes.
+        votes = approved.filter((other, _) => spacing.cell_of(other) == spacing.cell_of(pair))
+        winning = votes.count((_, value) => value == spacing.group_value(pair))
+        expect votes.all((_, rival) => votes.count((_, value) => value == rival) <= winning)
       }
       :redraw(choice) => {
         redrawn = spacing.letters()[choice % 8]

@@ -257,6 +257,11 @@ test "probes become exceptions, and the third disagreement splits the group" wit
     expect third.json_at("is_exception") == "false"
     expect third.json_at("splits")
       == `[{"side":"right","from":"round","into":"round.2","letters":["d"]}]`
+
+    power_loss()
+    start([])
+    expect bo.get(font).text_at("right_groups.d") == "round.2"
+    expect look_up(bo, font, "Td") == "-5 approved" and look_up(bo, font, "Te") == "-80 inferred"
   })
 }
 
@@ -374,6 +379,101 @@ test "a review that races with a redraw never ends up approved" with scenarios {
     expect redrawn == 200
     expect (reviewed, look_up(ann, font, "To")) is (200, "-80 reopened") | (404, "-10 unreviewed")
   })
+}
+
+type Person = ann | bo
+type Opinion = Int where -1 <= it <= 1
+
+type Action =
+  | take_pair(Person)
+  | answer(u8, Opinion)
+  | give_back(u8)
+  | redraw(u8)
+  | idle
+  | cut_power
+
+type Actions = List<Action> where it.size <= 30
+
+// A claim that was handed out, which may have ended since.
+data Loan { holder: Person, claimed: Reply, hours_left: Int = 2 }
+
+test "the server agrees with a plain record of claims and reviews" (actions: Actions)
+    with scenarios {
+  set_time_limit(120s)
+  with_server(() => {
+    ann = sign_up("ann")
+    font = add_font(ann)
+    people = [ann, add_reviewer(ann, font, "bo")]
+    var loans =
+      Person.all.map(holder => Loan { holder, claimed: claim_pair(people[Int(holder)], font) })
+    var values = Map<Text, Int>(), approved = Set<Text>()
+    for action in actions {
+      match action {
+        :take_pair(holder) => {
+          next = pairs_queued(ann.get("{font}/queue?limit=1"))
+          claimed = claim_pair(people[Int(holder)], font)
+          expect claimed.status() == if next.is_empty() { 204 } else { 201 }
+          if next.is_empty() { continue }
+
+          expect pair_in(claimed) == next[0]
+          expect not approved.has(pair_in(claimed))
+          expect loans.all(
+            loan => loan.hours_left <= 0 or pair_in(loan.claimed) != pair_in(claimed)
+          )
+          loans.push(Loan { holder, claimed })
+        }
+        :answer(choice, opinion) => {
+          edit loan = loans[Int(choice) % loans.size]
+          status = send_review(people[Int(loan.holder)], font, loan.claimed, opinion).status()
+          expect status == if loan.hours_left > 0 { 200 } else { 404 }
+          loan.hours_left = 0
+          if status == 200 {
+            values[pair_in(loan.claimed)] = opinion
+            approved.add(pair_in(loan.claimed))
+          }
+        }
+        :give_back(choice) => {
+          edit loan = loans[Int(choice) % loans.size]
+          status = people[Int(loan.holder)].delete(claim_path(font, loan.claimed)).status()
+          expect status == if loan.hours_left > 0 { 204 } else { 404 }
+          loan.hours_left = 0
+        }
+        :redraw(choice) => {
+          letter = ["T", "V", "o", "d"][choice % 4]
+          expect ann.post("{font}/redraws", json.object().put("letter", letter).finish()).status()
+            == 200
+          approved.retain(pair => not pair.contains(letter))
+          for edit loan in loans {
+            if pair_in(loan.claimed).contains(letter) { loan.hours_left = 0 }
+          }
+        }
+        :idle => {
+          move_clock(1h)
+          for edit loan in loans { loan.hours_left -= 1 }
+        }
+        :cut_power => {
+          power_loss()
+          start([])
+        }
+      }
+
+      queued = ann.get("{font}/queue")
+      for pair, value in values {
+        status = if approved.has(pair) { "approved" } else { "reopened" }
+        expect look_up(ann, font, pair) == "{value} {status}"
+
+        is_held = loans.any(loan => loan.hours_left > 0 and pair_in(loan.claimed) == pair)
+        expect pairs_queued(queued).has(pair) == not (approved.has(pair) or is_held)
+      }
+    }
+  })
+}
+
+fn pairs_queued(reply: Reply) -> List<Text> {
+  List.filled_by(
+    reply.int_at("jobs.size"),
+    i => reply.text_at("jobs.{i}.left") + reply.text_at("jobs.{i}.right"),
+  )
 }
 
 test "someone outside the team can read nothing about a font" with scenarios {

@@ -15,3 +15,13 @@ test "no pair spans a space or a line break" {
 test "punctuation is counted, and an accent is part of its letter" {
   expect Sample("Te\u{301}.").counts == Map.of_pairs([(pair("Té"), 1), (pair("é."), 1)])
 }
+
+type Keystroke = a | v | space
+
+test "a pair's frequency is the number of places where it starts" (keys: List<Keystroke>) {
+  text = keys.map(key => if key is :space { " " } else { key.name }).join("")
+  for wanted in ["aa", "av", "va", "vv"] {
+    places = List.filled_by(text.size, at => text[at..].starts_with(wanted))
+    expect Sample(text).frequency(pair(wanted)) == places.count(is_start => is_start)
+  }
+}
