@@ -1,6 +1,6 @@
 // The spacing table that's exported.
 import json { Json }
-import ./letters { Adjustment, Letter, Pair }
+import ./letters { Adjustment, Letter, Pair, Side }
 import ./spacing { Cell, Groups, Spacing }
 
 // Adjustments by what's on the left, and then by what's on the right.
@@ -32,15 +32,30 @@ pub fn compact(spacing: Spacing) -> CompactTable {
     if spacing.approved_value(pair) is some(approved) { result.look_up(pair) == approved }
   }
 
-  cells = spacing.values.filter((_, value) => value != 0)
-  left_names = Set.of(cells.keys().map(cell => cell.left))
-  right_names = Set.of(cells.keys().map(cell => cell.right))
+  cells = nonzero(spacing.values)
   CompactTable {
-    left_groups: spacing.left_groups.filter((_, name) => left_names.has(name)),
-    right_groups: spacing.right_groups.filter((_, name) => right_names.has(name)),
+    left_groups: groups_in_use(spacing.left_groups, :left, cells),
+    right_groups: groups_in_use(spacing.right_groups, :right, cells),
     values: value_rows(cells),
     exceptions: exception_rows(spacing),
   }
+}
+
+fn nonzero(cells: Map<Cell, Adjustment>) -> Map<Cell, Adjustment> {
+  claim every cell: Cell { (result.get(cell) else 0) == (cells.get(cell) else 0) }
+
+  cells.filter((_, value) => value != 0)
+}
+
+fn groups_in_use(groups: Groups, side: Side, cells: Map<Cell, Adjustment>) -> Groups {
+  claim every letter, name in result { groups.get(letter) == name }
+  claim every letter, name in groups {
+    result.has(letter) or every cell, _ in cells { cell.on(side) != name }
+  }
+
+  var names = Set<Text>()
+  for cell, _ in cells { names.add(cell.on(side)) }
+  groups.filter((_, name) => names.has(name))
 }
 
 fn value_rows(cells: Map<Cell, Adjustment>) -> Rows<Text> {
