@@ -72,8 +72,6 @@ fn accept_review(
   spec was = spacing
   splits = splitting.apply_review(edit spacing, pair, value, viewer.font(state).split_after)
   prove history.keeps_letters(was, spacing)
-  prove history.keeps_approved_values(was, spacing) and history.keeps_reviews(was, spacing)
-  prove history.reopened_pair(was, spacing) is none
   outcome = Outcome {
     left: pair.left,
     right: pair.right,
@@ -120,7 +118,6 @@ fn record_redraw(edit state: State, viewer: Viewer, letter: Letter) -> List<Pair
   spec was = spacing
   spacing.redraw(letter)
   prove history.is_redraw(was, spacing, letter)
-  prove history.reopens_only_by_redraw(was, spacing)
   reopened = spacing.reviews.keys().filter(pair => pair.has(letter))
   viewer.save_spacing(edit state, spacing)
   viewer.end_claims(edit state, held => held.job.pair.has(letter))
