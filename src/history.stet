@@ -3,14 +3,15 @@
 import ./letters { Letter, Pair }
 import ./spacing { Review, Spacing }
 
-pub fn keeps_approved_values(was: Spacing, now: Spacing) -> Bool {
-  was.reviews.all((pair, review) => not review.is_approved or now.value_of(pair) == review.value)
-}
-
-// A review is never erased, and only a new approval replaces its value.
+// A review is never erased, and keeps its value until it's reopened and then approved again.
 pub fn keeps_reviews(was: Spacing, now: Spacing) -> Bool {
+  claim every pair: Pair {
+    if result and was.approved_value(pair) is some(approved) { now.value_of(pair) == approved }
+  }
+
   was.reviews.all((pair, review) => {
-    now.reviews.get(pair) is some(kept) and (kept.is_approved or kept.value == review.value)
+    kept = now.reviews.get(pair) else return false
+    kept.value == review.value or (kept.is_approved and not review.is_approved)
   })
 }
 
@@ -40,21 +41,14 @@ pub fn reopened_pair(was: Spacing, now: Spacing) -> Pair? {
 
 // Whether all of the letter's reviews are reopened, and nothing else is different.
 pub fn is_redraw(was: Spacing, now: Spacing, letter: Letter) -> Bool {
-  now.left_groups == was.left_groups
+  reopens_just_its_own = was.reviews.all((pair, review) => {
+    is_approved = review.is_approved and pair.left != letter and pair.right != letter
+    now.reviews.get(pair) == Review { ..review, is_approved }
+  })
+
+  reopens_just_its_own
+    and now.reviews.all((pair, _) => was.reviews.has(pair))
+    and now.left_groups == was.left_groups
     and now.right_groups == was.right_groups
     and now.values == was.values
-    and now.reviews.all((pair, _) => was.reviews.has(pair))
-    and was.reviews.all((pair, review) => {
-      is_approved = review.is_approved and pair.left != letter and pair.right != letter
-      now.reviews.get(pair) == Review { ..review, is_approved }
-    })
-}
-
-// A rule can't see the request, but a redrawn letter is one of the two in any pair that it reopens.
-pub fn reopens_only_by_redraw(was: Spacing, now: Spacing) -> Bool {
-  claim result
-    == (reopened_pair(was, now) is none or any letter: Letter { is_redraw(was, now, letter) })
-
-  pair = reopened_pair(was, now) else return true
-  is_redraw(was, now, pair.left) or is_redraw(was, now, pair.right)
 }

@@ -121,6 +121,10 @@ fn State.holds(self, font: Str, member: Str, pair: Pair) -> Bool {
 }
 
 fn State.has_claim_on(self, font: Str, letter: Letter) -> Bool {
+  claim result == any key: ClaimKey {
+    key.0 == font and @claimed_pair(key) is some(pair) and pair.has(letter)
+  }
+
   @claims.keys_in(:under(font)).any(key => @claimed_pair(key) is some(pair) and pair.has(letter))
 }
 
@@ -138,15 +142,38 @@ fn approves_only_claimed(
   })
 }
 
-// Tests each existing font whose spacing was edited, with what that was and what it is now.
-inline fn all_edits(before: State, after: State, rule: fn(Str, Spacing, Spacing) -> Bool) -> Bool {
-  after.spacings.all_changes(before.spacings, (font, old_row, new_row) => {
-    if old_row is none or new_row is none { return true }
-    reader = private_rows.read_as(font)
-    old_row?.read(reader) is some(was)
-      and new_row?.read(reader) is some(now)
-      and rule(font, was, now)
-  })
+type Fault =
+  | not_on_team
+  | letters_changed
+  | review_lost
+  | approval_unclaimed
+  | reopened_by_reviewer
+  | not_a_redraw
+  | stale_claim_left
+
+// What's wrong, if anything, with this member's change to an existing font's spacing.
+fn fault_in_edit(
+  before: State,
+  after: State,
+  font: Str,
+  member: Str,
+  was: Spacing,
+  now: Spacing,
+) -> Fault? {
+  if not before.roles.has((font, member)) { return :not_on_team }
+  if not history.keeps_letters(was, now) { return :letters_changed }
+  if not history.keeps_reviews(was, now) { return :review_lost }
+  if not approves_only_claimed(before, font, member, was, now) { return :approval_unclaimed }
+
+  pair = try history.reopened_pair(was, now)
+  if not before.may_design(font, member) { return :reopened_by_reviewer }
+
+  // A rule can't see the request, but a redrawn letter is one of the two in any reopened pair.
+  is_left = history.is_redraw(was, now, pair.left)
+  is_right = history.is_redraw(was, now, pair.right)
+  if is_left and not after.has_claim_on(font, pair.left) { return none }
+  if is_right and not after.has_claim_on(font, pair.right) { return none }
+  if is_left or is_right { :stale_claim_left } else { :not_a_redraw }
 }
 
 pub State is saved_state.Stored {
@@ -204,51 +231,16 @@ pub State is saved_state.Stored {
     kept_own_claims = tx.keeps_rule("only the team claims pairs, each for themselves", own_claims)
     proved require kept_own_claims
 
-    by_team = all_edits(before, after, (font, _, _) => before.roles.has((font, user)))
-    kept_by_team = tx.keeps_rule("only the team changes a font's spacing", by_team)
-    proved require kept_by_team
-
-    same_letters = all_edits(before, after, (_, was, now) => history.keeps_letters(was, now))
-    kept_same_letters = tx.keeps_rule("a font keeps its letters", same_letters)
-    proved require kept_same_letters
-
-    same_values = all_edits(before, after, (_, was, now) => history.keeps_approved_values(was, now))
-    kept_same_values = tx.keeps_rule("an approved value never changes", same_values)
-    proved require kept_same_values
-
-    none_erased = all_edits(before, after, (_, was, now) => history.keeps_reviews(was, now))
-    kept_none_erased = tx.keeps_rule("a review is never erased", none_erased)
-    proved require kept_none_erased
-
-    reopened_by_designer = all_edits(
-      before,
-      after,
-      (font, was, now) => history.reopened_pair(was, now) is none or before.may_design(font, user),
-    )
-    kept_reopened_by_designer =
-      tx.keeps_rule("only the designer reopens a review", reopened_by_designer)
-    proved require kept_reopened_by_designer
-
-    by_redraw = all_edits(before, after, (_, was, now) => history.reopens_only_by_redraw(was, now))
-    kept_by_redraw = tx.keeps_rule("only a redraw reopens a review", by_redraw)
-    proved require kept_by_redraw
-
-    claims_ended = all_edits(before, after, (font, was, now) => {
-      pair = history.reopened_pair(was, now) else return true
-      [pair.left, pair.right].any(letter => {
-        history.is_redraw(was, now, letter) and not after.has_claim_on(font, letter)
-      })
+    // The rules on reviews share one pass, since each pass compares whole spacings.
+    is_fair = spacings.all_changes(before.spacings, (font, old_row, new_row) => {
+      if old_row is none or new_row is none { return true }
+      reader = private_rows.read_as(font)
+      old_row?.read(reader) is some(was)
+        and new_row?.read(reader) is some(now)
+        and fault_in_edit(before, after, font, user, was, now) is none
     })
 
-    tx.guard_rule("a redraw ends the claims on its letter", claims_ended)
-
-    all_claimed = all_edits(
-      before,
-      after,
-      (font, was, now) => approves_only_claimed(before, font, user, was, now),
-    )
-    kept_all_claimed =
-      tx.keeps_rule("a pair is only approved by the reviewer who claimed it", all_claimed)
-    proved require kept_all_claimed
+    kept_is_fair = tx.keeps_rule("reviews only change by a claimed approval or a redraw", is_fair)
+    proved require kept_is_fair
   }
 }
