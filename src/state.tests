@@ -22,9 +22,13 @@ fn State.hold(edit self, member: Str, text: Str) {
   @claims.insert(("f", member, text), Private("f", Claim { job, expires: Moment.epoch() + 1h }))
 }
 
-fn State.edit_spacing(edit self, change: fn(edit Spacing)) {
+fn State.spacing(self) -> Spacing {
   stored = @spacings.get("f") else panic("no font")
-  var spacing: Spacing = stored.read(private_rows.read_as("f")) else panic("wrong owner")
+  stored.read(private_rows.read_as("f")) else panic("wrong owner")
+}
+
+fn State.edit_spacing(edit self, change: fn(edit Spacing)) {
+  var spacing = @spacing()
   change(edit spacing)
   @spacings.put("f", Private("f", spacing))
 }
@@ -161,4 +165,33 @@ fn State.grow_team(edit self, size: Int) {
 test "a team has at most 100 people" {
   expect allowed_for(state => state.grow_team(100)) == ["ann"]
   expect allowed_for(state => state.grow_team(101)) == []
+}
+
+test "any member sets up a new font, and only its designer edits one" {
+  renamed = Font { name: "Antiqua", split_after: 3 }
+  expect allowed_for(state => state.fonts.put("f", Private("f", renamed))) == ["ann"]
+  expect allowed_for(state => {
+    state.fonts.insert("new", Private("new", renamed))
+    state.samples.insert("new", Private("new", Sample("")))
+    state.spacings.insert("new", Private("new", small_font()))
+  }) == ["ann", "bo", "cy"]
+}
+
+fn fault_for(member: Str, make_edit: fn(edit State)) -> Fault? {
+  before = font_in_review()
+  var after = copy before
+  make_edit(edit after)
+  fault_in_edit(before, after, "f", member, before.spacing(), after.spacing())
+}
+
+test "each fault is found by its own check, and not only by a later one" {
+  expect fault_for("cy", _ => {}) == :not_on_team
+  expect fault_for("bo", state => state.redraw("W")) == :reopened_by_reviewer
+  expect fault_for("ann", state => state.redraw("oW")) == :not_a_redraw
+  expect fault_for("ann", state => state.redraw("T")) == :stale_claim_left
+  expect fault_for("ann", state => state.keep_reviews("To Td Vo YY")) == :review_lost
+  expect fault_for("ann", state => {
+    state.redraw("W")
+    state.edit_spacing(it => it.approve(pair("VW"), 5))
+  }) == :review_lost
 }
