@@ -9,7 +9,8 @@
   no longer counts as approved.
 
 ## What must always hold
-1. Every pair of my font's letters has exactly one whole-number adjustment.
+1. Each of my font's letters is in exactly one left group and one right group, and every pair of them
+   has exactly one whole-number adjustment.
 2. A value that a reviewer approved stays as it is, whatever else is reviewed and however groups split.
 3. The compact table gives every pair the same value as the service does, approved or not.
 4. Redrawing a letter reopens every review that used it, and no other. A judgment of the old drawing
@@ -17,6 +18,7 @@
 5. Reviewers get the most frequent open pair first, and no two hold the same pair at once.
 6. Only a font's designer and the reviewers they added can see or change it.
 7. A review that the service has acknowledged is never lost.
+8. A review changes no other review, and no value outside its own cell and the groups that it splits.
 
 ## Other rules
 - A letter is one Unicode character, so there are no ligatures or alternates. The sample is put in

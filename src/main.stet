@@ -2,11 +2,14 @@
 // answers.
 //
 // What must never happen, and what stops it:
-// - A pair has no value, or two. `Spacing.value_of` is total, and design.stet refuses ambiguity.
+// - A pair has no value, or two. See the claims on `Spacing`, `value_of` and `first_spacing`.
 // - An approved value changes. See the claims on `apply_review` and `compact`, and `State.rules`.
-// - A redraw misses a review, or reopens another letter's. See the claims on `Spacing.redraw`.
+// - A review disturbs an unrelated pair. See the claims on `apply_review`.
+// - A review is erased, or a redraw misses one or reopens another letter's. See `State.rules` and
+//   the claims on `record_redraw`.
 // - A judgment of an old drawing is accepted. A redraw ends the letter's claims in the same change,
 //   and `State.rules` refuses an approval that has no claim.
+// - The queue skips a pair that needs a reviewer. See the claims on `queue.open_jobs`.
 // - Two reviewers hold one pair. The claims table has a unique index.
 // - Someone outside a font's team reads or changes it. See access.stet and `State.rules`.
 

@@ -335,6 +335,7 @@ fn move_letters(edit groups: Groups, leavers: Set<Letter>, name: Str) {
   for letter in leavers { groups[letter] = name }
 }
 
+// A new group mustn't take over another's letters, or its values.
 fn Spacing.names_in_use(self, side: Side) -> Set<Text> {
   claim every _, name in @groups(side) { result.has(name) }
   claim every cell, _ in @values { result.has(cell.on(side)) }

@@ -70,6 +70,7 @@ pub fn apply_review(
   splits
 }
 
+// Splits the group if one of its letters has dissented often enough.
 fn split_if_due(edit spacing: Spacing, side: Side, from: Str, split_after: SplitAfter) -> Split? {
   claim if result is none { identical(spacing, old spacing) }
   claim identical(spacing.reviews, (old spacing).reviews)

@@ -190,8 +190,7 @@ pub State is saved_state.Stored {
     kept_by_designer = tx.keeps_rule("only its designer sets up or removes a font", by_designer)
     proved require kept_by_designer
 
-    // Otherwise a font's reviews could be erased in two steps, by removing its spacing and adding
-    // one.
+    // Otherwise reviews could be erased in two steps, by removing a spacing and adding another.
     is_whole = fonts.all_changes(before.fonts, (font, _, _) => after.has_all_or_none(font))
       and samples.all_changes(before.samples, (font, _, _) => after.has_all_or_none(font))
       and spacings.all_changes(before.spacings, (font, _, _) => after.has_all_or_none(font))
