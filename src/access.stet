@@ -116,6 +116,13 @@ pub spec fn Viewer.is_hold(self, state: State, key: ClaimKey, pair: Pair, now: M
 
 // Returns none unless the viewer holds this claim now.
 pub fn Viewer.own_claim(self, state: State, id: Str, now: Moment) -> Claim? {
+  claim if state.claims.row((@font_id(), @member, id))?.read(@reader) is some(stored)
+      and now < stored.expires {
+    result == stored
+  } else {
+    result is none
+  }
+
   held = @open(try state.claims.get((@font_id(), @member, id)))
   if held.is_live(now) { held } else { none }
 }

@@ -38,7 +38,10 @@ pub fn apply_review(
   }
 
   claim every split in result {
-    every letter in split.letters { spacing.groups(split.side).get(letter) == split.into }
+    every letter in split.letters {
+      (old spacing).groups(split.side).get(letter) == split.from
+        and spacing.groups(split.side).get(letter) == split.into
+    }
   }
 
   // A value only changes in the pair's own cell, or in a group that was split.
