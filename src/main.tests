@@ -174,6 +174,22 @@ test "pairs are claimed most frequent first, until none is open" with scenarios 
   })
 }
 
+test "the ohm sign is one letter, whether it's in a group or the sample" with scenarios {
+  with_server(() => {
+    ann = sign_up("ann")
+    design = json.object()
+      .put("name", "Technical")
+      .put("groups", [group("round", "O\u{2126}")])
+      .put("values", [starting("k", "round", -40)])
+      .put("sample", "k\u{2126} k\u{2126} kO")
+    font = "/fonts/{ann.post("/fonts", design.finish()).text_at("id")}"
+
+    claimed = claim_pair(ann, font)
+    expect claimed.int_at("job.value") == -40
+    expect pair_in(claimed) == "k\u{2126}" and claimed.int_at("job.frequency") == 2
+  })
+}
+
 test "reviewers who claim at the same time get different pairs" with scenarios {
   with_server(() => {
     ann = sign_up("ann")
