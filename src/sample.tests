@@ -25,3 +25,25 @@ test "a pair's frequency is the number of places where it starts" (keys: List<Ke
     expect Sample(text).frequency(pair(wanted)) == places.count(is_start => is_start)
   }
 }
+
+test "every character is the same letter in the sample as in a group or a query" {
+  for code in 0..=0x10ffff {
+    char = Char.of(u32(code)) else continue
+    expected: List<Letter> = if Letter.read("{char}") is some(named) { [named] } else { [] }
+    expect Sample("{char}").letters.keys() == expected
+  }
+}
+
+// None of these can be joined to another, though NFC would replace, divide or reorder some.
+const unjoinable = "T\u{2126}\u{3a9}\u{1f71}\u{37e}\u{958}\u{93e}\u{fb2a}\u{5b8}\u{5bc}\u{f900}"
+
+test "a sample with no accent to join is counted as it was typed" (keys: List<u8>) {
+  keyboard = unjoinable.char_list().map(letter)
+  typed = keys.map(key => keyboard[Int(key) % keyboard.size])
+  var expected = Sample { letters: Set.of(typed) }
+  for i in 1..typed.size {
+    expected.counts.increment(Pair { left: typed[i - 1], right: typed[i] })
+  }
+
+  expect Sample(typed.map(it => "{it}").join("")) == expected
+}
