@@ -21,8 +21,10 @@
 8. A review changes no other review, and no value outside its own cell and the groups that it splits.
 
 ## Other rules
-- A letter is one Unicode character, so there are no ligatures or alternates. The sample is put in
-  NFC first, and no pair spans a space or an invisible character.
+- A letter is one Unicode character, so there are no ligatures or alternates, and the ohm sign
+  isn't an omega. In the sample, an accent that's typed after its letter is joined to it if Unicode
+  has one character for both, and is otherwise a letter itself. No pair spans a space or an
+  invisible character.
 - A font's letters, sample and starting values can't be edited once it's created.
 - A starting value is between two groups. One for a single member of a larger group is refused, as
   are two values for one cell and a letter in two groups on the same side.

@@ -9,7 +9,7 @@ pub data Sample { letters: Set<Letter> = Set(), counts: Map<Pair, Int> = Map() }
 pub fn Sample.new(text: Str) -> Sample {
   var sample = Sample {}
   var previous: Letter? = none
-  for char in unicode.nfc(text).chars {
+  for char in join_accents(text).chars {
     current = Letter.from_char(char)
     if current is some(right) {
       sample.letters.add(right)
@@ -20,6 +20,18 @@ pub fn Sample.new(text: Str) -> Sample {
   }
 
   sample
+}
+
+// NFC also swaps some letters for others, as the ohm sign for an omega, and takes some apart. A
+// font draws and spaces those separately, so NFC is only used where it joins characters.
+fn join_accents(text: Str) -> Text {
+  var joined = ""
+  for typed in unicode.graphemes(text) {
+    normal = unicode.nfc(typed)
+    joined.add(if normal.char_count() < typed.char_count() { normal } else { typed })
+  }
+
+  joined
 }
 
 pub fn Sample.frequency(self, pair: Pair) -> Int { @counts.get(pair) else 0 }
