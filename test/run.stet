@@ -1,6 +1,6 @@
-// Takes the largest font that the limits allow through the built server, and through a kill.
+// Takes the largest fonts that the limits allow through the built server, and through a kill.
 import exec
-import json
+import json { Json }
 import settings
 import web
 
@@ -29,22 +29,48 @@ fn largest_font() -> Text {
   json.object().put("name", "Huge").put("groups", List<Text>()).put("sample", sample).finish()
 }
 
+data Group is Json { name: Text, side: Text, letters: List<Text> }
+data StartingValue is Json { left: Text, right: Text, value: Int }
+
+fn longest_name(ending: Str) -> Text { "\u{1f524}".repeat(39) + ending }
+
+// All the letters share a left group, and each has a right group of its own. So every letter that's
+// split off adds 500 cells.
+fn font_to_split() -> Text {
+  letters = List.filled_by(letter_count, number => "{letter(number)}")
+  left = longest_name("L")
+  groups = letters.map(it => Group { name: longest_name(it), side: "right", letters: [it] })
+  json.object()
+    .put("name", "Divided")
+    .put("groups", groups + [Group { name: left, side: "left", letters }])
+    .put("values", groups.map(group => StartingValue { left, right: group.name, value: -5 }))
+    .put("sample", letters.map(it => it + letters[0]).join(" "))
+    .put("split_after", 1)
+    .finish()
+}
+
+fn review_next(api: web.Client, font: Str, value: Int) {
+  id = api.post_json<json.Tree>("/fonts/{font}/claims", `{}`).at("id").text()
+  review = json.object().put("value", value).finish()
+  _ = api.post_json<json.Tree>("/fonts/{font}/claims/{id}/review", review)
+}
+
 fn main() {
   url = settings.url("URL") else panic("URL isn't set")
   var api = web.Client { site: web.site(url) }, server = start()
   joined = api.post_json<json.Tree>("/join", `{"name":"ann","password":"a long password"}`)
   api.auth = web.bearer_from_secret(joined.at("token").text(), url)
   font = api.post_json<json.Tree>("/fonts", largest_font()).at("id").text()
-
-  for _ in 0..review_count {
-    id = api.post_json<json.Tree>("/fonts/{font}/claims", `{}`).at("id").text()
-    _ = api.post_json<json.Tree>("/fonts/{font}/claims/{id}/review", `{"value":-15}`)
-  }
+  for _ in 0..review_count { review_next(api, font, -15) }
 
   _ = api.post_json<json.Tree>(
     "/fonts/{font}/redraws",
     json.object().put("letter", letter(1)).finish(),
   )
+
+  // No two letters agree, so each ends up alone, and every pair has a cell.
+  divided = api.post_json<json.Tree>("/fonts", font_to_split()).at("id").text()
+  for value in 0..letter_count { review_next(api, divided, value) }
 
   _ = exec.stop(server, :kill, 0s)
   server = start()
@@ -55,5 +81,9 @@ fn main() {
 
   queue = api.get_json<json.Tree>("/fonts/{font}/queue?limit=1000")
   if queue.at("jobs").item(0).at("reason").text() != "reopened" { panic("the redraw is lost") }
+
+  groups = api.get_json<json.Tree>("/fonts/{divided}").at("left_groups").decode<Map<Text, Text>>()
+  if Set.of(groups.values()).size != letter_count { panic("some letters weren't split off") }
+  review_next(api, divided, -15)
   if exec.stop(server, :term, 10s) is not :exited(0) { panic("the server didn't stop cleanly") }
 }
