@@ -23,3 +23,6 @@ pub fn starting(left: Str, right: Str, value: Adjustment) -> StartingValue {
 pub fn small_font() -> Spacing {
   design.first_spacing([group("round", "oecd")], [starting("T", "round", -10)], Sample("TVWY"))
 }
+
+// A call only compiles if the items hold no text or list.
+pub fn have_fixed_size<T: Plain>(_items: [T]) -> Bool { true }

@@ -1,5 +1,5 @@
 import ./design
-import ./helpers { group, letter, pair }
+import ./helpers { group, have_fixed_size, letter, pair }
 
 const text = "Ve Ve Ve Ve Wo Wo Wo oV oV We"
 
@@ -44,4 +44,10 @@ test "a redraw puts its letter's reviews back in the queue" {
   expect queued(spacing, held: "oV VV cc") == []
   spacing.redraw(letter('W'))
   expect queued(spacing, held: "oV VV cc") == ["Wo reopened", "We reopened"]
+}
+
+test "what the queue remembers of each pair has a fixed size" {
+  Progress { started, tried, fitting } = Progress(two_groups(), Set())
+  expect have_fixed_size(started.keys())
+  expect have_fixed_size(tried.keys()) and have_fixed_size(fitting.keys())
 }

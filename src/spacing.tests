@@ -1,4 +1,4 @@
-import ./helpers { letter, pair, small_font }
+import ./helpers { have_fixed_size, letter, pair, small_font }
 
 fn Spacing.values_of(self, pairs: Str) -> List<Int> {
   pairs.words().map(text => Int(@value_of(pair(text))))
@@ -53,4 +53,11 @@ test "a split never takes a name that's in use" {
   var spacing = small_font()
   expect spacing.split(:left, "round", Set.of([letter('e')])) == "round.2"
   expect spacing.split(:left, "round", Set.of([letter('c')])) == "round.3"
+}
+
+// A font may have 250,000 of each, and a review reads and writes them all.
+test "what's stored for each cell or pair has a fixed size" {
+  // A new field won't compile until it's listed here.
+  Spacing { left_groups: _, right_groups: _, values, reviews } = small_font()
+  expect have_fixed_size(values.entry_list()) and have_fixed_size(reviews.entry_list())
 }
