@@ -1,14 +1,15 @@
 // The spacing table that's exported.
 import json { Json }
+import ./group_names { GroupId, GroupNames }
 import ./letters { Adjustment, Letter, Pair, Side }
-import ./spacing { Cell, Groups, Spacing }
+import ./spacing { Cell, NamedCell, NamedGroups, Spacing }
 
 // Adjustments by what's on the left, and then by what's on the right.
 pub type Rows<K> = Map<K, Map<K, Adjustment>>
 
 pub data CompactTable is Json {
-  left_groups: Groups,
-  right_groups: Groups,
+  left_groups: NamedGroups,
+  right_groups: NamedGroups,
   values: Rows<Text>,
   exceptions: Rows<Letter>,
 }
@@ -34,9 +35,9 @@ pub fn compact(spacing: Spacing) -> CompactTable {
 
   cells = nonzero(spacing.values)
   CompactTable {
-    left_groups: groups_in_use(spacing.left_groups, :left, cells),
-    right_groups: groups_in_use(spacing.right_groups, :right, cells),
-    values: value_rows(cells),
+    left_groups: groups_in_use(spacing, :left, cells),
+    right_groups: groups_in_use(spacing, :right, cells),
+    values: value_rows(cells, spacing.names),
     exceptions: exception_rows(spacing),
   }
 }
@@ -47,22 +48,39 @@ fn nonzero(cells: Map<Cell, Adjustment>) -> Map<Cell, Adjustment> {
   cells.filter((_, value) => value != 0)
 }
 
-fn groups_in_use(groups: Groups, side: Side, cells: Map<Cell, Adjustment>) -> Groups {
-  claim every letter, name in result { groups.get(letter) == name }
-  claim every letter, name in groups {
-    result.has(letter) or every cell, _ in cells { cell.on(side) != name }
+fn groups_in_use(spacing: Spacing, side: Side, cells: Map<Cell, Adjustment>) -> NamedGroups {
+  claim every letter, name in result {
+    spacing.groups(side).get(letter) is some(group) and spacing.names.id_of(name) == group
   }
 
-  var names = Set<Text>()
-  for cell, _ in cells { names.add(cell.on(side)) }
-  groups.filter((_, name) => names.has(name))
+  claim every letter, group in spacing.groups(side) {
+    result.has(letter) or every cell, _ in cells { cell.on(side) != group }
+  }
+
+  var used = Set<GroupId>()
+  for cell, _ in cells { used.add(cell.on(side)) }
+  spacing.named_groups(side).filter((letter, _) => used.has(spacing.groups(side)[letter]))
 }
 
-fn value_rows(cells: Map<Cell, Adjustment>) -> Rows<Text> {
-  claim every cell: Cell { entry(result, cell.left, cell.right) == cells.get(cell) }
+fn value_rows(cells: Map<Cell, Adjustment>, names: GroupNames) -> Rows<Text> {
+  claim every named: NamedCell {
+    if named.numbered(names) is some(cell) {
+      entry(result, named.left, named.right) == cells.get(cell)
+    }
+  }
 
   var rows: Rows<Text> = Map()
-  for cell, value in cells { rows.get_or_insert(cell.left, Map())[cell.right] = value }
+  for cell, value in cells {
+    invariant every named: NamedCell {
+      if named.numbered(names) is some(other) {
+        entry(rows, named.left, named.right)
+          == if _rest.has(other) { none } else { cells.get(other) }
+      }
+    }
+
+    rows.get_or_insert(names.name_of(cell.left), Map())[names.name_of(cell.right)] = value
+  }
+
   rows
 }
 

@@ -3,7 +3,7 @@ import error
 import json { Json }
 import ./letters { Adjustment, Letter, Side }
 import ./sample { Sample }
-import ./spacing { Cell, Groups, Spacing }
+import ./spacing { NamedCell, NamedGroups, Spacing }
 
 pub const max_letters = 500
 
@@ -16,6 +16,8 @@ pub data Group is Json { name: GroupName, side: Side? = none, letters: List<Lett
 // itself.
 pub data StartingValue is Json { left: GroupName, right: GroupName, value: Adjustment }
 
+fn StartingValue.cell(self) -> NamedCell { NamedCell { left: @left, right: @right } }
+
 // The font's letters are those in its groups and those in its sample. This refuses anything that
 // would leave a pair with two values.
 pub fn first_spacing(groups: [Group], values: [StartingValue], sample: Sample) -> Spacing {
@@ -26,12 +28,10 @@ pub fn first_spacing(groups: [Group], values: [StartingValue], sample: Sample) -
   }
 
   claim if succeeds {
-    follows(result.left_groups, :left, groups) and follows(result.right_groups, :right, groups)
+    is_grouped(result, :left, groups) and is_grouped(result, :right, groups)
   }
 
-  claim if succeeds {
-    result.reviews.is_empty() and has_just(result.values, values)
-  }
+  claim if succeeds { result.reviews.is_empty() and starts_with(result, values) }
 
   alphabet = alphabet_of(groups, sample)
   if alphabet.size > max_letters {
@@ -49,7 +49,18 @@ spec fn is_listed(letter: Letter, groups: [Group]) -> Bool {
 }
 
 // Whether each letter is in the group that the designer put it in on this side.
-spec fn follows(assigned: Groups, side: Side, groups: [Group]) -> Bool {
+spec fn is_grouped(spacing: Spacing, side: Side, groups: [Group]) -> Bool {
+  every group in groups {
+    if group.side is none or group.side == side {
+      every letter in group.letters {
+        spacing.names.id_of(group.name) is some(id) and spacing.groups(side).get(letter) == id
+      }
+    }
+  }
+}
+
+// The same, before the groups have ids.
+spec fn follows(assigned: NamedGroups, side: Side, groups: [Group]) -> Bool {
   every group in groups {
     if group.side is none or group.side == side {
       every letter in group.letters { assigned.get(letter) == group.name }
@@ -57,14 +68,21 @@ spec fn follows(assigned: Groups, side: Side, groups: [Group]) -> Bool {
   }
 }
 
-// Whether the cells have each of the starting values, and no others.
-spec fn has_just(cells: Map<Cell, Adjustment>, values: [StartingValue]) -> Bool {
+// Whether the spacing has each of the starting values, and no others.
+spec fn starts_with(spacing: Spacing, values: [StartingValue]) -> Bool {
   (every given in values {
-    cells.get(Cell { left: given.left, right: given.right }) == given.value
+    given.cell().numbered(spacing.names) is some(cell) and spacing.values.get(cell) == given.value
   })
-    and every cell, _ in cells {
-      any given in values { given.left == cell.left and given.right == cell.right }
+    and every cell, _ in spacing.values {
+      any given in values { given.cell().numbered(spacing.names) == cell }
     }
+}
+
+// The same, before the groups have ids.
+spec fn has_just(cells: Map<NamedCell, Adjustment>, values: [StartingValue]) -> Bool {
+  (every given in values { cells.get(given.cell()) == given.value }) and every cell, _ in cells {
+    any given in values { given.cell() == cell }
+  }
 }
 
 fn alphabet_of(groups: [Group], sample: Sample) -> List<Letter> {
@@ -84,7 +102,7 @@ fn alphabet_of(groups: [Group], sample: Sample) -> List<Letter> {
   alphabet.keys().sorted()
 }
 
-fn groups_on(side: Side, groups: [Group], alphabet: [Letter]) -> Groups {
+fn groups_on(side: Side, groups: [Group], alphabet: [Letter]) -> NamedGroups {
   proved require every letter: Letter {
     if is_listed(letter, groups) { alphabet.has(letter) }
   }
@@ -129,15 +147,15 @@ fn cell_values(
   values: [StartingValue],
   left: Set<Text>,
   right: Set<Text>,
-) -> Map<Cell, Adjustment> {
+) -> Map<NamedCell, Adjustment> {
   claim if succeeds { has_just(result, values) }
 
-  var cells = Map<Cell, Adjustment>()
+  var cells = Map<NamedCell, Adjustment>()
   for at, given in values {
     if not left.has(given.left) { fail invalid("values[{at}].left", "isn't a left group") }
     if not right.has(given.right) { fail invalid("values[{at}].right", "isn't a right group") }
 
-    cell = Cell { left: given.left, right: given.right }
+    cell = given.cell()
     if cells.has(cell) {
       fail invalid("values[{at}]", "is a second value for these groups")
     }

@@ -1,4 +1,4 @@
-import ./helpers { group, pair, starting }
+import ./helpers { group, groups_of, pair, starting }
 
 // Returns the field that the design is refused for.
 fn refused_field(groups: [Group], values: [StartingValue]) -> Text? {
@@ -15,8 +15,8 @@ test "a group's letters share its starting value, and other pairs start at 0" {
 test "a letter can be in a different group on each side" {
   groups = [Group { ..group("O", "OD"), side: :left }, Group { ..group("H", "HD"), side: :right }]
   spacing = first_spacing(groups, [], Sample(""))
-  expect spacing.cell_of(pair("DD")) == Cell { left: "O", right: "H" }
-  expect spacing.cell_of(pair("HO")) == Cell { left: "H", right: "O" }
+  expect groups_of(spacing, "DD") == ("O", "H")
+  expect groups_of(spacing, "HO") == ("H", "O")
 }
 
 test "a design that could be read in two ways is refused" {

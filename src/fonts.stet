@@ -7,7 +7,7 @@ import server/verbs { Verbs }
 import ./access { Viewer }
 import ./design { Group, StartingValue }
 import ./sample { Sample }
-import ./spacing { Groups }
+import ./spacing { NamedGroups }
 import ./splitting { SplitAfter }
 import ./state { database, Font, FontName, Role, State }
 
@@ -73,8 +73,8 @@ data FontDetails is Json {
   id: Text,
   name: Text,
   split_after: Int,
-  left_groups: Groups,
-  right_groups: Groups,
+  left_groups: NamedGroups,
+  right_groups: NamedGroups,
 }
 
 fn show(caller: SignedIn<Text>, request: Request, font: Str) -> FontDetails {
@@ -86,8 +86,8 @@ fn show(caller: SignedIn<Text>, request: Request, font: Str) -> FontDetails {
       id: font,
       name,
       split_after,
-      left_groups: spacing.left_groups,
-      right_groups: spacing.right_groups,
+      left_groups: spacing.named_groups(:left),
+      right_groups: spacing.named_groups(:right),
     }
   })
 }

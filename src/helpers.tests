@@ -24,5 +24,11 @@ pub fn small_font() -> Spacing {
   design.first_spacing([group("round", "oecd")], [starting("T", "round", -10)], Sample("TVWY"))
 }
 
+// The names of the pair's left group and right group.
+pub fn groups_of(spacing: Spacing, text: Str) -> (Str, Str) {
+  cell = spacing.own_cell(pair(text))
+  (spacing.names.name_of(cell.left), spacing.names.name_of(cell.right))
+}
+
 // A call only compiles if the items hold no text or list.
 pub fn have_fixed_size<T: Plain>(_items: [T]) -> Bool { true }

@@ -5,6 +5,11 @@ import ./spacing { Review, Spacing }
 
 // A review is never erased, and keeps its value until it's reopened and then approved again.
 pub fn keeps_reviews(was: Spacing, now: Spacing) -> Bool {
+  claim result == every pair, review in was.reviews {
+    now.reviews.get(pair) is some(kept)
+      and (kept.value == review.value or (kept.is_approved and not review.is_approved))
+  }
+
   claim every pair: Pair {
     if result and was.approved_value(pair) is some(approved) { now.value_of(pair) == approved }
   }
@@ -48,6 +53,7 @@ pub fn is_redraw(was: Spacing, now: Spacing, letter: Letter) -> Bool {
 
   reopens_just_its_own
     and now.reviews.all((pair, _) => was.reviews.has(pair))
+    and now.names.has_same_ids(was.names)
     and now.left_groups == was.left_groups
     and now.right_groups == was.right_groups
     and now.values == was.values

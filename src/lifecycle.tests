@@ -110,8 +110,8 @@ fn true_value(pair: Pair) -> Adjustment {
 test "a misplaced letter is found, and the table comes out right without reviewing every pair" {
   var spacing = new_font()
   expect finish(edit spacing, 3, true_value) < 50  // The font has 64 pairs.
-  expect spacing.left_groups[letter('d')] == "round.2"
-  expect spacing.right_groups == new_font().right_groups
+  expect spacing.named_groups(:left)[letter('d')] == "round.2"
+  expect spacing.named_groups(:right) == new_font().named_groups(:right)
   expect spacing.pairs().all(pair => spacing.value_of(pair) == true_value(pair))
   expect compact.compact(spacing).exceptions.is_empty()
   expect coverage.measure(spacing, Sample(text)).pairs.unreviewed == 0

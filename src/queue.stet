@@ -3,6 +3,7 @@
 part proofs/queue
 
 import json { Json }
+import ./group_names { GroupId }
 import ./letters { Letter, Pair, Side }
 import ./sample { Sample }
 import ./spacing { Cell, Spacing }
@@ -160,7 +161,7 @@ fn by_frequency(spacing: Spacing, sample: Sample) -> List<(Pair, Int)> {
 }
 
 // A letter as a member of one cell, which the group on the opposite side identifies.
-data Member { letter: Letter, side: Side, opposite_group: Text }
+data Member { letter: Letter, side: Side, opposite_group: GroupId }
 
 fn member(spacing: Spacing, pair: Pair, side: Side) -> Member {
   opposite_group = spacing.groups(side.opposite())[pair.on(side.opposite())]

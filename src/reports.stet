@@ -34,8 +34,8 @@ fn show_pair(caller: SignedIn<Text>, request: Request, font: Str, wanted: PairWa
       value: spacing.value_of(pair),
       status: coverage.status_of(spacing, pair),
       is_exception: spacing.is_exception(pair),
-      left_group: cell.left,
-      right_group: cell.right,
+      left_group: spacing.names.name_of(cell.left),
+      right_group: spacing.names.name_of(cell.right),
     }
   })
 }

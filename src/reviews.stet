@@ -4,8 +4,9 @@ import json { Json }
 import server/http { Request, Response, SignedIn }
 import server/verbs { Verbs }
 import ./access { Viewer }
+import ./group_names { GroupNames }
 import ./history
-import ./letters { Adjustment, Letter, Pair }
+import ./letters { Adjustment, Letter, Pair, Side }
 import ./splitting { Split }
 import ./state { ClaimKey, database, State }
 
@@ -16,12 +17,19 @@ pub fn add_routes(edit router: http.Router<Text>) {
 
 data NewReview is Json { value: Adjustment }
 
+data SplitView is Json { side: Side, from: Text, into: Text, letters: List<Letter> }
+
+fn SplitView.new(split: Split, names: GroupNames) -> SplitView {
+  Split { side, from, into, letters } = split
+  SplitView { side, from: names.name_of(from), into: names.name_of(into), letters }
+}
+
 data Outcome is Json {
   left: Letter,
   right: Letter,
   value: Adjustment,
   is_exception: Bool,
-  splits: List<Split>,
+  splits: List<SplitView>,
 }
 
 fn review(
@@ -77,7 +85,7 @@ fn accept_review(
     right: pair.right,
     value: spacing.value_of(pair),
     is_exception: spacing.is_exception(pair),
-    splits,
+    splits: splits.map(split => SplitView(split, spacing.names)),
   }
 
   viewer.save_spacing(edit state, spacing)

@@ -1,25 +1,34 @@
 // A font's groups, values and reviews, which together give every pair its adjustment.
 import server/store
+import ./group_names { GroupId, GroupNames }
 import ./letters { Adjustment, Letter, Pair, Side }
 
-// The name of each letter's group. A letter has one group for each side of a pair, since D is
+// Each letter's group. A letter has one group for each side of a pair, since D is
 // shaped like O when it comes first, and like H when it comes second.
-pub type Groups = Map<Letter, Text>
+pub type Groups = Map<Letter, GroupId>
 
-// A left group and a right group, by name. All the pairs of their letters share one value.
-pub data Cell { left: Text, right: Text }
+// A left group and a right group. All the pairs of their letters share one value.
+pub data Cell { left: GroupId, right: GroupId }
 
-pub fn Cell.on(self, side: Side) -> Str {
+// The same two by name, as a designer sees them.
+pub type NamedGroups = Map<Letter, Text>
+pub data NamedCell { left: Text, right: Text }
+
+pub spec fn NamedCell.numbered(self, names: GroupNames) -> Cell? {
+  Cell { left: try names.id_of(@left), right: try names.id_of(@right) }
+}
+
+pub fn Cell.on(self, side: Side) -> GroupId {
   match side {
     :left => @left
     :right => @right
   }
 }
 
-fn Cell.with_group(self, side: Side, name: Str) -> Cell {
+fn Cell.with_group(self, side: Side, group: GroupId) -> Cell {
   match side {
-    :left => Cell { left: name, right: @right }
-    :right => Cell { left: @left, right: name }
+    :left => Cell { left: group, right: @right }
+    :right => Cell { left: @left, right: group }
   }
 }
 
@@ -27,6 +36,7 @@ fn Cell.with_group(self, side: Side, name: Str) -> Cell {
 pub data Review { value: Adjustment, is_approved: Bool }
 
 pub type Spacing {
+  pub readonly names: GroupNames,
   pub readonly left_groups: Groups,
   pub readonly right_groups: Groups,
   pub readonly values: Map<Cell, Adjustment>,  // A cell that isn't here has the value 0.
@@ -44,16 +54,110 @@ pub type Spacing {
     every letter: Letter { @has_letter(letter) == (old self).has_letter(letter) }
   }
 
-pub Spacing is store.Row
+pub Spacing is store.Row {
+  version = 2
+
+  fn upgrade(take old: SpacingV1) -> Spacing {
+    Spacing { ..Spacing(old.left_groups, old.right_groups, old.values), reviews: old.reviews }
+  }
+}
+
+// A Spacing as it was stored before groups had ids.
+type SpacingV1 {
+  left_groups: NamedGroups,
+  right_groups: NamedGroups,
+  values: Map<NamedCell, Adjustment>,
+  reviews: Map<Pair, Review> = Map(),
+}
+  claim every letter, _ in @left_groups { @right_groups.has(letter) }
+  claim every letter, _ in @right_groups { @left_groups.has(letter) }
+  claim every pair, _ in @reviews {
+    @left_groups.has(pair.left) and @right_groups.has(pair.right)
+  }
+
+pub SpacingV1 is store.Row
 
 pub fn Spacing.new(
-  take left_groups: Groups,
-  take right_groups: Groups,
-  take values: Map<Cell, Adjustment>,
+  left: NamedGroups,
+  right: NamedGroups,
+  cells: Map<NamedCell, Adjustment>,
 ) -> Spacing {
-  proved require every letter: Letter { left_groups.has(letter) == right_groups.has(letter) }
+  proved require every letter: Letter { left.has(letter) == right.has(letter) }
+  claim is_numbering(result.left_groups, left, result.names)
+  claim is_numbering(result.right_groups, right, result.names)
+  claim has_cells(result.values, cells, result.names) and result.reviews.is_empty()
 
-  Spacing { left_groups, right_groups, values }
+  var names = GroupNames()
+  left_groups = number_groups(left, edit names)
+  right_groups = number_groups(right, edit names)
+  values = number_cells(cells, edit names)
+  Spacing { names, left_groups, right_groups, values }
+}
+
+// Whether the two put the same letters in the same groups.
+pub spec fn is_numbering(groups: Groups, named: NamedGroups, names: GroupNames) -> Bool {
+  every letter: Letter {
+    groups.has(letter) == named.has(letter)
+      and if named.get(letter) is some(name) { names.id_of(name) == groups.get(letter) }
+  }
+}
+
+// Whether the two give the same values to the same cells.
+pub spec fn has_cells(
+  cells: Map<Cell, Adjustment>,
+  named: Map<NamedCell, Adjustment>,
+  names: GroupNames,
+) -> Bool {
+  (every given, value in named {
+    given.numbered(names) is some(cell) and cells.get(cell) == value
+  })
+    and every cell, _ in cells {
+      any given, _ in named { given.numbered(names) == cell }
+    }
+}
+
+fn number_groups(named: NamedGroups, edit names: GroupNames) -> Groups {
+  claim is_numbering(result, named, names) and names.extends(old names)
+
+  var groups: Groups = Map()
+  for letter, name in named {
+    invariant names.extends(old names)
+    invariant every other: Letter {
+      groups.has(other) == (named.has(other) and not _rest.has(other))
+    }
+
+    invariant every other, group in groups {
+      named.get(other) is some(given) and names.id_of(given) == group
+    }
+
+    groups[letter] = names.add(name)
+  }
+
+  groups
+}
+
+fn number_cells(
+  named: Map<NamedCell, Adjustment>,
+  edit names: GroupNames,
+) -> Map<Cell, Adjustment> {
+  claim has_cells(result, named, names) and names.extends(old names)
+
+  var cells = Map<Cell, Adjustment>()
+  for cell, value in named {
+    left = names.add(cell.left)
+    right = names.add(cell.right)
+    cells[Cell { left, right }] = value
+  }
+
+  cells
+}
+
+pub fn Spacing.named_groups(self, side: Side) -> NamedGroups {
+  claim is_numbering(@groups(side), result, @names)
+
+  var named: NamedGroups = Map()
+  for letter, group in @groups(side) { named[letter] = @names.name_of(group) }
+  named
 }
 
 pub fn Spacing.groups(self, side: Side) -> read Groups {
@@ -264,11 +368,11 @@ pub fn Spacing.redraw(edit self, letter: Letter) {
   }
 }
 
-// Moves some of a group's letters into a new group, and returns its name. Each half then follows
+// Moves some of a group's letters into a new group, and returns its id. Each half then follows
 // its own reviews, and keeps the shared value in the cells where it has none.
-pub fn Spacing.split(edit self, side: Side, group: Str, leavers: Set<Letter>) -> Text {
+pub fn Spacing.split(edit self, side: Side, group: GroupId, leavers: Set<Letter>) -> GroupId {
   proved require every letter in leavers { @groups(side).get(letter) == group }
-  claim identical(@reviews, old @reviews)
+  claim identical(@reviews, old @reviews) and @names.extends(old @names)
   claim every pair: Pair {
     if (old self).approved_value(pair) is some(approved) { @value_of(pair) == approved }
   }
@@ -288,18 +392,19 @@ pub fn Spacing.split(edit self, side: Side, group: Str, leavers: Set<Letter>) ->
     }
   }
 
-  name = unused_name(group, @names_in_use(side))
-  copy_values(edit @values, side, from: group, into: name)
+  used = @ids_in_use(side)
+  into = name_after(edit @names, group, used)
+  copy_values(edit @values, side, from: group, into)
   match side {
-    :left => move_letters(edit @left_groups, leavers, name)
-    :right => move_letters(edit @right_groups, leavers, name)
+    :left => move_letters(edit @left_groups, leavers, into)
+    :right => move_letters(edit @right_groups, leavers, into)
   }
 
-  @recount(cell => cell.on(side) == group or cell.on(side) == name)
-  name
+  @recount(cell => cell.on(side) == group or cell.on(side) == into)
+  into
 }
 
-fn copy_values(edit values: Map<Cell, Adjustment>, side: Side, from: Str, into: Str) {
+fn copy_values(edit values: Map<Cell, Adjustment>, side: Side, from: GroupId, into: GroupId) {
   proved require from != into and every cell, _ in values { cell.on(side) != into }
   claim every cell: Cell {
     values.get(cell)
@@ -323,21 +428,21 @@ fn copy_values(edit values: Map<Cell, Adjustment>, side: Side, from: Str, into: 
   }
 }
 
-fn move_letters(edit groups: Groups, leavers: Set<Letter>, name: Str) {
+fn move_letters(edit groups: Groups, leavers: Set<Letter>, into: GroupId) {
   claim every letter: Letter {
     if leavers.has(letter) {
-      groups.get(letter) == name
+      groups.get(letter) == into
     } else {
       groups.get(letter) == (old groups).get(letter)
     }
   }
 
-  for letter in leavers { groups[letter] = name }
+  for letter in leavers { groups[letter] = into }
 }
 
 // A new group mustn't take over another's letters, or its values.
-fn Spacing.names_in_use(self, side: Side) -> Set<Text> {
-  claim every _, name in @groups(side) { result.has(name) }
+fn Spacing.ids_in_use(self, side: Side) -> Set<GroupId> {
+  claim every _, group in @groups(side) { result.has(group) }
   claim every cell, _ in @values { result.has(cell.on(side)) }
 
   var used = Set.of(@groups(side).values())
@@ -345,13 +450,13 @@ fn Spacing.names_in_use(self, side: Side) -> Set<Text> {
   used
 }
 
-fn unused_name(parent: Str, used: Set<Text>) -> Text {
-  claim not used.has(result)
+fn name_after(edit names: GroupNames, parent: GroupId, used: Set<GroupId>) -> GroupId {
+  claim not used.has(result) and names.extends(old names)
 
   var number = 2
   loop {
-    name = "{parent}.{number}"
-    if not used.has(name) { return name }
+    id = names.add("{names.name_of(parent)}.{number}")
+    if not used.has(id) { return id }
     number += 1
   }
 }

@@ -1,7 +1,14 @@
-import ./helpers { have_fixed_size, letter, pair, small_font }
+import ./helpers { groups_of, have_fixed_size, letter, pair, small_font }
 
 fn Spacing.values_of(self, pairs: Str) -> List<Int> {
   pairs.words().map(text => Int(@value_of(pair(text))))
+}
+
+// Returns the new group's name.
+fn Spacing.split_round(edit self, side: Side, leavers: Str) -> Text {
+  round = @groups(side)[letter('o')]
+  into = @split(side, round, Set.of(leavers.char_list().map(letter)))
+  @names.name_of(into)
 }
 
 test "a cell's first review sets the value of all its pairs, and of no others" {
@@ -43,21 +50,34 @@ test "each half of a split group follows its own reviews" {
   spacing.approve(pair("To"), -80)
   spacing.approve(pair("Te"), -40)
   spacing.approve(pair("Vo"), -30)
-  expect spacing.split(:right, "round", Set.of([letter('e'), letter('c')])) == "round.2"
+  expect spacing.split_round(:right, "ec") == "round.2"
   expect spacing.values_of("To Td Te Tc") == [-80, -80, -40, -40]
   expect spacing.values_of("Vo Ve") == [-30, -30]
-  expect spacing.cell_of(pair("ee")) == Cell { left: "round", right: "round.2" }
+  expect groups_of(spacing, "ee") == ("round", "round.2")
 }
 
 test "a split never takes a name that's in use" {
   var spacing = small_font()
-  expect spacing.split(:left, "round", Set.of([letter('e')])) == "round.2"
-  expect spacing.split(:left, "round", Set.of([letter('c')])) == "round.3"
+  expect spacing.split_round(:left, "e") == "round.2"
+  expect spacing.split_round(:left, "c") == "round.3"
 }
 
 // A font may have 250,000 of each, and a review reads and writes them all.
 test "what's stored for each cell or pair has a fixed size" {
   // A new field won't compile until it's listed here.
-  Spacing { left_groups: _, right_groups: _, values, reviews } = small_font()
+  Spacing { names: _, left_groups: _, right_groups: _, values, reviews } = small_font()
   expect have_fixed_size(values.entry_list()) and have_fixed_size(reviews.entry_list())
+}
+
+test "a spacing that was stored before groups had ids keeps its groups, values and reviews" {
+  left_groups: NamedGroups = Map.of_pairs([(letter('o'), "round"), (letter('e'), "round")])
+  right_groups: NamedGroups = Map.of_pairs([(letter('o'), "round"), (letter('e'), "round.2")])
+  values: Map<NamedCell, Adjustment> =
+    Map.of_pairs([(NamedCell { left: "round", right: "round.2" }, -30)])
+  reviews = Map.of_pairs([(pair("ee"), Review { value: 5, is_approved: true })])
+
+  upgraded = Spacing.upgrade(SpacingV1 { left_groups, right_groups, values, reviews })
+  expect upgraded.named_groups(:left) == left_groups
+  expect upgraded.named_groups(:right) == right_groups
+  expect upgraded.values_of("oo oe eo ee") == [0, -30, 0, 5] and upgraded.reviews == reviews
 }

@@ -1,12 +1,12 @@
 // Decides when a group has disagreed often enough to be split, and which letters leave it.
-import json { Json }
+import ./group_names { GroupId }
 import ./letters { Adjustment, Letter, Pair, Side }
 import ./spacing { Spacing }
 
 // How many cells a letter has to dissent in before it leaves its group.
 pub type SplitAfter = Int where it >= 1
 
-pub data Split is Json { side: Side, from: Text, into: Text, letters: List<Letter> }
+pub data Split { side: Side, from: GroupId, into: GroupId, letters: List<Letter> }
 
 // Approves a pair, and then splits each of its two groups if that group keeps disagreeing.
 pub fn apply_review(
@@ -56,6 +56,7 @@ pub fn apply_review(
   }
 
   claim invents_no_value(old spacing, spacing)
+  claim spacing.names.extends((old spacing).names)  // No group is renamed.
 
   cell = spacing.own_cell(pair)
   spacing.approve(pair, value)
@@ -74,9 +75,15 @@ pub fn apply_review(
 }
 
 // Splits the group if one of its letters has dissented often enough.
-fn split_if_due(edit spacing: Spacing, side: Side, from: Str, split_after: SplitAfter) -> Split? {
+fn split_if_due(
+  edit spacing: Spacing,
+  side: Side,
+  from: GroupId,
+  split_after: SplitAfter,
+) -> Split? {
   claim if result is none { identical(spacing, old spacing) }
   claim identical(spacing.reviews, (old spacing).reviews)
+  claim spacing.names.extends((old spacing).names)
   claim identical(spacing.groups(side.opposite()), (old spacing).groups(side.opposite()))
   claim if result is some(split) {
     split.side == side and split.from == from and every letter: Letter {
@@ -135,12 +142,12 @@ proof fn still_invents_none(first: Spacing, second: Spacing, third: Spacing) {
   claim invents_no_value(first, third)
 }
 
-// How one letter's approved pairs compare with their cells, by the name of the opposite group.
-data Stance { agrees: Set<Text> = Set(), dissents: Map<Text, Adjustment> = Map() }
+// How one letter's approved pairs compare with their cells, by the opposite group.
+data Stance { agrees: Set<GroupId> = Set(), dissents: Map<GroupId, Adjustment> = Map() }
 
 // A pair that differs from its cell could be either letter's doing. So it only counts against a
 // letter if a groupmate was approved at the cell's value beside the same partner.
-fn stances(spacing: Spacing, side: Side, group: Str) -> Map<Letter, Stance> {
+fn stances(spacing: Spacing, side: Side, group: GroupId) -> Map<Letter, Stance> {
   claim every letter, _ in result { spacing.groups(side).get(letter) == group }
 
   approved = spacing.reviews.filter((pair, review) => {

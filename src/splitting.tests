@@ -1,4 +1,4 @@
-import ./helpers { letter, pair, small_font }
+import ./helpers { groups_of, letter, pair, small_font }
 
 // Approves each pair at one value, and returns the splits that follow.
 fn review(edit spacing: Spacing, pairs: Str, value: Adjustment) -> List<Split> {
@@ -11,11 +11,13 @@ test "a letter leaves its group when it disagrees for the third time" {
   var spacing = small_font()
   expect review(edit spacing, "To Vo Wo", -80) == []
   expect review(edit spacing, "Td Vd", 0) == []
-  expect review(edit spacing, "Wd", 0)
-    == [Split { side: :right, from: "round", into: "round.2", letters: [letter('d')] }]
+  splits = review(edit spacing, "Wd", 0)
+  (from, into) = (spacing.right_groups[letter('o')], spacing.right_groups[letter('d')])
+  expect splits == [Split { side: :right, from, into, letters: [letter('d')] }]
   expect spacing.is_typical(pair(each("To", "Td", "Vd", "Wd")))
   expect spacing.value_of(pair("Te")) == -80
-  expect spacing.left_groups[letter('d')] == "round"
+  expect groups_of(spacing, "dd") == ("round", "round.2")
+  expect groups_of(spacing, "oo") == ("round", "round")
 }
 
 test "a left group splits too" {
@@ -55,8 +57,9 @@ test "a letter isn't blamed for its partner's difference" {
   var spacing = small_font()
   _ = review(edit spacing, "oo oe", -80)
   _ = review(edit spacing, "od ed", 0)
-  expect stances(spacing, :left, "round").all((_, stance) => stance.dissents.is_empty())
-  expect stances(spacing, :right, "round")[letter('d')].dissents.size == 1
+  round = spacing.left_groups[letter('o')]
+  expect stances(spacing, :left, round).all((_, stance) => stance.dissents.is_empty())
+  expect stances(spacing, :right, round)[letter('d')].dissents.size == 1
 }
 
 test "disagreements about an old drawing don't count" {

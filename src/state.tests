@@ -1,5 +1,7 @@
 // These tests break each rule in `State.rules` on purpose, since the routes never do.
 import ./helpers { letter, pair, small_font }
+import ./letters { Adjustment }
+import ./spacing { NamedCell }
 
 // Ann designs the font, and Bo reviews it. To, Td, Vo and VW are approved, YY has been reopened,
 // Bo holds Te and Ann holds cc.
@@ -60,8 +62,9 @@ test "only the team claims pairs, each for themselves" {
 
 test "only the team changes the spacing" {
   leavers = Set.of([letter('d')])
-  expect allowed_for(state => state.edit_spacing(it => { _ = it.split(:left, "round", leavers) }))
-    == ["ann", "bo"]
+  expect allowed_for(state => state.edit_spacing(it => {
+    _ = it.split(:left, it.left_groups[letter('d')], leavers)
+  })) == ["ann", "bo"]
 }
 
 test "a pair is only approved by the reviewer who claimed it" {
@@ -78,10 +81,19 @@ fn State.redraw(edit self, redrawn: Str) {
   for char in redrawn.chars { @edit_spacing(it => it.redraw(letter(char))) }
 }
 
+fn named_values(font: Spacing) -> Map<NamedCell, Adjustment> {
+  Map.of_pairs(font.values.map((cell, value) => {
+    (
+      NamedCell { left: font.names.name_of(cell.left), right: font.names.name_of(cell.right) },
+      value,
+    )
+  }))
+}
+
 // Replaces the spacing with one that gives every pair the same value, but has only these reviews.
 fn State.keep_reviews(edit self, pairs: Str) {
   @edit_spacing(it => {
-    it = Spacing(it.left_groups, it.right_groups, it.values)
+    it = Spacing(it.named_groups(:left), it.named_groups(:right), named_values(it))
     for text in pairs.words() { it.approve(pair(text), -80) }
     it.redraw(letter('Y'))
   })
@@ -129,7 +141,10 @@ test "a review or a split by the designer reopens nothing" {
   }) == []
 
   expect allowed_for(state => {
-    state.edit_spacing(it => { _ = it.split(:left, "round", Set.of([letter('d')])) })
+    state.edit_spacing(it => {
+      _ = it.split(:left, it.left_groups[letter('d')], Set.of([letter('d')]))
+    })
+
     state.redraw("W")
   }) == []
 }
@@ -137,8 +152,8 @@ test "a review or a split by the designer reopens nothing" {
 test "a font keeps its letters" {
   expect allowed_for(state => {
     state.edit_spacing(it => {
-      groups = it.left_groups.filter((member, _) => member != letter('e'))
-      it = Spacing(groups, groups, it.values)
+      groups = it.named_groups(:left).filter((member, _) => member != letter('e'))
+      it = Spacing(groups, groups, named_values(it))
     })
 
     state.keep_reviews("To Td Vo VW YY")
