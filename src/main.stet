@@ -8,9 +8,11 @@
 // - A review is erased, or a redraw misses one or reopens another letter's. See `State.rules` and
 //   the claims on `record_redraw`.
 // - A judgment of an old drawing is accepted. A redraw ends the letter's claims in the same change,
-//   and `State.rules` refuses an approval that has no claim.
+//   and `State.rules` refuses an approval that has no live claim.
 // - The queue skips a pair that needs a reviewer. See the claims on `queue.open_jobs`.
 // - Two reviewers hold one pair. The claims table has a unique index.
+// - A font grows too large to review. What's kept for each cell or pair has a fixed size, as
+//   spacing.tests and queue.tests check.
 // - Someone outside a font's team reads or changes it. See access.stet and `State.rules`.
 
 import cores

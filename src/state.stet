@@ -112,12 +112,17 @@ pub fn State.claimed_pair(self, key: ClaimKey) -> Pair? {
   stored.read(private_rows.read_as(key.0))?.job.pair
 }
 
-fn State.holds(self, font: Str, member: Str, pair: Pair) -> Bool {
+fn State.is_live(self, key: ClaimKey, time: Moment) -> Bool {
+  @claims.get(key)?.read(private_rows.read_as(key.0)) is some(held) and held.is_live(time)
+}
+
+fn State.holds(self, font: Str, member: Str, pair: Pair, time: Moment) -> Bool {
   claim every id: Text {
-    if @claimed_pair((font, member, id)) == pair { result }
+    if @claimed_pair((font, member, id)) == pair and @is_live((font, member, id), time) { result }
   }
 
-  @claims.keys_in(:under((font, member))).any(key => @claimed_pair(key) == pair)
+  @claims.keys_in(:under((font, member)))
+    .any(key => @claimed_pair(key) == pair and @is_live(key, time))
 }
 
 fn State.has_claim_on(self, font: Str, letter: Letter) -> Bool {
@@ -132,13 +137,14 @@ fn approves_only_claimed(
   before: State,
   font: Str,
   member: Str,
+  time: Moment,
   was: Spacing,
   now: Spacing,
 ) -> Bool {
   now.reviews.all((pair, review) => {
     not review.is_approved
       or was.approved_value(pair) is not none
-      or before.holds(font, member, pair)
+      or before.holds(font, member, pair, time)
   })
 }
 
@@ -157,13 +163,14 @@ fn fault_in_edit(
   after: State,
   font: Str,
   member: Str,
+  time: Moment,
   was: Spacing,
   now: Spacing,
 ) -> Fault? {
   if not before.roles.has((font, member)) { return :not_on_team }
   if not history.keeps_letters(was, now) { return :letters_changed }
   if not history.keeps_reviews(was, now) { return :review_lost }
-  if not approves_only_claimed(before, font, member, was, now) { return :approval_unclaimed }
+  if not approves_only_claimed(before, font, member, time, was, now) { return :approval_unclaimed }
 
   pair = try history.reopened_pair(was, now)
   if not before.may_design(font, member) { return :reopened_by_reviewer }
@@ -184,6 +191,7 @@ pub State is saved_state.Stored {
     // A new table won't compile until it's listed here.
     State { fonts, samples, spacings, roles, claims } = after
     user = copy tx.user_id
+    time = tx.now
 
     by_designer = fonts.all_changes(before.fonts, (font, _, _) => before.may_design(font, user))
       and samples.all_changes(before.samples, (font, _, _) => before.may_design(font, user))
@@ -213,11 +221,22 @@ pub State is saved_state.Stored {
     proved require kept_has_room
 
     designer_stays = roles.all_changes(before.roles, ((font, _), was, now) => {
-      was != :designer or now == :designer or not fonts.has(font)
+      if was == :designer {
+        now == :designer or not fonts.has(font)
+      } else {
+        now != :designer or not before.fonts.has(font)
+      }
     })
 
-    kept_designer_stays = tx.keeps_rule("a font keeps its designer", designer_stays)
+    kept_designer_stays = tx.keeps_rule("a font keeps its one designer", designer_stays)
     proved require kept_designer_stays
+
+    team_goes = fonts.all_changes(
+      before.fonts,
+      (font, _, now) => now is not none or roles.count_under(font) == 0,
+    )
+    kept_team_goes = tx.keeps_rule("a font's team is removed with it", team_goes)
+    proved require kept_team_goes
 
     same_sample = samples.all_changes(before.samples, (_, was, now) => was is none or now is none)
     kept_same_sample = tx.keeps_rule("a font's sample is never edited", same_sample)
@@ -230,13 +249,33 @@ pub State is saved_state.Stored {
     kept_own_claims = tx.keeps_rule("only the team claims pairs, each for themselves", own_claims)
     proved require kept_own_claims
 
+    ends_fairly = claims.all_changes(before.claims, (key, _, held) => {
+      (font, holder, _) = key
+      held is not none
+        or holder == user
+        or before.may_design(font, user)
+        or (before.roles.has((font, user)) and not before.is_live(key, time))
+    })
+
+    kept_ends_fairly =
+      tx.keeps_rule("only its holder or the designer ends a live claim", ends_fairly)
+    proved require kept_ends_fairly
+
+    none_left = roles.all_changes(before.roles, (key, _, role) => {
+      role is not none or claims.count_under(key) == 0
+    })
+
+    kept_none_left = tx.keeps_rule("whoever leaves a team loses their claims", none_left)
+    proved require kept_none_left
+
     // The rules on reviews share one pass, since each pass compares whole spacings.
     is_fair = spacings.all_changes(before.spacings, (font, old_row, new_row) => {
-      if old_row is none or new_row is none { return true }
+      if new_row is none { return true }
       reader = private_rows.read_as(font)
+      now = new_row?.read(reader) else return false
+      if old_row is none { return now.reviews.is_empty() }
       old_row?.read(reader) is some(was)
-        and new_row?.read(reader) is some(now)
-        and fault_in_edit(before, after, font, user, was, now) is none
+        and fault_in_edit(before, after, font, user, time, was, now) is none
     })
 
     kept_is_fair = tx.keeps_rule("reviews only change by a claimed approval or a redraw", is_fair)

@@ -35,18 +35,21 @@ fn State.edit_spacing(edit self, change: fn(edit Spacing)) {
   @spacings.put("f", Private("f", spacing))
 }
 
-fn is_allowed(user_id: Str, make_edit: fn(edit State)) -> Bool {
+fn is_allowed(user_id: Str, elapsed: Duration, make_edit: fn(edit State)) -> Bool {
   before = font_in_review()
-  var after = copy before, tx = saved_state.fake_tx(user_id, Moment.epoch())
+  var after = copy before, tx = saved_state.fake_tx(user_id, Moment.epoch() + elapsed)
   make_edit(edit after)
   saved_state.run_rules(before, after, edit tx)
   tx.broken_rule is none
 }
 
 // Returns who may make this edit. Cy isn't on the team.
-fn allowed_for(make_edit: fn(edit State)) -> List<Text> {
+fn allowed_for(make_edit: fn(edit State)) -> List<Text> { allowed_after(0s, make_edit) }
+
+// The same, later on. The claims expire after an hour.
+fn allowed_after(elapsed: Duration, make_edit: fn(edit State)) -> List<Text> {
   users: List<Text> = ["ann", "bo", "cy", ""]
-  users.filter(user => is_allowed(user, make_edit))
+  users.filter(user => is_allowed(user, elapsed, make_edit))
 }
 
 test "only the designer removes the font or changes its team, but a reviewer may leave" {
@@ -60,6 +63,16 @@ test "only the team claims pairs, each for themselves" {
   expect allowed_for(state => state.hold("cy", "Tc")) == []
 }
 
+test "only its holder or the designer ends a claim, until it expires" {
+  expect allowed_for(state => state.claims.remove(("f", "bo", "Te"))) == ["ann", "bo"]
+  expect allowed_for(state => state.claims.remove(("f", "ann", "cc"))) == ["ann"]
+  expect allowed_after(1h, state => state.claims.remove(("f", "ann", "cc"))) == ["ann", "bo"]
+}
+
+test "nobody keeps a claim once they've left the team" {
+  expect allowed_for(state => state.roles.remove(("f", "bo"))) == []
+}
+
 test "only the team changes the spacing" {
   leavers = Set.of([letter('d')])
   expect allowed_for(state => state.edit_spacing(it => {
@@ -70,6 +83,19 @@ test "only the team changes the spacing" {
 test "a pair is only approved by the reviewer who claimed it" {
   expect allowed_for(state => state.edit_spacing(it => it.approve(pair("Te"), 5))) == ["bo"]
   expect allowed_for(state => state.edit_spacing(it => it.approve(pair("Tc"), 5))) == []
+}
+
+test "an expired claim approves nothing" {
+  expect allowed_after(59m, state => state.edit_spacing(it => it.approve(pair("Te"), 5))) == ["bo"]
+  expect allowed_after(1h, state => state.edit_spacing(it => it.approve(pair("Te"), 5))) == []
+}
+
+test "a new font comes with no approvals" {
+  expect allowed_for(state => {
+    state.fonts.insert("new", Private("new", Font { name: "Copy", split_after: 3 }))
+    state.samples.insert("new", Private("new", Sample("")))
+    state.spacings.insert("new", Private("new", state.spacing()))
+  }) == []
 }
 
 test "only the designer reopens a review, and nobody changes an approved value" {
@@ -173,6 +199,17 @@ test "a font keeps its designer and its sample" {
   expect allowed_for(state => state.samples.put("f", Private("f", Sample("To")))) == []
 }
 
+test "a font never has a second designer" {
+  expect allowed_for(state => state.roles.put(("f", "bo"), :designer)) == []
+}
+
+test "a team doesn't outlast its font" {
+  expect allowed_for(state => {
+    state.remove_font("f")
+    state.roles.put(("f", "bo"), :reviewer)
+  }) == []
+}
+
 fn State.grow_team(edit self, size: Int) {
   for i in @roles.size()..size { @roles.insert(("f", "reviewer{i}"), :reviewer) }
 }
@@ -196,7 +233,7 @@ fn fault_for(member: Str, make_edit: fn(edit State)) -> Fault? {
   before = font_in_review()
   var after = copy before
   make_edit(edit after)
-  fault_in_edit(before, after, "f", member, before.spacing(), after.spacing())
+  fault_in_edit(before, after, "f", member, Moment.epoch(), before.spacing(), after.spacing())
 }
 
 test "each fault is found by its own check, and not only by a later one" {
