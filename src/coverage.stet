@@ -30,6 +30,13 @@ pub fn measure(spacing: Spacing, sample: Sample) -> Coverage {
 }
 
 pub fn status_of(spacing: Spacing, pair: Pair) -> Status {
+  claim (result == :approved) == (spacing.approved_value(pair) is not none)
+  claim (result is :approved | :reopened) == spacing.reviews.has(pair)
+  claim (result == :inferred)
+    == (not spacing.reviews.has(pair)
+      and spacing.cell_of(pair) is some(cell)
+      and spacing.backs(cell, spacing.value_of(pair)))
+
   status_among(confirmed_cells(spacing), spacing, pair)
 }
 
@@ -41,6 +48,10 @@ fn status_among(confirmed: Set<Cell>, spacing: Spacing, pair: Pair) -> Status {
 }
 
 fn confirmed_cells(spacing: Spacing) -> Set<Cell> {
+  claim every cell: Cell {
+    result.has(cell) == spacing.backs(cell, spacing.cell_value(cell))
+  }
+
   var cells = Set<Cell>()
   for pair, _ in spacing.reviews {
     if spacing.is_typical(pair) { cells.add(spacing.own_cell(pair)) }

@@ -38,6 +38,17 @@ fn finish(edit spacing: Spacing, split_after: Int, judge: fn(Pair) -> Adjustment
   count
 }
 
+fn tally(spacing: Spacing, weight: fn(Pair) -> Int) -> coverage.Tally {
+  var totals = Map.of(coverage.Status.all, status => (status, 0))
+  for pair in spacing.pairs() { totals[coverage.status_of(spacing, pair)] += weight(pair) }
+  coverage.Tally {
+    approved: totals[:approved],
+    reopened: totals[:reopened],
+    inferred: totals[:inferred],
+    unreviewed: totals[:unreviewed],
+  }
+}
+
 type Opinion = Int where -1 <= it <= 1
 type Patience = Int where 1 <= it <= 3
 type Step = review(job: u8, opinion: Opinion) | redraw(u8)
@@ -76,6 +87,10 @@ test "whatever reviewers say, approvals are kept and the queue can be finished" 
       expect spacing.approved_value(pair) == approved.get(pair)
       expect exported_value(document, pair) == (approved.get(pair) else spacing.value_of(pair))
     }
+
+    measured = coverage.measure(spacing, Sample(text))
+    expect measured.pairs == tally(spacing, _ => 1)
+    expect measured.sample == tally(spacing, pair => text.count("{pair.left}{pair.right}"))
   }
 
   // An empty queue means that every member of every cell has been judged there.
