@@ -8,6 +8,7 @@ import server/scenarios {
   stored_rows, wait,
 }
 import server/two_worlds
+import ./design { Group }
 import ./helpers { group, starting }
 
 fn with_server(scenario: fn()) { scenarios.run(main, scenario) }
@@ -539,8 +540,17 @@ test "a reviewer who was removed can't tell what's approved afterward" with scen
 // A designer and two reviewers, with a font that's partway through its reviews.
 fn set_up_customer(name: Str) -> Customer {
   designer = sign_up(name)
-  one_sided =
-    `{"name":"Caps","groups":[{"name":"O","side":"left","letters":["O","D"]}],"sample":"DO"}`
+
+  // A leak of the table is recognized by the customer's name in a group's.
+  bowls = Group { ..group("{name} bowls", "OD"), side: :left }
+  stems = Group { ..group("stems", "HD"), side: :right }
+  one_sided = json.object()
+    .put("name", "Caps")
+    .put("groups", [bowls, stems])
+    .put("values", [starting(bowls.name, stems.name, -10)])
+    .put("sample", "DO")
+    .put("split_after", 2)
+    .finish()
   expect designer.post("/fonts", one_sided).status() == 201
   font = add_font(designer, "{name} Sans")
   reviewer = add_reviewer(designer, font, "{name}2")
