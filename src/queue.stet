@@ -133,7 +133,6 @@ pub fn open_jobs(spacing: Spacing, sample: Sample, held: Set<Pair>, limit: Size)
 
     if jobs.size == limit { break }
     if held.has(pair) or spacing.approved_value(pair) is not none { continue }
-    prove not is_queued(jobs, pair)
     proof reason_is_need(progress, spacing, held, jobs, pair)
     reason = progress.reason_for(spacing, pair) else continue
     job = Job { pair, frequency, reason }

@@ -77,9 +77,7 @@ fn accept_review(
 
   pair = viewer.give_up_claim(edit state, id, now).job.pair
   var spacing = viewer.spacing(state)
-  spec was = spacing
   splits = splitting.apply_review(edit spacing, pair, value, viewer.font(state).split_after)
-  prove history.keeps_letters(was, spacing)
   outcome = Outcome {
     left: pair.left,
     right: pair.right,

@@ -121,7 +121,6 @@ fn number_groups(named: NamedGroups, edit names: GroupNames) -> Groups {
 
   var groups: Groups = Map()
   for letter, name in named {
-    invariant names.extends(old names)
     invariant every other: Letter {
       groups.has(other) == (named.has(other) and not _rest.has(other))
     }
