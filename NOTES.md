@@ -1,23 +1,7 @@
 # Notes
 
 ## Open questions
-- **When does a group "keep disagreeing"?** Taken as: one of its letters has needed other spacing
-  than its groupmates beside three different groups. A designer can set another number for a font.
-- **Is a difference of one unit a disagreement?** Taken as yes. There's no tolerance.
-- **May a reviewer correct their own approval?** Taken as no. Only a redraw reopens a review.
-- **What is a reopened pair worth until it's reviewed again?** Taken as the value that it had, which
-  no longer counts as approved.
-- **Should a letter's exception carry over to its other pairs in the cell?** Taken as no. With V and
-  W in one group, and o and d in another, Vo at -80 and Vd at 0 leave Wd at -80. It counts as
-  `inferred`, and isn't queued unless d is split off. It could be queued, or take Vd's value.
-- **Should one review make every split that's due?** Taken as no, which limits its work and what it
-  can change. It splits each of its two groups at most once, and any other split waits for that
-  group's next review. If none comes, which is rare, the letter stays, with its exceptions.
-- **May anyone who can reach the service sign up?** Taken as yes, with no quota on bytes. One
-  account's 100 largest fonts take over 1 GB of memory, so a few accounts can fill the server, and
-  everyone's writes then get 507. Invitations would stop that, and a quota alone wouldn't.
-- **Should a member have to accept being added to a team?** Taken as no. So a stranger can fill
-  their list of fonts, or spoil their retries by adding and removing them (see below).
+None.
 
 ## What must always hold
 1. Each of my font's letters is in exactly one left group and one right group, and every pair of them
@@ -30,6 +14,9 @@
 6. Only a font's designer and the reviewers they added can see or change it.
 7. A review that the service has acknowledged is never lost.
 8. A review changes no other review, and no value outside its own cell and the groups that it splits.
+9. A pair is never called inferred while one of its letters is in doubt in its cell.
+10. When the queue is empty and nothing is claimed, every pair is approved or inferred.
+11. A follow-up never changes a value that a reviewer approved.
 
 ## Other rules
 - A letter is one Unicode character, so there are no ligatures or alternates, and the ohm sign
@@ -40,17 +27,35 @@
 - A starting value is between two groups. One for a single member of a larger group is refused, as
   are two values for one cell and a letter in two groups on the same side.
 - A reviewer sends the pair's whole adjustment, and not a change to the current one.
+- There's no tolerance for now, so a difference of one unit is a disagreement.
+- For now, nobody can correct an approval. Only a redraw reopens a review.
+- A reopened pair keeps its value until it's reviewed again, but that no longer counts as approved.
 - Pairs that aren't in the sample are queued too, last. Equally frequent pairs go in Unicode order.
 - A cell's probes wait for its representative's review, so an empty queue may fill again.
+- A letter is in doubt in a cell, on one side, when it has an approved exception there and no pair
+  there that's approved at the cell's value. Reopened reviews count for neither. Doubt follows the
+  cell's present value and the present groups, in fonts that were stored before this rule too.
+- A pair with no review is in doubt when its left letter is on the left of its cell, or its right
+  letter on the right. It's `unreviewed`, held or not, and is queued as a `follow_up` unless it's
+  held. It keeps its cell's value, and never takes an exception's.
+- A follow-up that's held or ahead in the queue counts as trying its letters, so neither is probed.
+- When a doubt ends, its unclaimed follow-ups leave the queue. A claimed one can still be answered.
 - If a cell's reviews tie, it takes the tied value nearest its current one, and then the lower.
 - A disagreement counts against a letter only if a groupmate was approved at the cell's value beside
   the same partner. Reopened reviews don't count, and don't vote.
 - A redraw doesn't recount a cell. It keeps its value until its next review or split, even if the
   approvals that are left all differ from it.
+- A group splits when one of its letters has disagreed in three cells, unless the font gives another
+  number.
+- A review splits each of its two groups at most once. Any other split that's due waits for that
+  group's next review, and if none comes, the letter stays, with its exceptions.
 - A split is on one side only, names the new group like `round.2`, and is never undone. Where a half
   has no approvals, it keeps the shared value.
 - A claim that has expired, been answered or been ended by a redraw gets 404.
 - The designer may review too.
+- The service is for a studio's own trusted network. Anyone who can reach it may sign up, and there's
+  no quota on bytes. If the server fills, everyone's writes get 507.
+- Joining a team needs no consent.
 - A retry with an `Idempotency-Key` gets the first reply, even if the font has been deleted. If its
   sender has since left any team, it gets 409 `already_done`. It's never done twice within a day.
 - A reviewer who leaves loses their claims, but their reviews stay. A designer's fonts are deleted
