@@ -3,8 +3,8 @@
 part proofs/queue
 
 import json { Json }
-import ./group_names { GroupId }
-import ./letters { Letter, Pair, Side }
+import ./cell_members { fits, Member, member, share_cell, share_member }
+import ./letters { Pair, Side }
 import ./sample { Sample }
 import ./spacing { Cell, Spacing }
 
@@ -55,21 +55,6 @@ spec fn is_tried(spacing: Spacing, held: Set<Pair>, jobs: [Job], pair: Pair, sid
   any other: Pair {
     is_seen(spacing, held, jobs, other) and share_member(spacing, other, pair, side)
   }
-}
-
-// Whether that letter has been approved at the cell's value.
-spec fn fits(spacing: Spacing, pair: Pair, side: Side) -> Bool {
-  any other: Pair {
-    spacing.is_typical(other) and share_member(spacing, other, pair, side)
-  }
-}
-
-spec fn share_cell(spacing: Spacing, a: Pair, b: Pair) -> Bool {
-  spacing.cell_of(a) == spacing.cell_of(b)
-}
-
-spec fn share_member(spacing: Spacing, a: Pair, b: Pair, side: Side) -> Bool {
-  a.on(side) == b.on(side) and share_cell(spacing, a, b)
 }
 
 // Returns the first `limit` jobs. `held` is the pairs that reviewers have claimed.
@@ -157,14 +142,6 @@ fn by_frequency(spacing: Spacing, sample: Sample) -> List<(Pair, Int)> {
   }
 
   spacing.pairs().map(pair => (pair, sample.frequency(pair))).sorted_by(entry => -entry.1)
-}
-
-// A letter as a member of one cell, which the group on the opposite side identifies.
-data Member { letter: Letter, side: Side, opposite_group: GroupId }
-
-fn member(spacing: Spacing, pair: Pair, side: Side) -> Member {
-  opposite_group = spacing.groups(side.opposite())[pair.on(side.opposite())]
-  Member { letter: pair.on(side), side, opposite_group }
 }
 
 // What the reviewed, claimed and queued pairs cover so far.

@@ -1,0 +1,27 @@
+// The letters of a cell, each of which may suit the cell's value or not.
+import ./group_names { GroupId }
+import ./letters { Letter, Pair, Side }
+import ./spacing { Spacing }
+
+// A letter as a member of one cell, which the group on the opposite side identifies.
+pub data Member { letter: Letter, side: Side, opposite_group: GroupId }
+
+pub fn member(spacing: Spacing, pair: Pair, side: Side) -> Member {
+  opposite_group = spacing.groups(side.opposite())[pair.on(side.opposite())]
+  Member { letter: pair.on(side), side, opposite_group }
+}
+
+pub spec fn share_cell(spacing: Spacing, a: Pair, b: Pair) -> Bool {
+  spacing.cell_of(a) == spacing.cell_of(b)
+}
+
+pub spec fn share_member(spacing: Spacing, a: Pair, b: Pair, side: Side) -> Bool {
+  a.on(side) == b.on(side) and share_cell(spacing, a, b)
+}
+
+// Whether the pair's letter on this side has been approved at the cell's value.
+pub spec fn fits(spacing: Spacing, pair: Pair, side: Side) -> Bool {
+  any other: Pair {
+    spacing.is_typical(other) and share_member(spacing, other, pair, side)
+  }
+}
