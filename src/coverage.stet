@@ -1,5 +1,6 @@
 // How much of a font its reviews speak for.
 import json { Json }
+import ./doubt { Doubts, is_in_doubt }
 import ./letters { Pair }
 import ./sample { Sample }
 import ./spacing { Cell, Spacing }
@@ -7,7 +8,7 @@ import ./spacing { Cell, Spacing }
 pub type Status =
   | approved
   | reopened
-  | inferred  // Another pair of its cell is approved at the value that it has.
+  | inferred  // Another pair of its cell is approved at its value, and neither letter is in doubt.
   | unreviewed
 
 pub Status is Json
@@ -18,10 +19,10 @@ pub data Tally { approved: Int = 0, reopened: Int = 0, inferred: Int = 0, unrevi
 pub data Coverage is Json { pairs: Tally = Tally {}, sample: Tally = Tally {} }
 
 pub fn measure(spacing: Spacing, sample: Sample) -> Coverage {
-  cells = confirmed_cells(spacing)
+  (cells, doubts) = (confirmed_cells(spacing), Doubts(spacing))
   var coverage = Coverage {}
   for pair in spacing.pairs() {
-    status = status_among(cells, spacing, pair)
+    status = status_among(cells, doubts, spacing, pair)
     coverage.pairs.add(status, 1)
     coverage.sample.add(status, sample.frequency(pair))
   }
@@ -32,19 +33,25 @@ pub fn measure(spacing: Spacing, sample: Sample) -> Coverage {
 pub fn status_of(spacing: Spacing, pair: Pair) -> Status {
   claim (result == :approved) == (spacing.approved_value(pair) is not none)
   claim (result is :approved | :reopened) == spacing.reviews.has(pair)
-  claim (result == :inferred)
-    == (not spacing.reviews.has(pair)
-      and spacing.cell_of(pair) is some(cell)
-      and spacing.backs(cell, spacing.value_of(pair)))
+  claim (result == :inferred) == is_inferred(spacing, pair)
 
-  status_among(confirmed_cells(spacing), spacing, pair)
+  status_among(confirmed_cells(spacing), Doubts(spacing), spacing, pair)
 }
 
-fn status_among(confirmed: Set<Cell>, spacing: Spacing, pair: Pair) -> Status {
-  match spacing.reviews.get(pair) {
-    some(review) => if review.is_approved { :approved } else { :reopened }
-    none => if confirmed.has(spacing.own_cell(pair)) { :inferred } else { :unreviewed }
+pub spec fn is_inferred(spacing: Spacing, pair: Pair) -> Bool {
+  not spacing.reviews.has(pair)
+    and spacing.cell_of(pair) is some(cell)
+    and spacing.backs(cell, spacing.value_of(pair))
+    and not is_in_doubt(spacing, pair)
+}
+
+fn status_among(confirmed: Set<Cell>, doubts: Doubts, spacing: Spacing, pair: Pair) -> Status {
+  if spacing.reviews.get(pair) is some(review) {
+    return if review.is_approved { :approved } else { :reopened }
   }
+
+  if not confirmed.has(spacing.own_cell(pair)) { return :unreviewed }
+  if doubts.has_letter_of(spacing, pair) { :unreviewed } else { :inferred }
 }
 
 fn confirmed_cells(spacing: Spacing) -> Set<Cell> {

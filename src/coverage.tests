@@ -1,4 +1,4 @@
-import ./helpers { letter, pair, small_font }
+import ./helpers { approve_all, letter, pair, small_font, vee_font }
 
 test "coverage is counted by pairs, and by how often they occur" {
   var spacing = small_font()
@@ -19,4 +19,16 @@ test "a value that rests on a reopened review doesn't count as covered" {
   spacing.approve(pair("Te"), -40)
   spacing.redraw(letter('o'))
   expect spacing.value_of(pair("Tc")) == -80 and status_of(spacing, pair("Tc")) == :unreviewed
+}
+
+test "a pair that's in doubt is unreviewed, and keeps its cell's value" {
+  var spacing = vee_font("VW")
+  approve_all(edit spacing, "Vo Ve Wo", -80)
+  approve_all(edit spacing, "Vö", -40)
+  expect status_of(spacing, pair("Wö")) == :unreviewed and spacing.value_of(pair("Wö")) == -80
+  expect status_of(spacing, pair("We")) == :inferred
+
+  coverage = measure(spacing, Sample("Vo Wö Wö We"))
+  expect coverage.pairs == Tally { approved: 4, inferred: 1, unreviewed: 20 }
+  expect coverage.sample == Tally { approved: 1, inferred: 1, unreviewed: 2 }
 }

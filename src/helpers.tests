@@ -24,6 +24,17 @@ pub fn small_font() -> Spacing {
   design.first_spacing([group("round", "oecd")], [starting("T", "round", -10)], Sample("TVWY"))
 }
 
+// The left group "vee" has these letters, and the right group "round" has e, o and ö.
+pub fn vee_groups(vee: Str) -> List<Group> {
+  [Group { ..group("vee", vee), side: :left }, Group { ..group("round", "eoö"), side: :right }]
+}
+
+pub fn vee_font(vee: Str) -> Spacing { design.first_spacing(vee_groups(vee), [], Sample("")) }
+
+pub fn approve_all(edit spacing: Spacing, pairs: Str, value: Adjustment) {
+  for text in pairs.words() { spacing.approve(pair(text), value) }
+}
+
 // The names of the pair's left group and right group.
 pub fn groups_of(spacing: Spacing, text: Str) -> (Str, Str) {
   cell = spacing.own_cell(pair(text))

@@ -1,0 +1,61 @@
+// Finds the letters whose only approvals in a cell speak against its value. Doubt isn't stored, so
+// it always follows the cell's present value and the present groups.
+import ./cell_members { fits, Member, member, share_member }
+import ./letters { Pair, Side }
+import ./spacing { Spacing }
+
+// Whether the pair has no review, and one of its letters is in doubt in its cell.
+pub spec fn is_in_doubt(spacing: Spacing, pair: Pair) -> Bool {
+  not spacing.reviews.has(pair)
+    and (is_letter_in_doubt(spacing, pair, :left) or is_letter_in_doubt(spacing, pair, :right))
+}
+
+pub spec fn is_letter_in_doubt(spacing: Spacing, pair: Pair, side: Side) -> Bool {
+  has_exception(spacing, pair, side) and not fits(spacing, pair, side)
+}
+
+// Whether the pair's letter on this side has been approved at another value than the cell's.
+spec fn has_exception(spacing: Spacing, pair: Pair, side: Side) -> Bool {
+  any other, review in spacing.reviews {
+    review.is_approved
+      and review.value != spacing.group_value(other)
+      and share_member(spacing, other, pair, side)
+  }
+}
+
+// All of a font's letters that are in doubt.
+pub type Doubts { members: Set<Member> }
+
+pub fn Doubts.new(spacing: Spacing) -> Doubts {
+  claim result.describes(spacing)
+
+  var members = Set<Member>()
+  for pair, review in spacing.reviews {
+    if review.is_approved and review.value != spacing.group_value(pair) {
+      members.add(member(spacing, pair, :left))
+      members.add(member(spacing, pair, :right))
+    }
+  }
+
+  for pair, review in spacing.reviews {
+    if members.is_empty() { break }
+    if review.is_approved and review.value == spacing.group_value(pair) {
+      members.swap_remove(member(spacing, pair, :left))
+      members.swap_remove(member(spacing, pair, :right))
+    }
+  }
+
+  Doubts { members }
+}
+
+pub fn Doubts.has_letter_of(self, spacing: Spacing, pair: Pair) -> Bool {
+  @members.has(member(spacing, pair, :left)) or @members.has(member(spacing, pair, :right))
+}
+
+pub spec fn Doubts.describes(self, spacing: Spacing) -> Bool {
+  every pair: Pair {
+    if spacing.has_pair(pair) and not spacing.reviews.has(pair) {
+      @has_letter_of(spacing, pair) == is_in_doubt(spacing, pair)
+    }
+  }
+}
