@@ -49,6 +49,28 @@ fn tally(spacing: Spacing, weight: fn(Pair) -> Int) -> coverage.Tally {
   }
 }
 
+// A plain model of doubt, which goes by the test's own record of approvals.
+fn has_letter_in_doubt(spacing: Spacing, approved: Map<Pair, Int>, pair: Pair) -> Bool {
+  in_cell = approved.filter((other, _) => spacing.cell_of(other) == spacing.cell_of(pair))
+  Side.all.any(side => {
+    values = in_cell.filter((other, _) => other.on(side) == pair.on(side)).values()
+    not values.is_empty() and not values.has(spacing.group_value(pair))
+  })
+}
+
+// Just the pairs that are in doubt are followed up, and none of them is inferred.
+fn check_follow_ups(spacing: Spacing, approved: Map<Pair, Int>) {
+  jobs = queue.open_jobs(spacing, Sample(text), Set(), limit: 100)
+  for pair in spacing.pairs() {
+    is_in_doubt = not spacing.reviews.has(pair) and has_letter_in_doubt(spacing, approved, pair)
+    expect jobs.any(job => job.pair == pair and job.reason == :follow_up) == is_in_doubt
+    if is_in_doubt {
+      expect coverage.status_of(spacing, pair) == :unreviewed
+      expect spacing.value_of(pair) == spacing.group_value(pair)
+    }
+  }
+}
+
 type Opinion = Int where -1 <= it <= 1
 type Patience = Int where 1 <= it <= 3
 type Step = review(job: u8, opinion: Opinion) | redraw(u8)
@@ -88,6 +110,7 @@ test "whatever reviewers say, approvals are kept and the queue can be finished" 
       expect exported_value(document, pair) == (approved.get(pair) else spacing.value_of(pair))
     }
 
+    check_follow_ups(spacing, approved)
     measured = coverage.measure(spacing, Sample(text))
     expect measured.pairs == tally(spacing, _ => 1)
     expect measured.sample == tally(spacing, pair => text.count("{pair.left}{pair.right}"))
@@ -97,6 +120,7 @@ test "whatever reviewers say, approvals are kept and the queue can be finished" 
   _ = finish(edit spacing, split_after, _ => Sim.below(2) * 10)
   expect spacing.reviews.all((_, review) => review.is_approved)
   for pair in spacing.pairs() {
+    expect coverage.status_of(spacing, pair) is :approved | :inferred
     for side in Side.all {
       expect spacing.reviews.any((reviewed, _) => {
         reviewed.on(side) == pair.on(side) and spacing.cell_of(reviewed) == spacing.cell_of(pair)

@@ -4,6 +4,7 @@ part proofs/queue
 
 import json { Json }
 import ./cell_members { fits, Member, member, share_cell, share_member }
+import ./doubt { Doubts, is_in_doubt }
 import ./letters { Pair, Side }
 import ./sample { Sample }
 import ./spacing { Cell, Spacing }
@@ -12,6 +13,7 @@ pub type Reason =
   | representative  // It's the most frequent pair of a cell that nobody has looked at.
   | probe           // It tries one more member of a group beside a letter that fits the cell.
   | reopened        // One of its letters has been redrawn since its review.
+  | follow_up       // One of its letters is in doubt in its cell.
 
 pub Reason is Json
 
@@ -24,6 +26,7 @@ pub spec fn need(spacing: Spacing, held: Set<Pair>, jobs: [Job], pair: Pair) -> 
     return if review.is_approved { none } else { :reopened }
   }
 
+  if is_in_doubt(spacing, pair) { return :follow_up }
   if not is_started(spacing, held, jobs, pair) { return :representative }
   if not is_tried(spacing, held, jobs, pair, :left) and fits(spacing, pair, :right) {
     return :probe
@@ -99,6 +102,7 @@ pub fn open_jobs(spacing: Spacing, sample: Sample, held: Set<Pair>, limit: Size)
   }
 
   var progress = Progress(spacing, held), jobs = List<Job>()
+  doubts = Doubts(spacing)
   ranked = by_frequency(spacing, sample)
   for at, (pair, frequency) in ranked {
     invariant progress.describes(spacing, held, jobs)
@@ -118,8 +122,8 @@ pub fn open_jobs(spacing: Spacing, sample: Sample, held: Set<Pair>, limit: Size)
 
     if jobs.size == limit { break }
     if held.has(pair) or spacing.approved_value(pair) is not none { continue }
-    proof reason_is_need(progress, spacing, held, jobs, pair)
-    reason = progress.reason_for(spacing, pair) else continue
+    proof reason_is_need(progress, doubts, spacing, held, jobs, pair)
+    reason = progress.reason_for(doubts, spacing, pair) else continue
     job = Job { pair, frequency, reason }
     proof one_more_job(spacing, held, jobs, job)
     progress.add(spacing, pair)
@@ -190,8 +194,9 @@ fn Progress.add(edit self, spacing: Spacing, pair: Pair) {
 
 // Returns none for an unapproved pair that other pairs speak for. A probe has just one new letter,
 // so that a disagreement can be put down to that letter.
-fn Progress.reason_for(self, spacing: Spacing, pair: Pair) -> Reason? {
+fn Progress.reason_for(self, doubts: Doubts, spacing: Spacing, pair: Pair) -> Reason? {
   if spacing.reviews.has(pair) { return :reopened }
+  if doubts.has_letter_of(spacing, pair) { return :follow_up }
   if not @has_started(spacing, pair) { return :representative }
 
   is_probe = Side.all.any(side => {

@@ -35,7 +35,23 @@ test "a letter is probed beside its most frequent partner that fits the cell, an
   differs.approve(pair("We"), -20)
   expect queued(fits, held: "oV VV cc") == ["Wo probe", "Vc probe"]
   expect queued(fits, held: "oV VV cc Vo") == ["Vc probe"]
-  expect queued(differs, held: "oV VV cc") == ["Vc probe", "Vo probe"]
+
+  // Once its exception is reopened, W neither fits nor is in doubt.
+  differs.redraw(letter('W'))
+  expect queued(differs, held: "oV VV cc") == ["We reopened", "Vc probe", "Vo probe"]
+}
+
+test "a letter in doubt is followed up beside every partner, which counts as trying that partner" {
+  var spacing = two_groups()
+  spacing.approve(pair("Ve"), -50)
+  spacing.approve(pair("We"), -20)
+  expect queued(spacing, held: "oV VV cc") == ["Wo follow_up", "Vc probe", "Wc follow_up"]
+  expect queued(spacing, held: "oV VV cc Wc") == ["Wo follow_up"]
+
+  // Its partner is then followed up in turn, if it differs there too.
+  spacing.approve(pair("Vc"), -50)
+  spacing.approve(pair("Wo"), -20)
+  expect queued(spacing, held: "oV VV cc") == ["Vo follow_up", "Wc follow_up"]
 }
 
 test "a redraw puts its letter's reviews back in the queue" {

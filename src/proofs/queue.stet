@@ -51,14 +51,15 @@ spec fn all_needed(spacing: Spacing, held: Set<Pair>, jobs: [Job]) -> Bool {
 
 proof fn reason_is_need(
   progress: Progress,
+  doubts: Doubts,
   spacing: Spacing,
   held: Set<Pair>,
   jobs: [Job],
   pair: Pair,
 ) {
-  require progress.describes(spacing, held, jobs), spacing.has_pair(pair)
+  require progress.describes(spacing, held, jobs), doubts.describes(spacing), spacing.has_pair(pair)
   require not held.has(pair), not is_queued(jobs, pair), spacing.approved_value(pair) is none
-  claim if progress.reason_for(spacing, pair) returns reason {
+  claim if progress.reason_for(doubts, spacing, pair) returns reason {
     reason == need(spacing, held, jobs, pair)
   }
 }
