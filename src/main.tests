@@ -9,7 +9,7 @@ import server/scenarios {
 }
 import server/two_worlds
 import ./design { Group }
-import ./helpers { group, starting }
+import ./helpers { group, starting, vee_groups }
 
 fn with_server(scenario: fn()) { scenarios.run(main, scenario) }
 
@@ -308,8 +308,12 @@ test "of two answers to one claim, only one is accepted" with scenarios {
   })
 }
 
+fn get_pair(asker: TestClient, font: Str, pair: Str) -> Reply {
+  asker.get("{font}/pair?left={pair[..1]}&right={pair[1..].percent_encode()}")
+}
+
 fn look_up(asker: TestClient, font: Str, pair: Str) -> Text {
-  reply = asker.get("{font}/pair?left={pair[..1]}&right={pair[1..]}")
+  reply = get_pair(asker, font, pair)
   "{reply.int_at("value")} {reply.text_at("status")}"
 }
 
@@ -395,6 +399,167 @@ test "a review that races with a redraw never ends up approved" with scenarios {
 
     expect redrawn == 200
     expect (reviewed, look_up(ann, font, "To")) is (200, "-80 reopened") | (404, "-10 unreviewed")
+  })
+}
+
+const vee_sample = "Vo Vo Vo Vo Vo Ve Ve Ve Ve Wo Wo Wo Vö Vö Wö"
+
+fn add_vee_font(
+  designer: TestClient,
+  vee: Str = "VW",
+  sample: Str = vee_sample,
+  split_after: Int = 3,
+) -> Text {
+  design = json.object()
+    .put("name", "F")
+    .put("groups", vee_groups(vee))
+    .put("sample", sample)
+    .put("split_after", split_after)
+  "/fonts/{designer.post("/fonts", design.finish()).text_at("id")}"
+}
+
+// Approves these pairs at -80, and then Vö at -40, since its dots hit the arm.
+fn find_collision(reviewer: TestClient, font: Str, pairs: Str = "Vo Ve Wo") -> Reply {
+  for pair in pairs.words() { _ = review_next(reviewer, font, pair, -80) }
+  review_next(reviewer, font, "Vö", -40)
+}
+
+// The queue's jobs that pair a letter of "vee" with one of "round".
+fn vee_jobs(asker: TestClient, font: Str) -> List<Text> {
+  queued = asker.get("{font}/queue")
+  var jobs = List<Text>()
+  for i, pair in pairs_queued(queued) {
+    if pair.char_list() is ['V' | 'W' | 'Y', 'e' | 'o' | 'ö'] {
+      jobs.push("{pair} {queued.int_at("jobs.{i}.value")} {queued.text_at("jobs.{i}.reason")}")
+    }
+  }
+
+  jobs
+}
+
+fn expect_collision_followed_up(asker: TestClient, font: Str) {
+  expect asker.get("{font}/queue").json_at("jobs.0")
+    == `{"left":"W","right":"ö","value":-80,"frequency":1,"reason":"follow_up"}`
+  expect vee_jobs(asker, font) == ["Wö -80 follow_up"]
+  expect look_up(asker, font, "Wö") == "-80 unreviewed"
+  expect get_pair(asker, font, "Wö").json_at("is_exception") == "false"
+  expect look_up(asker, font, "We") == "-80 inferred"
+
+  exported = asker.get("{font}/table")
+  expect exported.json_at("coverage.pairs")
+    == `{"approved":4,"reopened":0,"inferred":1,"unreviewed":20}`
+  expect exported.json_at("coverage.sample")
+    == `{"approved":14,"reopened":0,"inferred":0,"unreviewed":1}`
+}
+
+test "an exception is followed up, and its follow-up is claimed and answered like any job"
+    with scenarios {
+  with_server(() => {
+    ann = sign_up("ann")
+    font = add_vee_font(ann)
+    _ = find_collision(ann, font)
+    expect_collision_followed_up(ann, font)
+
+    held = claim_pair(ann, font)
+    power_loss()
+    start([])
+    expect ann.get("{font}/claims").text_at("claims.0.job.reason") == "follow_up"
+    expect pair_in(held) == "Wö" and vee_jobs(ann, font) == []
+    expect look_up(ann, font, "Wö") == "-80 unreviewed"
+    expect ann.get("{font}/table").int_at("coverage.sample.unreviewed") == 1
+
+    answered = send_review(ann, font, held, -40)
+    expect answered.json_at("is_exception") == "true" and answered.json_at("splits") == "[]"
+    exported = ann.get("{font}/table")
+    expect exported.json_at("spacing.values") == `{"vee":{"round":-80}}`
+    expect exported.json_at("spacing.exceptions") == `{"V":{"ö":-40},"W":{"ö":-40}}`
+    expect vee_jobs(ann, font) == []
+  })
+}
+
+test "a follow-up goes when its exception is reopened, and returns when it's approved again"
+    with scenarios {
+  with_server(() => {
+    ann = sign_up("ann")
+    font = add_vee_font(ann)
+    _ = find_collision(ann, font)
+    expect ann.post("{font}/redraws", `{"letter":"V"}`).status() == 200
+    expect look_up(ann, font, "Wö") == "-80 inferred"
+    expect vee_jobs(ann, font) == ["Vo -80 reopened", "Ve -80 reopened", "Vö -40 reopened"]
+
+    _ = find_collision(ann, font, "Vo Ve")
+    expect_collision_followed_up(ann, font)
+  })
+}
+
+test "a left letter is followed up too, in order of frequency among the probes" with scenarios {
+  with_server(() => {
+    ann = sign_up("ann")
+    font = add_vee_font(ann)
+    for (pair, value) in [("Vo", -80), ("Ve", -80), ("Wo", -40)] {
+      _ = review_next(ann, font, pair, value)
+    }
+
+    expect vee_jobs(ann, font) == ["Vö -80 probe", "Wö -80 follow_up", "We -80 follow_up"]
+  })
+}
+
+// Returns a font whose next jobs are two follow-ups of one exception.
+fn add_font_with_follow_ups(designer: TestClient) -> Text {
+  font = add_vee_font(designer, "VWY", "{vee_sample} Yo Yo Yo Yö")
+  _ = find_collision(designer, font, "Vo Ve Wo Yo")
+  expect vee_jobs(designer, font) == ["Wö -80 follow_up", "Yö -80 follow_up"]
+  font
+}
+
+test "a follow-up that agrees with the cell ends the others, and one that differs doesn't"
+    with scenarios {
+  with_server(() => {
+    ann = sign_up("ann")
+    (agreed, differed) = (add_font_with_follow_ups(ann), add_font_with_follow_ups(ann))
+    _ = review_next(ann, agreed, "Wö", -80)
+    expect vee_jobs(ann, agreed) == [] and look_up(ann, agreed, "Yö") == "-80 inferred"
+
+    _ = review_next(ann, differed, "Wö", -40)
+    expect vee_jobs(ann, differed) == ["Yö -80 follow_up"]
+    expect look_up(ann, differed, "Yö") == "-80 unreviewed"
+  })
+}
+
+test "a claimed follow-up can be answered after its doubt has ended, or as it ends" with scenarios {
+  at_once = each(false, true)
+  with_server(() => {
+    ann = sign_up("ann")
+    font = add_font_with_follow_ups(ann)
+    bo = add_reviewer(ann, font, "bo")
+    (first, second) = (claim_pair(ann, font), claim_pair(bo, font))
+    (agreed, differed) = if at_once {
+      simulate(
+        only: [],
+        () => tasks.all(
+          () => send_review(ann, font, first, -80),
+          () => send_review(bo, font, second, -40),
+        ),
+      )
+    } else {
+      (send_review(ann, font, first, -80), send_review(bo, font, second, -40))
+    }
+
+    expect agreed.json_at("is_exception") == "false" and differed.json_at("is_exception") == "true"
+    expect ["Vö", "Wö", "Yö"].map(pair => look_up(ann, font, pair))
+      == ["-40 approved", "-80 approved", "-40 approved"]
+  })
+}
+
+test "a letter that's split off at once is probed in its new cell, and isn't in doubt"
+    with scenarios {
+  with_server(() => {
+    ann = sign_up("ann")
+    font = add_vee_font(ann, split_after: 1)
+    expect find_collision(ann, font).json_at("splits")
+      == `[{"side":"right","from":"round","into":"round.2","letters":["ö"]}]`
+    expect look_up(ann, font, "Wö") == "-40 inferred"
+    expect vee_jobs(ann, font) == ["Wö -40 probe"]
   })
 }
 
