@@ -3,18 +3,10 @@ import exec
 import json { Json }
 import settings
 import web
+import ./program { start }
 
 const letter_count = 500
 const review_count = 20
-
-// Starts the server, and waits until it says that it's ready.
-fn start() -> exec.Child {
-  program = settings.program("PROGRAM") else panic("PROGRAM isn't set")
-  options = exec.Start { output: :pipe, error: :inherit, overrides: exec.any_environment() }
-  :started(server) = exec.start(program, options) else panic("the server didn't start")
-  if Exec.stream(server, :output)?.next() is none { panic("the server didn't start") }
-  server
-}
 
 fn letter(number: Int) -> Char { Char.of(u32(0x4e00 + number)) else panic("not a character") }
 

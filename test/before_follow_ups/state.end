@@ -1,0 +1,2 @@
+
+1973993786 26257 63 2 4098
