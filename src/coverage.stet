@@ -1,7 +1,8 @@
 // How much of a font its reviews speak for.
 import json { Json }
+import ./cell_members { share_member }
 import ./doubt { Doubts, is_in_doubt }
-import ./letters { Pair }
+import ./letters { Pair, Side }
 import ./sample { Sample }
 import ./spacing { Cell, Spacing }
 
@@ -19,6 +20,11 @@ pub data Tally { approved: Int = 0, reopened: Int = 0, inferred: Int = 0, unrevi
 pub data Coverage is Json { pairs: Tally = Tally {}, sample: Tally = Tally {} }
 
 pub fn measure(spacing: Spacing, sample: Sample) -> Coverage {
+  claim result.pairs.inferred == spacing.pairs().count(pair => is_inferred(spacing, pair))
+  claim result.sample.inferred == spacing.pairs().sum(pair => {
+    if is_inferred(spacing, pair) { sample.frequency(pair) } else { 0 }
+  })
+
   (cells, doubts) = (confirmed_cells(spacing), Doubts(spacing))
   var coverage = Coverage {}
   for pair in spacing.pairs() {
@@ -34,6 +40,20 @@ pub fn status_of(spacing: Spacing, pair: Pair) -> Status {
   claim (result == :approved) == (spacing.approved_value(pair) is not none)
   claim (result is :approved | :reopened) == spacing.reviews.has(pair)
   claim (result == :inferred) == is_inferred(spacing, pair)
+
+  // A designer is never told to trust a value that all of a letter's approvals there speak against.
+  claim every side: Side {
+    every judged: Pair {
+      if result == :inferred
+          and spacing.approved_value(judged) is not none
+          and share_member(spacing, judged, pair, side) {
+        any agreed: Pair {
+          spacing.approved_value(agreed) == spacing.value_of(pair)
+            and share_member(spacing, agreed, pair, side)
+        }
+      }
+    }
+  }
 
   status_among(confirmed_cells(spacing), Doubts(spacing), spacing, pair)
 }

@@ -29,23 +29,65 @@ pub type Doubts { members: Set<Member> }
 pub fn Doubts.new(spacing: Spacing) -> Doubts {
   claim result.describes(spacing)
 
+  var members = members_with_exceptions(spacing)
+  if not members.is_empty() { remove_fitting(edit members, spacing) }
+  Doubts { members }
+}
+
+fn members_with_exceptions(spacing: Spacing) -> Set<Member> {
+  claim every pair: Pair {
+    every side: Side {
+      if spacing.has_pair(pair) {
+        result.has(member(spacing, pair, side)) == has_exception(spacing, pair, side)
+      }
+    }
+  }
+
   var members = Set<Member>()
   for pair, review in spacing.reviews {
+    invariant every found: Member {
+      members.has(found) == any done: Pair {
+        spacing.approved_value(done) is some(value)
+          and value != spacing.group_value(done)
+          and not _rest.has(done)
+          and found == member(spacing, done, found.side)
+      }
+    }
+
     if review.is_approved and review.value != spacing.group_value(pair) {
       members.add(member(spacing, pair, :left))
       members.add(member(spacing, pair, :right))
     }
   }
 
+  members
+}
+
+fn remove_fitting(edit members: Set<Member>, spacing: Spacing) {
+  claim every pair: Pair {
+    every side: Side {
+      if spacing.has_pair(pair) {
+        members.has(member(spacing, pair, side))
+          == ((old members).has(member(spacing, pair, side)) and not fits(spacing, pair, side))
+      }
+    }
+  }
+
   for pair, review in spacing.reviews {
-    if members.is_empty() { break }
+    invariant every found: Member {
+      members.has(found)
+        == ((old members).has(found) and not any done: Pair {
+          spacing.is_typical(done)
+            and not _rest.has(done)
+            and found == member(spacing, done, found.side)
+        })
+    }
+
     if review.is_approved and review.value == spacing.group_value(pair) {
       members.swap_remove(member(spacing, pair, :left))
       members.swap_remove(member(spacing, pair, :right))
     }
   }
-
-  Doubts { members }
 }
 
 pub fn Doubts.has_letter_of(self, spacing: Spacing, pair: Pair) -> Bool {

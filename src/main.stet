@@ -3,16 +3,20 @@
 //
 // What must never happen, and what stops it:
 // - A pair has no value, or two. See the claims on `Spacing`, `value_of` and `first_spacing`.
-// - An approved value changes. See the claims on `apply_review` and `compact`, and `State.rules`.
+// - An approved value changes, by a follow-up or anything else. See the claims on `apply_review`
+//   and `compact`, and `State.rules`.
 // - A review disturbs an unrelated pair. See the claims on `apply_review`.
 // - A review is erased, or a redraw misses one or reopens another letter's. See `State.rules` and
 //   the claims on `record_redraw`.
 // - A judgment of an old drawing is accepted. A redraw ends the letter's claims in the same change,
 //   and `State.rules` refuses an approval that has no live claim.
-// - The queue skips a pair that needs a reviewer. See the claims on `queue.open_jobs`.
+// - The queue skips a pair that needs a reviewer, or ends while one is neither approved nor
+//   inferred. See the claims on `queue.open_jobs`.
+// - A pair is called inferred while one of its letters is in doubt. See the claims on
+//   `coverage.status_of` and `coverage.measure`.
 // - Two reviewers hold one pair. The claims table has a unique index.
 // - A font grows too large to review. What's kept for each cell or pair has a fixed size, as
-//   spacing.tests and queue.tests check.
+//   spacing.tests, queue.tests and doubt.tests check.
 // - Someone outside a font's team reads or changes it. See access.stet and `State.rules`.
 
 import cores

@@ -4,6 +4,7 @@ part proofs/queue
 
 import json { Json }
 import ./cell_members { fits, Member, member, share_cell, share_member }
+import ./coverage { is_inferred }
 import ./doubt { Doubts, is_in_doubt }
 import ./letters { Pair, Side }
 import ./sample { Sample }
@@ -60,6 +61,14 @@ spec fn is_tried(spacing: Spacing, held: Set<Pair>, jobs: [Job], pair: Pair, sid
   }
 }
 
+spec fn is_covered(spacing: Spacing) -> Bool {
+  every pair: Pair {
+    if spacing.has_pair(pair) {
+      spacing.approved_value(pair) is not none or is_inferred(spacing, pair)
+    }
+  }
+}
+
 // Returns the first `limit` jobs. `held` is the pairs that reviewers have claimed.
 pub fn open_jobs(spacing: Spacing, sample: Sample, held: Set<Pair>, limit: Size) -> List<Job> {
   claim every job in result {
@@ -92,6 +101,14 @@ pub fn open_jobs(spacing: Spacing, sample: Sample, held: Set<Pair>, limit: Size)
     review.is_approved or held.has(pair) or is_queued(result, pair) or result.size == limit
   }
 
+  // Nor is a pair that's in doubt, and no other pair is followed up.
+  claim every job in result { (job.reason == :follow_up) == is_in_doubt(spacing, job.pair) }
+  claim every pair: Pair {
+    if spacing.has_pair(pair) and is_in_doubt(spacing, pair) {
+      held.has(pair) or is_queued(result, pair) or result.size == limit
+    }
+  }
+
   // The work is never over while a cell has no approved pair.
   claim if result.is_empty() and held.is_empty() and limit > 0 {
     every pair: Pair {
@@ -100,6 +117,9 @@ pub fn open_jobs(spacing: Spacing, sample: Sample, held: Set<Pair>, limit: Size)
       }
     }
   }
+
+  // When the work is over, a reviewer has spoken for every pair.
+  claim if result.is_empty() and held.is_empty() and limit > 0 { is_covered(spacing) }
 
   var progress = Progress(spacing, held), jobs = List<Job>()
   doubts = Doubts(spacing)
@@ -128,6 +148,10 @@ pub fn open_jobs(spacing: Spacing, sample: Sample, held: Set<Pair>, limit: Size)
     proof one_more_job(spacing, held, jobs, job)
     progress.add(spacing, pair)
     jobs.push(job)
+  }
+
+  prove if jobs.is_empty() and held.is_empty() and limit > 0 { is_covered(spacing) } by {
+    no_work_is_coverage(spacing, held, jobs)
   }
 
   jobs

@@ -1,4 +1,5 @@
-// Why the sets that a Progress keeps give the same answers as `need`.
+// Why the sets that a Progress keeps give the same answers as `need`, and why every pair is
+// covered once none is needed.
 part of queue
 
 spec fn Progress.describes(self, spacing: Spacing, held: Set<Pair>, jobs: [Job]) -> Bool {
@@ -89,4 +90,45 @@ proof fn one_more_job(spacing: Spacing, held: Set<Pair>, jobs: [Job], job: Job) 
   claim if all_needed(spacing, held, jobs) and need(spacing, held, jobs, job.pair) == job.reason {
     all_needed(spacing, held, jobs + [job])
   }
+}
+
+proof fn no_work_is_coverage(spacing: Spacing, held: Set<Pair>, jobs: [Job]) {
+  require held.is_empty(), jobs.is_empty()
+  require every pair: Pair { need(spacing, held, jobs, pair) is none }
+  claim is_covered(spacing)
+
+  prove every pair: Pair {
+    if spacing.has_pair(pair) and not spacing.reviews.has(pair) {
+      every judged: Pair {
+        if spacing.reviews.has(judged) and share_cell(spacing, judged, pair) {
+          is_inferred(spacing, pair)
+        }
+      }
+    }
+  } by {
+    prove every judged: Pair {
+      if spacing.reviews.has(judged) and share_cell(spacing, judged, pair) {
+        is_inferred(spacing, pair)
+      }
+    } by {
+      inferred_from(spacing, held, jobs, pair, judged)
+    }
+  }
+}
+
+// If nothing backed the cell's value, `judged` would be an exception, and its left letter in doubt.
+// So `crossed` would have been followed up, and would leave the pair's right letter in doubt too.
+proof fn inferred_from(spacing: Spacing, held: Set<Pair>, jobs: [Job], pair: Pair, judged: Pair) {
+  require held.is_empty(), jobs.is_empty()
+  require every other: Pair { need(spacing, held, jobs, other) is none }
+  require spacing.has_pair(pair), not spacing.reviews.has(pair)
+  require spacing.reviews.has(judged), share_cell(spacing, judged, pair)
+  claim is_inferred(spacing, pair)
+
+  crossed = Pair { left: judged.left, right: pair.right }
+  prove share_member(spacing, judged, crossed, :left)
+    and share_member(spacing, crossed, pair, :right)
+  prove need(spacing, held, jobs, judged) is none
+  prove need(spacing, held, jobs, crossed) is none
+  prove need(spacing, held, jobs, pair) is none
 }
