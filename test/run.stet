@@ -41,10 +41,39 @@ fn font_to_split() -> Text {
     .finish()
 }
 
+// All the letters share one group, so the font is a single cell. The first letter's pair with
+// itself is the most frequent, and then come the pairs that end with the second letter.
+fn one_cell_font() -> Text {
+  letters = List.filled_by(letter_count, number => "{letter(number)}")
+  json.object()
+    .put("name", "Alike")
+    .put("groups", ["left", "right"].map(side => Group { name: "all", side, letters }))
+    .put("sample", letters[0].repeat(3) + " " + letters.map(it => it + letters[1]).join(" "))
+    .finish()
+}
+
 fn review_next(api: web.Client, font: Str, value: Int) {
   id = api.post_json<json.Tree>("/fonts/{font}/claims", `{}`).at("id").text()
   review = json.object().put("value", value).finish()
   _ = api.post_json<json.Tree>("/fonts/{font}/claims/{id}/review", review)
+}
+
+// One exception in the largest cell puts all of its letter's other pairs in doubt.
+fn check_follow_ups(api: web.Client) {
+  font = api.post_json<json.Tree>("/fonts", one_cell_font()).at("id").text()
+  review_next(api, font, -80)
+  review_next(api, font, -40)
+
+  queue = api.get_json<json.Tree>("/fonts/{font}/queue?limit=1000")
+  reasons = queue.at("jobs").list(f: job => job.at("reason").text())
+  if reasons.count(reason => reason == "follow_up") != letter_count - 1 {
+    panic("the wrong number of pairs is followed up")
+  }
+
+  exported = api.get_json<json.Tree>("/fonts/{font}/table")
+  if exported.at("coverage").at("pairs").at("unreviewed").int() != letter_count - 1 {
+    panic("the wrong number of pairs is unreviewed")
+  }
 }
 
 fn main() {
@@ -77,5 +106,6 @@ fn main() {
   groups = api.get_json<json.Tree>("/fonts/{divided}").at("left_groups").decode<Map<Text, Text>>()
   if Set.of(groups.values()).size != letter_count { panic("some letters weren't split off") }
   review_next(api, divided, -15)
+  check_follow_ups(api)
   if exec.stop(server, :term, 10s) is not :exited(0) { panic("the server didn't stop cleanly") }
 }
