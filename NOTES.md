@@ -6,7 +6,8 @@ None.
 ## What must always hold
 1. Each of my font's letters is in exactly one left group and one right group, and every pair of them
    has exactly one whole-number adjustment.
-2. A value that a reviewer approved stays as it is, whatever else is reviewed and however groups split.
+2. A value that a reviewer approved stays exactly as they sent it, whatever else is reviewed, however
+   groups split and whatever the font's settings are.
 3. The compact table gives every pair the same value as the service does, approved or not.
 4. Redrawing a letter reopens every review that used it, and no other. A judgment of the old drawing
    that's still out is never accepted.
@@ -14,9 +15,13 @@ None.
 6. Only a font's designer and the reviewers they added can see or change it.
 7. A review that the service has acknowledged is never lost.
 8. A review changes no other review, and no value outside its own cell and the groups that it splits.
-9. A pair is never called inferred while one of its letters is in doubt in its cell.
-10. When the queue is empty and nothing is claimed, every pair is approved or inferred.
+9. A pair is only called inferred when an approved pair of its cell fits, and neither of its letters
+   is in doubt there.
+10. When the queue is empty and nothing is claimed, every pair is approved or inferred, whatever the
+    settings are.
 11. A follow-up never changes a value that a reviewer approved.
+12. Only the designer changes a font's settings, and that changes no value, group, review or claim.
+13. While a font's settings have only ever been 0, only equal values agree, and no probe is left out.
 
 ## Other rules
 - A letter is one Unicode character, so there are no ligatures or alternates, and the ohm sign
@@ -27,24 +32,33 @@ None.
 - A starting value is between two groups. One for a single member of a larger group is refused, as
   are two values for one cell and a letter in two groups on the same side.
 - A reviewer sends the pair's whole adjustment, and not a change to the current one.
-- There's no tolerance for now, so a difference of one unit is a disagreement.
+- Two values agree when they differ by no more than the font's `tolerance`. An approved pair fits when
+  its value agrees with its cell's present value.
+- `disagrees` goes by a pair's value and not its status, so a reopened pair may disagree too.
+- A setting of `null` gets 400. It doesn't count as left out.
 - For now, nobody can correct an approval. Only a redraw reopens a review.
 - A reopened pair keeps its value until it's reviewed again, but that no longer counts as approved.
 - Pairs that aren't in the sample are queued too, last. Equally frequent pairs go in Unicode order.
 - A cell's probes wait for its representative's review, so an empty queue may fill again.
-- A letter is in doubt in a cell, on one side, when it has an approved exception there and no pair
-  there that's approved at the cell's value. Reopened reviews count for neither. Doubt follows the
-  cell's present value and the present groups, in fonts that were stored before this rule too.
+- A letter is in doubt in a cell, on one side, when it has approved pairs there and none of them
+  fits. Reopened reviews don't count. Doubt follows the cell's present value, the present groups and
+  the present tolerance, in fonts that were stored before this rule too.
 - A pair with no review is in doubt when its left letter is on the left of its cell, or its right
   letter on the right. It's `unreviewed`, held or not, and is queued as a `follow_up` unless it's
   held. It keeps its cell's value, and never takes an exception's.
 - A follow-up that's held or ahead in the queue counts as trying its letters, so neither is probed.
 - When a doubt ends, its unclaimed follow-ups leave the queue. A claimed one can still be answered.
-- If a cell's reviews tie, it takes the tied value nearest its current one, and then the lower.
-- A disagreement counts against a letter only if a groupmate was approved at the cell's value beside
-  the same partner. Reopened reviews don't count, and don't vote.
-- A redraw doesn't recount a cell. It keeps its value until its next review or split, even if the
-  approvals that are left all differ from it.
+- A probe is left out while it isn't in the sample, its cell's value is nearer to 0 than the font's
+  `probe_threshold`, and the letter that it would try isn't in doubt on that side in any cell. It then
+  tries no letter. One that was already claimed still does, and can be answered.
+- A cell takes the approved value that most of its approved pairs agree with. A tie goes to the one
+  that most have exactly, then to the nearest to its current value, and then to the lower.
+- A pair that doesn't fit counts against a letter only if a groupmate fits beside the same partner.
+  Reopened reviews don't count, and don't vote.
+- A letter leaves with the one that causes a split if its disagreements agree with that letter's, and
+  it fits in none of the cells where that letter disagrees. The leavers needn't agree with each other.
+- Neither a redraw nor a change of settings recounts a cell or splits a group. A cell keeps its value
+  until its next review or split, even if the approvals that are left all differ from it.
 - A group splits when one of its letters has disagreed in three cells, unless the font gives another
   number.
 - A review splits each of its two groups at most once. Any other split that's due waits for that
