@@ -6,6 +6,7 @@ import server/private_rows { Private }
 import server/verbs { Verbs }
 import ./access { Viewer }
 import ./design { Group, StartingValue }
+import ./font_settings { ProbeThreshold, Settings, Tolerance }
 import ./sample { Sample }
 import ./spacing { NamedGroups }
 import ./splitting { SplitAfter }
@@ -18,6 +19,7 @@ pub fn add_routes(edit router: http.Router<Text>) {
   router.read("GET /fonts", list)
   router.read("GET /fonts/:font", show)
   router.write("DELETE /fonts/:font", delete)
+  router.write("POST /fonts/:font/settings", change_settings)
 }
 
 data NewFont is Json {
@@ -26,6 +28,8 @@ data NewFont is Json {
   values: List<StartingValue> = [],
   sample: Text,
   split_after: SplitAfter = 3,
+  tolerance: Tolerance = 0,
+  probe_threshold: ProbeThreshold = 0,
 }
 
 data FontSummary is Json { id: Text, name: Text, role: Role }
@@ -36,7 +40,12 @@ fn summary(state: State, viewer: Viewer) -> FontSummary {
 
 fn create(caller: SignedIn<Text>, request: Request, new: NewFont) -> Response {
   sample = request.compute(() => Sample(new.sample))
-  spacing = design.first_spacing(new.groups, new.values, sample)
+  var spacing = design.first_spacing(new.groups, new.values, sample)
+  spacing.change_settings(Settings {
+    tolerance: new.tolerance,
+    probe_threshold: new.probe_threshold,
+  })
+
   database.write(request, caller, (state, tx) => {
     access.permit_creation(tx)
     if state.roles.count_by(it => it.designer, tx.user_id) >= max_fonts_per_designer {
@@ -73,6 +82,8 @@ data FontDetails is Json {
   id: Text,
   name: Text,
   split_after: Int,
+  tolerance: Tolerance,
+  probe_threshold: ProbeThreshold,
   left_groups: NamedGroups,
   right_groups: NamedGroups,
 }
@@ -86,6 +97,8 @@ fn show(caller: SignedIn<Text>, request: Request, font: Str) -> FontDetails {
       id: font,
       name,
       split_after,
+      tolerance: spacing.settings.tolerance,
+      probe_threshold: spacing.settings.probe_threshold,
       left_groups: spacing.named_groups(:left),
       right_groups: spacing.named_groups(:right),
     }
@@ -97,5 +110,29 @@ fn delete(caller: SignedIn<Text>, request: Request, font: Str) -> Response {
     _ = access.designer(state, tx, font)
     state.remove_font(font)
     http.empty(204)
+  })
+}
+
+// One that's left out stays as it is.
+data NewSettings { tolerance: Tolerance?, probe_threshold: ProbeThreshold? }
+NewSettings is Json { null_is_none = false }
+
+fn change_settings(
+  caller: SignedIn<Text>,
+  request: Request,
+  font: Str,
+  new: NewSettings,
+) -> Response {
+  database.write(request, caller, (state, tx) => {
+    viewer = access.designer(state, tx, font)
+    var spacing = viewer.spacing(state)
+    settings = Settings {
+      tolerance: new.tolerance else spacing.settings.tolerance,
+      probe_threshold: new.probe_threshold else spacing.settings.probe_threshold,
+    }
+
+    spacing.change_settings(settings)
+    viewer.save_spacing(edit state, spacing)
+    http.json_of(200, settings)
   })
 }

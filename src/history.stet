@@ -53,7 +53,17 @@ pub fn is_redraw(was: Spacing, now: Spacing, letter: Letter) -> Bool {
 
   reopens_just_its_own
     and now.reviews.all((pair, _) => was.reviews.has(pair))
-    and now.names.has_same_ids(was.names)
+    and keeps_cells(was, now)
+    and now.settings == was.settings
+}
+
+pub fn keeps_all_but_settings(was: Spacing, now: Spacing) -> Bool {
+  keeps_cells(was, now) and now.reviews == was.reviews
+}
+
+// Whether the groups, their names and their values are the same.
+fn keeps_cells(was: Spacing, now: Spacing) -> Bool {
+  now.names.has_same_ids(was.names)
     and now.left_groups == was.left_groups
     and now.right_groups == was.right_groups
     and now.values == was.values

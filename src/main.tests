@@ -563,6 +563,90 @@ test "a letter that's split off at once is probed in its new cell, and isn't in 
   })
 }
 
+fn set_setting(sender: TestClient, font: Str, name: Str, value: Int) -> Reply {
+  sender.post("{font}/settings", json.object().put(name, value).finish())
+}
+
+// The tolerance and the probe threshold.
+fn settings_in(reply: Reply) -> (Int, Int) {
+  expect reply.status() == 200
+  (reply.int_at("tolerance"), reply.int_at("probe_threshold"))
+}
+
+fn create_with(designer: TestClient, fields: Str) -> Reply {
+  designer.post("/fonts", `{"name":"Plain","groups":[],"sample":"To",` + fields + "}")
+}
+
+test "a font's settings start at 0 unless they're given, and one that's left out stays"
+    with scenarios {
+  with_server(() => {
+    ann = sign_up("ann")
+    expect settings_in(ann.get(add_font(ann))) == (0, 0)
+
+    font = "/fonts/{create_with(ann, `"tolerance":1000,"probe_threshold":1000`).text_at("id")}"
+    expect settings_in(ann.get(font)) == (1_000, 1_000)
+    expect settings_in(set_setting(ann, font, "tolerance", 4)) == (4, 1_000)
+    expect settings_in(set_setting(ann, font, "probe_threshold", 10)) == (4, 10)
+    expect settings_in(ann.post("{font}/settings", `{}`)) == (4, 10)
+
+    power_loss()
+    start([])
+    expect settings_in(ann.get(font)) == (4, 10)
+    for both in [
+      `{"tolerance":1000,"probe_threshold":0}`,
+      `{"tolerance":0,"probe_threshold":1000}`,
+    ] {
+      expect ann.post("{font}/settings", both).body == both
+    }
+  })
+}
+
+test "a bad setting is refused on both routes, and a good one beside it isn't saved"
+    with scenarios {
+  with_server(() => {
+    ann = sign_up("ann")
+    font = add_font(ann)
+    for (bad, good) in [("tolerance", "probe_threshold"), ("probe_threshold", "tolerance")] {
+      for value in ["-1", "1001", "1.5", "null", `"4"`] {
+        fields = "\"{good}\":5,\"{bad}\":{value}"
+        for reply in [create_with(ann, fields), ann.post("{font}/settings", "\{{fields}}")] {
+          expect reply.status() == 400 and reply.text_at("field") == bad
+        }
+      }
+    }
+
+    expect settings_in(ann.get(font)) == (0, 0) and ann.get("/fonts").int_at("fonts.size") == 1
+  })
+}
+
+test "the team sees the settings, and only the designer changes them" with scenarios {
+  with_server(() => {
+    ann = sign_up("ann")
+    font = add_font(ann)
+    bo = add_reviewer(ann, font, "bo")
+    expect set_setting(bo, font, "tolerance", 4).status() == 403
+    expect set_setting(sign_up("cy"), font, "tolerance", 4).status() == 404
+    expect settings_in(bo.get(font)) == (0, 0)
+  })
+}
+
+test "two settings and a review that are sent at once are all kept" with scenarios {
+  with_server(() => {
+    ann = sign_up("ann")
+    font = add_font(ann)
+    bo = add_reviewer(ann, font, "bo")
+    held = claim_pair(bo, font)
+    replies = simulate(only: [], () => tasks.map_index(3, i => match i {
+      0 => set_setting(ann, font, "tolerance", 4)
+      1 => send_review(bo, font, held, -12)
+      else => set_setting(ann, font, "probe_threshold", 10)
+    }))
+
+    expect replies.all(reply => reply.status() == 200)
+    expect settings_in(ann.get(font)) == (4, 10) and look_up(ann, font, "To") == "-12 approved"
+  })
+}
+
 type Person = ann | bo
 type Opinion = Int where -1 <= it <= 1
 
@@ -715,6 +799,8 @@ fn set_up_customer(name: Str) -> Customer {
     .put("values", [starting(bowls.name, stems.name, -10)])
     .put("sample", "DO")
     .put("split_after", 2)
+    .put("tolerance", 2)
+    .put("probe_threshold", 5)
     .finish()
   expect designer.post("/fonts", one_sided).status() == 201
   font = add_font(designer, "{name} Sans")
@@ -724,11 +810,16 @@ fn set_up_customer(name: Str) -> Customer {
   _ = review_next(designer, font, "Vo", -30)
   _ = look_up(designer, font, "To")
   _ = designer.post("{font}/redraws", `{"letter":"V"}`)
+  _ = designer.post("{font}/settings", `{"tolerance":4,"probe_threshold":10}`)
   for person in [designer, reviewer, spare] { _ = claim_pair(person, font) }
 
   Customer {
     people: [designer, reviewer],
-    refused: [(reviewer, "POST /fonts/:font/redraws"), (reviewer, "DELETE /fonts/:font")],
+    refused: [
+      (reviewer, "POST /fonts/:font/redraws"),
+      (reviewer, "POST /fonts/:font/settings"),
+      (reviewer, "DELETE /fonts/:font"),
+    ],
     leavers: [(spare, designer.new_request("DELETE", team_path(designer, font, "{name}3"), ""))],
   }
 }

@@ -1,5 +1,6 @@
 // A font's groups, values and reviews, which together give every pair its adjustment.
 import server/store
+import ./font_settings { Settings }
 import ./group_names { GroupId, GroupNames }
 import ./letters { Adjustment, Letter, Pair, Side }
 
@@ -41,6 +42,7 @@ pub type Spacing {
   pub readonly right_groups: Groups,
   pub readonly values: Map<Cell, Adjustment>,  // A cell that isn't here has the value 0.
   pub readonly reviews: Map<Pair, Review> = Map(),
+  pub readonly settings: Settings = Settings {},
 }
   // A Map gives a letter at most one group, so each letter has exactly one on each side.
   claim every letter, _ in @left_groups { @right_groups.has(letter) }
@@ -149,6 +151,13 @@ fn number_cells(
   }
 
   cells
+}
+
+// Nothing is recounted or split until a review calls for it.
+pub fn Spacing.change_settings(edit self, settings: Settings) {
+  claim identical(self, Spacing { ..old self, settings })
+
+  @settings = settings
 }
 
 pub fn Spacing.named_groups(self, side: Side) -> NamedGroups {

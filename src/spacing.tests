@@ -65,7 +65,7 @@ test "a split never takes a name that's in use" {
 // A font may have 250,000 of each, and a review reads and writes them all.
 test "what's stored for each cell or pair has a fixed size" {
   // A new field won't compile until it's listed here.
-  Spacing { names: _, left_groups: _, right_groups: _, values, reviews } = small_font()
+  Spacing { names: _, left_groups: _, right_groups: _, values, reviews, settings: _ } = small_font()
   expect have_fixed_size(values.entry_list()) and have_fixed_size(reviews.entry_list())
 }
 

@@ -150,6 +150,8 @@ fn approves_only_claimed(
 
 type Fault =
   | not_on_team
+  | settings_by_reviewer
+  | more_than_settings
   | letters_changed
   | review_lost
   | approval_unclaimed
@@ -168,6 +170,16 @@ fn fault_in_edit(
   now: Spacing,
 ) -> Fault? {
   if not before.roles.has((font, member)) { return :not_on_team }
+  if now.settings != was.settings {
+    if not before.may_design(font, member) { return :settings_by_reviewer }
+    keeps_claims = after.claims.all_changes(before.claims, (key, _, _) => key.0 != font)
+    return if keeps_claims and history.keeps_all_but_settings(was, now) {
+      none
+    } else {
+      :more_than_settings
+    }
+  }
+
   if not history.keeps_letters(was, now) { return :letters_changed }
   if not history.keeps_reviews(was, now) { return :review_lost }
   if not approves_only_claimed(before, font, member, time, was, now) { return :approval_unclaimed }
@@ -268,7 +280,7 @@ pub State is saved_state.Stored {
     kept_none_left = tx.keeps_rule("whoever leaves a team loses their claims", none_left)
     proved require kept_none_left
 
-    // The rules on reviews share one pass, since each pass compares whole spacings.
+    // The rules on reviews and settings share one pass, since each pass compares whole spacings.
     is_fair = spacings.all_changes(before.spacings, (font, old_row, new_row) => {
       if new_row is none { return true }
       reader = private_rows.read_as(font)
@@ -278,7 +290,10 @@ pub State is saved_state.Stored {
         and fault_in_edit(before, after, font, user, time, was, now) is none
     })
 
-    kept_is_fair = tx.keeps_rule("reviews only change by a claimed approval or a redraw", is_fair)
+    kept_is_fair = tx.keeps_rule(
+      "reviews only change by a claimed approval or a redraw, and settings by the designer",
+      is_fair,
+    )
     proved require kept_is_fair
   }
 }

@@ -1,4 +1,5 @@
 // These tests break each rule in `State.rules` on purpose, since the routes never do.
+import ./font_settings { Settings }
 import ./helpers { letter, pair, small_font }
 import ./letters { Adjustment }
 import ./spacing { NamedCell }
@@ -227,6 +228,33 @@ test "any member sets up a new font, and only its designer edits one" {
     state.samples.insert("new", Private("new", Sample("")))
     state.spacings.insert("new", Private("new", small_font()))
   }) == ["ann", "bo", "cy"]
+}
+
+fn State.change_settings(edit self, settings: Settings) {
+  @edit_spacing(it => it.change_settings(settings))
+}
+
+test "only the designer changes the settings" {
+  settings = each(Settings { tolerance: 4 }, Settings { probe_threshold: 10 })
+  expect allowed_for(state => state.change_settings(settings)) == ["ann"]
+}
+
+type OtherEdit = approval | redraw | split | new_claim | ended_claim
+
+test "a change of settings changes no value, group, review or claim" {
+  other = each(OtherEdit.all)
+  expect allowed_for(state => {
+    state.change_settings(Settings { tolerance: 4 })
+    match other {
+      :approval => state.edit_spacing(it => it.approve(pair("cc"), 0))
+      :redraw => state.redraw("W")
+      :split => state.edit_spacing(it => {
+        _ = it.split(:left, it.left_groups[letter('d')], Set.of([letter('d')]))
+      })
+      :new_claim => state.hold("ann", "Tc")
+      :ended_claim => state.claims.remove(("f", "bo", "Te"))
+    }
+  }) == []
 }
 
 fn fault_for(member: Str, make_edit: fn(edit State)) -> Fault? {
