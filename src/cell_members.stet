@@ -19,7 +19,7 @@ pub spec fn share_member(spacing: Spacing, a: Pair, b: Pair, side: Side) -> Bool
   a.on(side) == b.on(side) and share_cell(spacing, a, b)
 }
 
-// Whether the pair's letter on this side has been approved at the cell's value.
+// Whether the pair's letter on this side has an approved pair that fits the cell.
 pub spec fn fits(spacing: Spacing, pair: Pair, side: Side) -> Bool {
   any other: Pair {
     spacing.is_typical(other) and share_member(spacing, other, pair, side)

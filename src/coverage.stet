@@ -9,7 +9,7 @@ import ./spacing { Cell, Spacing }
 pub type Status =
   | approved
   | reopened
-  | inferred  // Another pair of its cell is approved at its value, and neither letter is in doubt.
+  | inferred  // An approved pair of its cell fits, and neither letter is in doubt.
   | unreviewed
 
 pub Status is Json
@@ -48,7 +48,8 @@ pub fn status_of(spacing: Spacing, pair: Pair) -> Status {
           and spacing.approved_value(judged) is not none
           and share_member(spacing, judged, pair, side) {
         any agreed: Pair {
-          spacing.approved_value(agreed) == spacing.value_of(pair)
+          spacing.approved_value(agreed) is some(value)
+            and (value - spacing.value_of(pair)).abs() <= spacing.settings.tolerance
             and share_member(spacing, agreed, pair, side)
         }
       }
@@ -61,8 +62,17 @@ pub fn status_of(spacing: Spacing, pair: Pair) -> Status {
 pub spec fn is_inferred(spacing: Spacing, pair: Pair) -> Bool {
   not spacing.reviews.has(pair)
     and spacing.cell_of(pair) is some(cell)
-    and spacing.backs(cell, spacing.value_of(pair))
+    and is_confirmed(spacing, cell)
     and not is_in_doubt(spacing, pair)
+}
+
+// Whether one of the cell's approved pairs fits it.
+spec fn is_confirmed(spacing: Spacing, cell: Cell) -> Bool {
+  any pair, review in spacing.reviews {
+    review.is_approved
+      and (review.value - spacing.cell_value(cell)).abs() <= spacing.settings.tolerance
+      and spacing.cell_of(pair) == cell
+  }
 }
 
 fn status_among(confirmed: Set<Cell>, doubts: Doubts, spacing: Spacing, pair: Pair) -> Status {
@@ -75,9 +85,7 @@ fn status_among(confirmed: Set<Cell>, doubts: Doubts, spacing: Spacing, pair: Pa
 }
 
 fn confirmed_cells(spacing: Spacing) -> Set<Cell> {
-  claim every cell: Cell {
-    result.has(cell) == spacing.backs(cell, spacing.cell_value(cell))
-  }
+  claim every cell: Cell { result.has(cell) == is_confirmed(spacing, cell) }
 
   var cells = Set<Cell>()
   for pair, _ in spacing.reviews {

@@ -1,5 +1,5 @@
 // Finds the letters whose only approvals in a cell speak against its value. Doubt isn't stored, so
-// it always follows the cell's present value and the present groups.
+// it always follows the cell's present value, the present groups and the present tolerance.
 import ./cell_members { fits, Member, member, share_member }
 import ./letters { Pair, Side }
 import ./spacing { Spacing }
@@ -11,14 +11,14 @@ pub spec fn is_in_doubt(spacing: Spacing, pair: Pair) -> Bool {
 }
 
 pub spec fn is_letter_in_doubt(spacing: Spacing, pair: Pair, side: Side) -> Bool {
-  has_exception(spacing, pair, side) and not fits(spacing, pair, side)
+  has_misfit(spacing, pair, side) and not fits(spacing, pair, side)
 }
 
-// Whether the pair's letter on this side has been approved at another value than the cell's.
-spec fn has_exception(spacing: Spacing, pair: Pair, side: Side) -> Bool {
+// Whether the pair's letter on this side has an approved pair that doesn't fit the cell.
+spec fn has_misfit(spacing: Spacing, pair: Pair, side: Side) -> Bool {
   any other, review in spacing.reviews {
     review.is_approved
-      and review.value != spacing.group_value(other)
+      and not spacing.agrees_with_cell(other, review.value)
       and share_member(spacing, other, pair, side)
   }
 }
@@ -29,16 +29,16 @@ pub type Doubts { members: Set<Member> }
 pub fn Doubts.new(spacing: Spacing) -> Doubts {
   claim result.describes(spacing)
 
-  var members = members_with_exceptions(spacing)
+  var members = members_with_misfits(spacing)
   if not members.is_empty() { remove_fitting(edit members, spacing) }
   Doubts { members }
 }
 
-fn members_with_exceptions(spacing: Spacing) -> Set<Member> {
+fn members_with_misfits(spacing: Spacing) -> Set<Member> {
   claim every pair: Pair {
     every side: Side {
       if spacing.has_pair(pair) {
-        result.has(member(spacing, pair, side)) == has_exception(spacing, pair, side)
+        result.has(member(spacing, pair, side)) == has_misfit(spacing, pair, side)
       }
     }
   }
@@ -48,13 +48,13 @@ fn members_with_exceptions(spacing: Spacing) -> Set<Member> {
     invariant every found: Member {
       members.has(found) == any done: Pair {
         spacing.approved_value(done) is some(value)
-          and value != spacing.group_value(done)
+          and not spacing.agrees_with_cell(done, value)
           and not _rest.has(done)
           and found == member(spacing, done, found.side)
       }
     }
 
-    if review.is_approved and review.value != spacing.group_value(pair) {
+    if review.is_approved and not spacing.agrees_with_cell(pair, review.value) {
       members.add(member(spacing, pair, :left))
       members.add(member(spacing, pair, :right))
     }
@@ -83,7 +83,7 @@ fn remove_fitting(edit members: Set<Member>, spacing: Spacing) {
         })
     }
 
-    if review.is_approved and review.value == spacing.group_value(pair) {
+    if review.is_approved and spacing.agrees_with_cell(pair, review.value) {
       members.swap_remove(member(spacing, pair, :left))
       members.swap_remove(member(spacing, pair, :right))
     }

@@ -1,3 +1,4 @@
+import ./font_settings { Settings }
 import ./helpers { approve_all, have_fixed_size, letter, pair, vee_font }
 
 fn pairs_in_doubt(spacing: Spacing) -> Text {
@@ -31,6 +32,16 @@ test "one approval at the cell's value ends the doubt, until it's reopened" {
   expect pairs_in_doubt(spacing) == ""
   spacing.redraw(letter('W'))
   expect pairs_in_doubt(spacing) == "Yö"
+}
+
+test "a difference within the tolerance raises no doubt, and ends one" {
+  var spacing = with_collision()
+  spacing.change_settings(Settings { tolerance: 40 })
+  expect pairs_in_doubt(spacing) == ""
+  spacing.change_settings(Settings { tolerance: 39 })
+  expect pairs_in_doubt(spacing) == "Wö Yö"
+  approve_all(edit spacing, "Wö", -119)
+  expect pairs_in_doubt(spacing) == ""
 }
 
 test "a reopened exception raises no doubt" {

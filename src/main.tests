@@ -409,12 +409,14 @@ fn add_vee_font(
   vee: Str = "VW",
   sample: Str = vee_sample,
   split_after: Int = 3,
+  tolerance: Int? = none,
 ) -> Text {
-  design = json.object()
+  var design = json.object()
     .put("name", "F")
     .put("groups", vee_groups(vee))
     .put("sample", sample)
     .put("split_after", split_after)
+  if tolerance is some(units) { design = design.put("tolerance", units) }
   "/fonts/{designer.post("/fonts", design.finish()).text_at("id")}"
 }
 
@@ -644,6 +646,53 @@ test "two settings and a review that are sent at once are all kept" with scenari
 
     expect replies.all(reply => reply.status() == 200)
     expect settings_in(ann.get(font)) == (4, 10) and look_up(ann, font, "To") == "-12 approved"
+  })
+}
+
+// Approves these pairs as they're handed out, and returns the replies.
+fn review_each(reviewer: TestClient, font: Str, pairs: Str, values: [Int]) -> List<Reply> {
+  expected = pairs.words().list()
+  List.filled_by(expected.size, i => review_next(reviewer, font, expected[i], values[i]))
+}
+
+type Difference = same | slight | real
+
+// How a review's reply, or a lookup, says that the pair differs from its cell.
+fn difference_in(reply: Reply) -> Difference {
+  match (reply.json_at("is_exception"), reply.json_at("disagrees")) {
+    ("false", "false") => :same
+    ("true", "false") => :slight
+    ("true", "true") => :real
+    else => panic("a pair that disagrees is an exception")
+  }
+}
+
+test "reviews within the tolerance are kept as exceptions, and need no follow-up" with scenarios {
+  with_server(() => {
+    ann = sign_up("ann")
+    font = add_vee_font(ann, tolerance: 4)
+    replies = review_each(ann, font, "Vo Ve Wo Vö", [-80, -78, -76, -84])
+    expect replies.map(difference_in) == [:same, :slight, :slight, :slight]
+    expect ["We", "Wö"].all(pair => look_up(ann, font, pair) == "-80 inferred")
+    expect vee_jobs(ann, font) == []
+
+    exported = ann.get("{font}/table")
+    expect exported.json_at("spacing.values") == `{"vee":{"round":-80}}`
+    expect exported.json_at("spacing.exceptions") == `{"V":{"e":-78,"ö":-84},"W":{"o":-76}}`
+    expect exported.int_at("coverage.pairs.inferred") == 2
+  })
+}
+
+test "a review just past the tolerance disagrees, and is followed up" with scenarios {
+  with_server(() => {
+    ann = sign_up("ann")
+    font = add_vee_font(ann, tolerance: 4)
+    expect difference_in(review_each(ann, font, "Vo Ve Wo Vö", [-80, -78, -76, -85])[3]) == :real
+    expect look_up(ann, font, "Wö") == "-80 unreviewed"
+    expect vee_jobs(ann, font) == ["Wö -80 follow_up"]
+
+    expect ann.post("{font}/redraws", `{"letter":"ö"}`).status() == 200
+    expect difference_in(get_pair(ann, font, "Vö")) == :real
   })
 }
 

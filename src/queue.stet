@@ -176,7 +176,7 @@ fn by_frequency(spacing: Spacing, sample: Sample) -> List<(Pair, Int)> {
 type Progress {
   started: Set<Cell> = Set(),
   tried: Set<Member> = Set(),
-  fitting: Set<Member> = Set(),  // These have been approved at their cell's value.
+  fitting: Set<Member> = Set(),  // These have an approved pair that fits their cell.
 }
 
 fn Progress.new(spacing: Spacing, held: Set<Pair>) -> Progress {

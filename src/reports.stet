@@ -21,6 +21,7 @@ data PairView is Json {
   value: Adjustment,
   status: Status,
   is_exception: Bool,
+  disagrees: Bool,
   left_group: Text,
   right_group: Text,
 }
@@ -34,6 +35,7 @@ fn show_pair(caller: SignedIn<Text>, request: Request, font: Str, wanted: PairWa
       value: spacing.value_of(pair),
       status: coverage.status_of(spacing, pair),
       is_exception: spacing.is_exception(pair),
+      disagrees: spacing.disagrees(pair),
       left_group: spacing.names.name_of(cell.left),
       right_group: spacing.names.name_of(cell.right),
     }

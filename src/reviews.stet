@@ -29,6 +29,7 @@ data Outcome is Json {
   right: Letter,
   value: Adjustment,
   is_exception: Bool,
+  disagrees: Bool,
   splits: List<SplitView>,
 }
 
@@ -83,6 +84,7 @@ fn accept_review(
     right: pair.right,
     value: spacing.value_of(pair),
     is_exception: spacing.is_exception(pair),
+    disagrees: spacing.disagrees(pair),
     splits: splits.map(split => SplitView(split, spacing.names)),
   }
 

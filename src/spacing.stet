@@ -1,6 +1,6 @@
 // A font's groups, values and reviews, which together give every pair its adjustment.
 import server/store
-import ./font_settings { Settings }
+import ./font_settings { agree, Settings }
 import ./group_names { GroupId, GroupNames }
 import ./letters { Adjustment, Letter, Pair, Side }
 
@@ -236,8 +236,14 @@ pub fn Spacing.approved_value(self, pair: Pair) -> Adjustment? {
   if review.is_approved { review.value } else { none }
 }
 
-// Whether the pair is approved at its cell's value, so that other pairs can be compared with it.
-pub fn Spacing.is_typical(self, pair: Pair) -> Bool { @approved_value(pair) == @group_value(pair) }
+pub fn Spacing.agrees_with_cell(self, pair: Pair, value: Adjustment) -> Bool {
+  agree(value, @group_value(pair), @settings.tolerance)
+}
+
+// Whether the pair is approved and fits its cell, so that other pairs can be compared with it.
+pub fn Spacing.is_typical(self, pair: Pair) -> Bool {
+  @approved_value(pair) is some(value) and @agrees_with_cell(pair, value)
+}
 
 // A pair's own review comes before its groups' value.
 pub fn Spacing.value_of(self, pair: Pair) -> Adjustment {
@@ -253,6 +259,9 @@ pub fn Spacing.value_of(self, pair: Pair) -> Adjustment {
 }
 
 pub fn Spacing.is_exception(self, pair: Pair) -> Bool { @value_of(pair) != @group_value(pair) }
+
+// Whether the pair is an exception by more than the tolerance.
+pub fn Spacing.disagrees(self, pair: Pair) -> Bool { not @agrees_with_cell(pair, @value_of(pair)) }
 
 pub spec fn Spacing.cell_value(self, cell: Cell) -> Int { @values.get(cell) else 0 }
 
