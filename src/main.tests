@@ -696,6 +696,47 @@ test "a review just past the tolerance disagrees, and is followed up" with scena
   })
 }
 
+fn vee_value(asker: TestClient, font: Str) -> Int {
+  asker.get("{font}/table").int_at("spacing.values.vee.round")
+}
+
+test "a cell takes the approved value that most of its pairs agree with" with scenarios {
+  with_server(() => {
+    ann = sign_up("ann")
+    font = add_vee_font(ann, tolerance: 4)
+    replies = review_each(ann, font, "Vo Ve Wo", [-80, -72, -76])
+    expect replies.map(difference_in) == [:same, :real, :same] and vee_value(ann, font) == -76
+    expect ["Vo", "Ve", "We"].map(pair => look_up(ann, font, pair))
+      == ["-80 approved", "-72 approved", "-76 inferred"]
+    expect ["Vo", "Ve"].all(pair => difference_in(get_pair(ann, font, pair)) == :slight)
+
+    tied = add_vee_font(ann, tolerance: 4)
+    _ = review_each(ann, tied, "Vo Ve", [-80, -78])
+    expect vee_value(ann, tied) == -80
+    _ = review_next(ann, tied, "Wo", -78)
+    expect vee_value(ann, tied) == -78
+  })
+}
+
+test "a new tolerance applies at once, but the cell waits for a review to be recounted"
+    with scenarios {
+  with_server(() => {
+    ann = sign_up("ann")
+    font = add_vee_font(ann)
+    _ = review_each(ann, font, "Vo Ve Wo", [-80, -72, -76])
+    expect vee_jobs(ann, font).has("We -80 follow_up")
+
+    expect settings_in(set_setting(ann, font, "tolerance", 4)) == (4, 0)
+    expect vee_value(ann, font) == -80
+    expect ["Wo", "Ve"].map(pair => difference_in(get_pair(ann, font, pair))) == [:slight, :real]
+    expect vee_jobs(ann, font).has("We -80 follow_up")
+
+    _ = review_next(ann, font, "Vö", -77)
+    expect vee_value(ann, font) == -76 and look_up(ann, font, "We") == "-76 inferred"
+    expect vee_jobs(ann, font) == []
+  })
+}
+
 type Person = ann | bo
 type Opinion = Int where -1 <= it <= 1
 

@@ -1,8 +1,9 @@
 // A font's groups, values and reviews, which together give every pair its adjustment.
 import server/store
-import ./font_settings { agree, Settings }
+import ./font_settings { agree, Settings, Tolerance }
 import ./group_names { GroupId, GroupNames }
 import ./letters { Adjustment, Letter, Pair, Side }
+import ./vote
 
 // Each letter's group. A letter has one group for each side of a pair, since D is
 // shaped like O when it comes first, and like H when it comes second.
@@ -294,7 +295,7 @@ pub fn Spacing.approve(edit self, pair: Pair, value: Adjustment) {
   @recount(cell => cell == reviewed)
 }
 
-// Gives each affected cell the value that most of its approved pairs have, if it has any.
+// Gives each affected cell the value that most of its approved pairs agree with, if it has any.
 fn Spacing.recount(edit self, is_affected: fn(Cell) -> Bool) {
   claim identical(@left_groups, old @left_groups) and identical(@right_groups, old @right_groups)
   claim identical(@reviews, old @reviews)
@@ -310,14 +311,14 @@ fn Spacing.recount(edit self, is_affected: fn(Cell) -> Bool) {
   }
 
   votes = @votes(is_affected)
-  elect(edit @values, votes)
+  elect(edit @values, votes, @settings.tolerance)
 }
 
-// For each cell, how many of its pairs are approved at each value.
-type Votes = Map<Cell, Map<Adjustment, Int>>
+// For each cell, the value of each of its approved pairs.
+type Votes = Map<Cell, List<Adjustment>>
 
 spec fn has_vote(votes: Votes, cell: Cell, value: Adjustment) -> Bool {
-  votes.get(cell) is some(counts) and counts.has(value)
+  votes.get(cell) is some(cast) and cast.has(value)
 }
 
 fn Spacing.votes(self, is_affected: fn(Cell) -> Bool) -> Votes {
@@ -336,14 +337,14 @@ fn Spacing.votes(self, is_affected: fn(Cell) -> Bool) -> Votes {
   var votes: Votes = Map()
   for pair, review in @reviews {
     if review.is_approved and @cell_of(pair) is some(cell) and is_affected(cell) {
-      votes.get_or_insert(cell, Map()).increment(review.value)
+      votes.get_or_insert(cell, []).push(review.value)
     }
   }
 
   votes
 }
 
-fn elect(edit values: Map<Cell, Adjustment>, votes: Votes) {
+fn elect(edit values: Map<Cell, Adjustment>, votes: Votes, tolerance: Tolerance) {
   claim every cell: Cell {
     if votes.has(cell) {
       values.get(cell) is some(value) and has_vote(votes, cell, value)
@@ -352,18 +353,10 @@ fn elect(edit values: Map<Cell, Adjustment>, votes: Votes) {
     }
   }
 
-  for cell, counts in votes {
-    values[cell] = winner(counts, current: values.get(cell) else 0)
+  for cell, cast in votes {
+    current = values.get(cell) else 0
+    values[cell] = vote.winner(cast, current, tolerance)
   }
-}
-
-// A tie goes to the value that's nearest the current one, and then to the lower, so one probe that
-// disagrees doesn't overrule the representative.
-fn winner(counts: Map<Adjustment, Int>, current: Adjustment) -> Adjustment {
-  claim counts.has(result) and every _, count in counts { count <= counts[result] }
-
-  best = counts.keys().min_by(value => (-counts[value], (value - current).abs(), value))
-  best else panic("a cell is only recounted if it has a vote")
 }
 
 // Reopens the reviews that used this letter. Their values stay in use until they're reviewed again.

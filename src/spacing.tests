@@ -26,8 +26,6 @@ test "a review that disagrees is an exception, until most reviews share its valu
   expect spacing.values_of("To Te Tc Td") == [-80, -40, -40, -40]
 }
 
-expect winner(Map.of_pairs([(10, 1), (-10, 1), (-30, 1)]), current: 0) == -10
-
 test "a redraw reopens the letter's reviews on both sides, and no others" {
   var spacing = small_font()
   for text in ["To", "oT", "Te"] { spacing.approve(pair(text), -80) }
