@@ -737,6 +737,33 @@ test "a new tolerance applies at once, but the cell waits for a review to be rec
   })
 }
 
+// Returns the path of a font whose only group is "round", on the right.
+fn add_round_font(designer: TestClient, round: Str, sample: Str, options: [(Str, Int)]) -> Text {
+  groups = [Group { ..group("round", round), side: :right }]
+  var design = json.object().put("name", "H").put("groups", groups).put("sample", sample)
+  for (name, value) in options { design = design.put(name, value) }
+  "/fonts/{designer.post("/fonts", design.finish()).text_at("id")}"
+}
+
+test "letters leave a group together if their values agree" with scenarios {
+  (circumflex, leavers, beside_v) = each((-43, `["ô","ö"]`, -20), (-45, `["ö"]`, -60))
+  with_server(() => {
+    ann = sign_up("ann")
+    pairs = "To Vo Te Ve Tô Tö Vö"
+    var sample = ""
+    for i, pair in pairs.words().list() { sample.add("{pair} ".repeat(8 - i)) }
+    font = add_round_font(ann, "eoôö", sample, [("split_after", 2), ("tolerance", 4)])
+
+    replies = review_each(ann, font, pairs, [-80, -60, -78, -62, circumflex, -40, -20])
+    expect replies[..6].all(reply => reply.json_at("splits") == "[]")
+    expect replies[6].json_at("splits")
+      == `[{"side":"right","from":"round","into":"round.2","letters":` + leavers + "}]"
+    expect difference_in(replies[5]) == :real and difference_in(replies[6]) == :same
+    expect ["Tô", "Tö", "Vô"].map(pair => look_up(ann, font, pair))
+      == ["{circumflex} approved", "-40 approved", "{beside_v} inferred"]
+  })
+}
+
 type Person = ann | bo
 type Opinion = Int where -1 <= it <= 1
 

@@ -1,4 +1,5 @@
 // Decides when a group has disagreed often enough to be split, and which letters leave it.
+import ./font_settings { agree, Tolerance }
 import ./group_names { GroupId }
 import ./letters { Adjustment, Letter, Pair, Side }
 import ./spacing { Spacing }
@@ -107,7 +108,7 @@ fn split_if_due(
 
   claim invents_no_value(old spacing, spacing) and merges_no_cells(old spacing, spacing)
 
-  leavers = try breakaway(stances(spacing, side, from), split_after)
+  leavers = try breakaway(stances(spacing, side, from), split_after, spacing.settings.tolerance)
   into = spacing.split(side, from, leavers)
   Split { side, from, into, letters: leavers.keys().sorted() }
 }
@@ -145,8 +146,8 @@ proof fn still_invents_none(first: Spacing, second: Spacing, third: Spacing) {
 // How one letter's approved pairs compare with their cells, by the opposite group.
 data Stance { agrees: Set<GroupId> = Set(), dissents: Map<GroupId, Adjustment> = Map() }
 
-// A pair that differs from its cell could be either letter's doing. So it only counts against a
-// letter if a groupmate was approved at the cell's value beside the same partner.
+// A pair that doesn't fit its cell could be either letter's doing. So it only counts against a
+// letter if a groupmate fits beside the same partner.
 fn stances(spacing: Spacing, side: Side, group: GroupId) -> Map<Letter, Stance> {
   claim every letter, _ in result { spacing.groups(side).get(letter) == group }
 
@@ -175,7 +176,11 @@ fn stances(spacing: Spacing, side: Side, group: GroupId) -> Map<Letter, Stance> 
 }
 
 // Returns the letter that dissents most, if it does so often enough, and those that side with it.
-fn breakaway(members: Map<Letter, Stance>, split_after: SplitAfter) -> Set<Letter>? {
+fn breakaway(
+  members: Map<Letter, Stance>,
+  split_after: SplitAfter,
+  tolerance: Tolerance,
+) -> Set<Letter>? {
   claim if result is some(leavers) {
     every letter in leavers { members.has(letter) }
   }
@@ -183,14 +188,16 @@ fn breakaway(members: Map<Letter, Stance>, split_after: SplitAfter) -> Set<Lette
   leader = try members.keys().min_by(letter => (-members[letter].dissents.size, letter))
   if members[leader].dissents.size < split_after { return none }
 
-  Set.of(
-    members.keys().filter(letter => letter == leader or members[letter].sides_with(members[leader]))
-  )
+  Set.of(members.keys().filter(letter => {
+    letter == leader or members[letter].sides_with(members[leader], tolerance)
+  }))
 }
 
 // The groupmates that the leader dissented from never pass this, so a split never empties a group.
-fn Stance.sides_with(self, leader: Stance) -> Bool {
+fn Stance.sides_with(self, leader: Stance, tolerance: Tolerance) -> Bool {
   not @dissents.is_empty()
-    and @dissents.all((group, value) => leader.dissents.get(group) == value)
+    and @dissents.all((group, value) => {
+      leader.dissents.get(group) is some(theirs) and agree(value, theirs, tolerance)
+    })
     and not @agrees.any(group => leader.dissents.has(group))
 }

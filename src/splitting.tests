@@ -1,3 +1,4 @@
+import ./font_settings { Settings }
 import ./helpers { groups_of, letter, pair, small_font }
 
 // Approves each pair at one value, and returns the splits that follow.
@@ -68,4 +69,41 @@ test "disagreements about an old drawing don't count" {
   _ = review(edit spacing, "Td Vd", 0)
   spacing.redraw(letter('d'))
   expect review(edit spacing, "Wd", 0) == []
+}
+
+fn tolerant_font() -> Spacing {
+  var spacing = small_font()
+  spacing.change_settings(Settings { tolerance: 4 })
+  spacing
+}
+
+test "slight differences split nothing, until the tolerance is lowered and a review comes" {
+  var spacing = tolerant_font()
+  _ = review(edit spacing, "To Vo Wo", -80)
+  expect review(edit spacing, "Td Vd Wd", -76) == []
+  spacing.change_settings(Settings { tolerance: 3 })
+  expect groups_of(spacing, "Td") == ("T", "round")
+  expect review(edit spacing, "Yo", -80)[0].letters == [letter('d')]
+}
+
+test "each letter that leaves agrees with the one that causes the split" {
+  (e_value, leavers) = each((4, "cde"), (-8, "cd"))
+  var spacing = small_font()
+  _ = review(edit spacing, "To Vo Wo", -80)
+  _ = review(edit spacing, "Tc", -4)
+  _ = review(edit spacing, "Te", e_value)
+  _ = review(edit spacing, "Td Vd", 0)
+
+  // Any sooner, and those three would have outvoted To.
+  spacing.change_settings(Settings { tolerance: 4 })
+  expect review(edit spacing, "Wd", 0)[0].letters == leavers.char_list().map(letter)
+}
+
+test "a groupmate that fits beside the same partner is enough to blame a letter" {
+  var spacing = tolerant_font()
+  _ = review(edit spacing, "oo", -80)
+  _ = review(edit spacing, "eo", -77)
+  _ = review(edit spacing, "ed", 0)
+  round = spacing.right_groups[letter('o')]
+  expect stances(spacing, :right, round)[letter('d')].dissents.size == 1
 }
