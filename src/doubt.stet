@@ -1,7 +1,7 @@
 // Finds the letters whose only approvals in a cell speak against its value. Doubt isn't stored, so
 // it always follows the cell's present value, the present groups and the present tolerance.
 import ./cell_members { fits, Member, member, share_member }
-import ./letters { Pair, Side }
+import ./letters { Letter, Pair, Side }
 import ./spacing { Spacing }
 
 // Whether the pair has no review, and one of its letters is in doubt in its cell.
@@ -14,6 +14,12 @@ pub spec fn is_letter_in_doubt(spacing: Spacing, pair: Pair, side: Side) -> Bool
   has_misfit(spacing, pair, side) and not fits(spacing, pair, side)
 }
 
+pub spec fn is_in_doubt_anywhere(spacing: Spacing, letter: Letter, side: Side) -> Bool {
+  any pair: Pair {
+    spacing.has_pair(pair) and pair.on(side) == letter and is_letter_in_doubt(spacing, pair, side)
+  }
+}
+
 // Whether the pair's letter on this side has an approved pair that doesn't fit the cell.
 spec fn has_misfit(spacing: Spacing, pair: Pair, side: Side) -> Bool {
   any other, review in spacing.reviews {
@@ -24,14 +30,18 @@ spec fn has_misfit(spacing: Spacing, pair: Pair, side: Side) -> Bool {
 }
 
 // All of a font's letters that are in doubt.
-pub type Doubts { members: Set<Member> }
+pub type Doubts {
+  members: Set<Member>,
+  letters: Set<(Letter, Side)>,  // The same, without their cells.
+}
 
 pub fn Doubts.new(spacing: Spacing) -> Doubts {
   claim result.describes(spacing)
 
   var members = members_with_misfits(spacing)
   if not members.is_empty() { remove_fitting(edit members, spacing) }
-  Doubts { members }
+  letters = Set.of(members.map(found => (found.letter, found.side)))
+  Doubts { members, letters }
 }
 
 fn members_with_misfits(spacing: Spacing) -> Set<Member> {
@@ -92,6 +102,10 @@ fn remove_fitting(edit members: Set<Member>, spacing: Spacing) {
 
 pub fn Doubts.has_letter_of(self, spacing: Spacing, pair: Pair) -> Bool {
   @members.has(member(spacing, pair, :left)) or @members.has(member(spacing, pair, :right))
+}
+
+pub fn Doubts.has_anywhere(self, letter: Letter, side: Side) -> Bool {
+  @letters.has((letter, side))
 }
 
 pub spec fn Doubts.describes(self, spacing: Spacing) -> Bool {

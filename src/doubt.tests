@@ -68,6 +68,6 @@ test "a split can leave a letter in doubt, by taking away the partner that it fi
 }
 
 test "what's kept for each letter in doubt has a fixed size" {
-  Doubts { members } = Doubts(with_collision())
-  expect have_fixed_size(members.keys())
+  Doubts { members, letters } = Doubts(with_collision())
+  expect have_fixed_size(members.keys()) and have_fixed_size(letters.keys())
 }

@@ -764,6 +764,62 @@ test "letters leave a group together if their values agree" with scenarios {
   })
 }
 
+// Returns a font with a probe threshold of 10, once To is approved at this value and no at 0.
+fn add_threshold_font(designer: TestClient, first: Int) -> Text {
+  font = add_round_font(designer, "eoö", "To To To To no no no ne ne Tö", [("probe_threshold", 10)])
+  _ = review_each(designer, font, "To no", [first, 0])
+  font
+}
+
+fn probes(asker: TestClient, font: Str) -> Text {
+  queued = asker.get("{font}/queue")
+  var found = List<Text>()
+  for i, pair in pairs_queued(queued) {
+    if queued.text_at("jobs.{i}.reason") == "probe" { found.push(pair) }
+  }
+
+  found.join(" ")
+}
+
+test "a probe that's left out is inferred, and comes back if the threshold is lowered"
+    with scenarios {
+  with_server(() => {
+    ann = sign_up("ann")
+    font = add_threshold_font(ann, -10)
+    expect probes(ann, font) == "ne Tö Te" and look_up(ann, font, "nö") == "0 inferred"
+
+    slighter = add_threshold_font(ann, -9)
+    expect probes(ann, slighter) == "ne Tö"
+    expect settings_in(set_setting(ann, slighter, "probe_threshold", 0)) == (0, 0)
+    expect probes(ann, slighter) == "ne Tö Te nö"
+  })
+}
+
+test "a letter that collides is probed everywhere, until the tolerance covers it" with scenarios {
+  with_server(() => {
+    ann = sign_up("ann")
+    font = add_threshold_font(ann, -80)
+    _ = review_each(ann, font, "ne Tö", [0, -40])
+    expect probes(ann, font) == "Te nö"
+    expect settings_in(set_setting(ann, font, "tolerance", 40)) == (40, 10)
+    expect probes(ann, font) == "Te"
+  })
+}
+
+test "a claimed probe can be answered after the threshold has risen past it" with scenarios {
+  with_server(() => {
+    ann = sign_up("ann")
+    font = add_round_font(ann, "CO", "AO", [])
+    _ = review_each(ann, font, "AO AA", [0, 0])
+    held = claim_pair(ann, font)
+    expect pair_in(held) == "AC" and held.text_at("job.reason") == "probe"
+
+    expect settings_in(set_setting(ann, font, "probe_threshold", 10)) == (0, 10)
+    expect send_review(ann, font, held, -3).status() == 200
+    expect look_up(ann, font, "AC") == "-3 approved"
+  })
+}
+
 type Person = ann | bo
 type Opinion = Int where -1 <= it <= 1
 

@@ -1,11 +1,11 @@
 // Works out which pairs need a reviewer. The queue isn't stored, so it can't fall out of step with
-// a split or a redraw.
+// a split, a redraw or a change of settings.
 part proofs/queue
 
 import json { Json }
 import ./cell_members { fits, Member, member, share_cell, share_member }
 import ./coverage { is_inferred }
-import ./doubt { Doubts, is_in_doubt }
+import ./doubt { Doubts, is_in_doubt, is_in_doubt_anywhere }
 import ./letters { Pair, Side }
 import ./sample { Sample }
 import ./spacing { Cell, Spacing }
@@ -21,7 +21,13 @@ pub Reason is Json
 pub data Job { pair: Pair, frequency: Int, reason: Reason }
 
 // Why the pair needs a reviewer, if it does, once the `held` pairs and these jobs are seen to.
-pub spec fn need(spacing: Spacing, held: Set<Pair>, jobs: [Job], pair: Pair) -> Reason? {
+pub spec fn need(
+  spacing: Spacing,
+  sample: Sample,
+  held: Set<Pair>,
+  jobs: [Job],
+  pair: Pair,
+) -> Reason? {
   if not spacing.has_pair(pair) or held.has(pair) or is_queued(jobs, pair) { return none }
   if spacing.reviews.get(pair) is some(review) {
     return if review.is_approved { none } else { :reopened }
@@ -30,14 +36,22 @@ pub spec fn need(spacing: Spacing, held: Set<Pair>, jobs: [Job], pair: Pair) -> 
   if is_in_doubt(spacing, pair) { return :follow_up }
   if not is_started(spacing, held, jobs, pair) { return :representative }
   if not is_tried(spacing, held, jobs, pair, :left) and fits(spacing, pair, :right) {
-    return :probe
+    return if is_left_out(spacing, sample, pair, :left) { none } else { :probe }
   }
 
   if not is_tried(spacing, held, jobs, pair, :right) and fits(spacing, pair, :left) {
-    return :probe
+    return if is_left_out(spacing, sample, pair, :right) { none } else { :probe }
   }
 
   none
+}
+
+// Whether the threshold spares reviewers this pair, as a probe of its letter on this side.
+spec fn is_left_out(spacing: Spacing, sample: Sample, pair: Pair, side: Side) -> Bool {
+  threshold = spacing.settings.probe_threshold
+  sample.frequency(pair) == 0
+    and -threshold < spacing.group_value(pair) < threshold
+    and not is_in_doubt_anywhere(spacing, pair.on(side), side)
 }
 
 pub spec fn is_queued(jobs: [Job], pair: Pair) -> Bool {
@@ -80,18 +94,20 @@ pub fn open_jobs(spacing: Spacing, sample: Sample, held: Set<Pair>, limit: Size)
 
   // Each job is still needed after those ahead of it, so no pair comes twice.
   claim result.size <= limit
-  claim every i, job in result { need(spacing, held, result[..i], job.pair) == job.reason }
+  claim every i, job in result {
+    need(spacing, sample, held, result[..i], job.pair) == job.reason
+  }
 
   // A pair that's needed is only left out if the queue is full of pairs that are as frequent.
   claim every pair: Pair {
-    if need(spacing, held, result, pair) is not none {
+    if need(spacing, sample, held, result, pair) is not none {
       result.size == limit and every job in result { job.frequency >= sample.frequency(pair) }
     }
   }
 
   // So a reviewer is never sent away while there's work, or given a rarer pair than they could be.
   claim every pair: Pair {
-    if limit > 0 and need(spacing, held, [], pair) is not none {
+    if limit > 0 and need(spacing, sample, held, [], pair) is not none {
       result.size > 0 and result[0].frequency >= sample.frequency(pair)
     }
   }
@@ -128,30 +144,30 @@ pub fn open_jobs(spacing: Spacing, sample: Sample, held: Set<Pair>, limit: Size)
     invariant progress.describes(spacing, held, jobs)
     invariant jobs.size <= limit
     invariant every i in at..ranked.size { not is_queued(jobs, ranked[i].0) }
-    invariant all_needed(spacing, held, jobs)
-    invariant every i in 0..at { need(spacing, held, jobs, ranked[i].0) is none }
+    invariant all_needed(spacing, sample, held, jobs)
+    invariant every i in 0..at { need(spacing, sample, held, jobs, ranked[i].0) is none }
     invariant every job in jobs {
       every i in at..ranked.size { job.frequency >= ranked[i].1 }
     }
 
     invariant every i in 0..at {
-      if need(spacing, held, [], ranked[i].0) is not none {
+      if need(spacing, sample, held, [], ranked[i].0) is not none {
         jobs.size > 0 and jobs[0].frequency >= ranked[i].1
       }
     }
 
     if jobs.size == limit { break }
     if held.has(pair) or spacing.approved_value(pair) is not none { continue }
-    proof reason_is_need(progress, doubts, spacing, held, jobs, pair)
-    reason = progress.reason_for(doubts, spacing, pair) else continue
+    proof reason_is_need(progress, doubts, spacing, sample, held, jobs, pair)
+    reason = progress.reason_for(doubts, spacing, sample, pair) else continue
     job = Job { pair, frequency, reason }
-    proof one_more_job(spacing, held, jobs, job)
+    proof one_more_job(spacing, sample, held, jobs, job)
     progress.add(spacing, pair)
     jobs.push(job)
   }
 
   prove if jobs.is_empty() and held.is_empty() and limit > 0 { is_covered(spacing) } by {
-    no_work_is_coverage(spacing, held, jobs)
+    no_work_is_coverage(spacing, sample, held, jobs)
   }
 
   jobs
@@ -218,14 +234,34 @@ fn Progress.add(edit self, spacing: Spacing, pair: Pair) {
 
 // Returns none for an unapproved pair that other pairs speak for. A probe has just one new letter,
 // so that a disagreement can be put down to that letter.
-fn Progress.reason_for(self, doubts: Doubts, spacing: Spacing, pair: Pair) -> Reason? {
+fn Progress.reason_for(
+  self,
+  doubts: Doubts,
+  spacing: Spacing,
+  sample: Sample,
+  pair: Pair,
+) -> Reason? {
   if spacing.reviews.has(pair) { return :reopened }
   if doubts.has_letter_of(spacing, pair) { return :follow_up }
   if not @has_started(spacing, pair) { return :representative }
 
   is_probe = Side.all.any(side => {
-    not @has_tried(spacing, pair, side) and @has_fitted(spacing, pair, side.opposite())
+    not @has_tried(spacing, pair, side)
+      and @has_fitted(spacing, pair, side.opposite())
+      and is_worth_probing(doubts, spacing, sample, pair, side)
   })
 
   if is_probe { :probe } else { none }
+}
+
+fn is_worth_probing(
+  doubts: Doubts,
+  spacing: Spacing,
+  sample: Sample,
+  pair: Pair,
+  untried: Side,
+) -> Bool {
+  spacing.group_value(pair).abs() >= spacing.settings.probe_threshold
+    or sample.frequency(pair) != 0
+    or doubts.has_anywhere(pair.on(untried), untried)
 }

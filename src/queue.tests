@@ -1,4 +1,5 @@
 import ./design
+import ./font_settings { Settings }
 import ./helpers { group, have_fixed_size, letter, pair }
 
 const text = "Ve Ve Ve Ve Wo Wo Wo oV oV We"
@@ -60,6 +61,45 @@ test "a redraw puts its letter's reviews back in the queue" {
   expect queued(spacing, held: "oV VV cc") == []
   spacing.redraw(letter('W'))
   expect queued(spacing, held: "oV VV cc") == ["Wo reopened", "We reopened"]
+}
+
+fn with_threshold() -> Spacing {
+  var spacing = two_groups()
+  spacing.change_settings(Settings { probe_threshold: 10 })
+  spacing
+}
+
+test "probes outside the sample are left out if the cell is nearer to 0 than the threshold" {
+  sign = each(-1, 1)
+  var near = with_threshold(), far = with_threshold()
+  near.approve(pair("Ve"), sign * 9)
+  far.approve(pair("Ve"), sign * 10)
+  expect queued(near, held: "oV VV cc") == ["We probe"]
+  expect queued(far, held: "oV VV cc") == ["We probe", "Vc probe", "Vo probe"]
+
+  // Vo was left out, so o is still untried.
+  near.approve(pair("We"), sign * 9)
+  expect queued(near, held: "oV VV cc") == ["Wo probe"]
+}
+
+test "representatives, follow-ups and reopened pairs are never left out" {
+  var spacing = with_threshold()
+  expect queued(spacing) == queued(two_groups())
+  spacing.approve(pair("VV"), 0)
+  spacing.approve(pair("VW"), 5)
+  expect queued(spacing, held: "Ve oV cc") == ["WW follow_up"]
+  spacing.redraw(letter('W'))
+  expect queued(spacing, held: "Ve oV cc") == ["VW reopened"]
+}
+
+test "a letter in doubt is probed in other cells, on that side alone, while the doubt lasts" {
+  var spacing = with_threshold()
+  spacing.approve(pair("ee"), 0)
+  spacing.approve(pair("Ve"), 0)
+  spacing.approve(pair("Vc"), -40)
+  expect queued(spacing, held: "oV VV") == ["We probe", "Wc follow_up", "ec probe"]
+  spacing.approve(pair("Wc"), 0)
+  expect queued(spacing, held: "oV VV") == ["Wo probe"]
 }
 
 test "what the queue remembers of each pair has a fixed size" {

@@ -46,26 +46,29 @@ spec fn Progress.extends(self, before: Progress, spacing: Spacing, added: Pair) 
   }
 }
 
-spec fn all_needed(spacing: Spacing, held: Set<Pair>, jobs: [Job]) -> Bool {
-  every i, job in jobs { need(spacing, held, jobs[..i], job.pair) == job.reason }
+spec fn all_needed(spacing: Spacing, sample: Sample, held: Set<Pair>, jobs: [Job]) -> Bool {
+  every i, job in jobs {
+    need(spacing, sample, held, jobs[..i], job.pair) == job.reason
+  }
 }
 
 proof fn reason_is_need(
   progress: Progress,
   doubts: Doubts,
   spacing: Spacing,
+  sample: Sample,
   held: Set<Pair>,
   jobs: [Job],
   pair: Pair,
 ) {
   require progress.describes(spacing, held, jobs), doubts.describes(spacing), spacing.has_pair(pair)
   require not held.has(pair), not is_queued(jobs, pair), spacing.approved_value(pair) is none
-  claim if progress.reason_for(doubts, spacing, pair) returns reason {
-    reason == need(spacing, held, jobs, pair)
+  claim if progress.reason_for(doubts, spacing, sample, pair) returns reason {
+    reason == need(spacing, sample, held, jobs, pair)
   }
 }
 
-proof fn one_more_job(spacing: Spacing, held: Set<Pair>, jobs: [Job], job: Job) {
+proof fn one_more_job(spacing: Spacing, sample: Sample, held: Set<Pair>, jobs: [Job], job: Job) {
   claim every pair: Pair {
     is_queued(jobs + [job], pair) == (is_queued(jobs, pair) or job.pair == pair)
   }
@@ -84,17 +87,20 @@ proof fn one_more_job(spacing: Spacing, held: Set<Pair>, jobs: [Job], job: Job) 
   }
 
   claim every pair: Pair {
-    if need(spacing, held, jobs, pair) is none { need(spacing, held, jobs + [job], pair) is none }
+    if need(spacing, sample, held, jobs, pair) is none {
+      need(spacing, sample, held, jobs + [job], pair) is none
+    }
   }
 
-  claim if all_needed(spacing, held, jobs) and need(spacing, held, jobs, job.pair) == job.reason {
-    all_needed(spacing, held, jobs + [job])
+  claim if all_needed(spacing, sample, held, jobs)
+      and need(spacing, sample, held, jobs, job.pair) == job.reason {
+    all_needed(spacing, sample, held, jobs + [job])
   }
 }
 
-proof fn no_work_is_coverage(spacing: Spacing, held: Set<Pair>, jobs: [Job]) {
+proof fn no_work_is_coverage(spacing: Spacing, sample: Sample, held: Set<Pair>, jobs: [Job]) {
   require held.is_empty(), jobs.is_empty()
-  require every pair: Pair { need(spacing, held, jobs, pair) is none }
+  require every pair: Pair { need(spacing, sample, held, jobs, pair) is none }
   claim is_covered(spacing)
 
   prove every pair: Pair {
@@ -111,16 +117,23 @@ proof fn no_work_is_coverage(spacing: Spacing, held: Set<Pair>, jobs: [Job]) {
         is_inferred(spacing, pair)
       }
     } by {
-      inferred_from(spacing, held, jobs, pair, judged)
+      inferred_from(spacing, sample, held, jobs, pair, judged)
     }
   }
 }
 
 // If nothing backed the cell's value, `judged` would be an exception, and its left letter in doubt.
 // So `crossed` would have been followed up, and would leave the pair's right letter in doubt too.
-proof fn inferred_from(spacing: Spacing, held: Set<Pair>, jobs: [Job], pair: Pair, judged: Pair) {
+proof fn inferred_from(
+  spacing: Spacing,
+  sample: Sample,
+  held: Set<Pair>,
+  jobs: [Job],
+  pair: Pair,
+  judged: Pair,
+) {
   require held.is_empty(), jobs.is_empty()
-  require every other: Pair { need(spacing, held, jobs, other) is none }
+  require every other: Pair { need(spacing, sample, held, jobs, other) is none }
   require spacing.has_pair(pair), not spacing.reviews.has(pair)
   require spacing.reviews.has(judged), share_cell(spacing, judged, pair)
   claim is_inferred(spacing, pair)
@@ -128,7 +141,7 @@ proof fn inferred_from(spacing: Spacing, held: Set<Pair>, jobs: [Job], pair: Pai
   crossed = Pair { left: judged.left, right: pair.right }
   prove share_member(spacing, judged, crossed, :left)
     and share_member(spacing, crossed, pair, :right)
-  prove need(spacing, held, jobs, judged) is none
-  prove need(spacing, held, jobs, crossed) is none
-  prove need(spacing, held, jobs, pair) is none
+  prove need(spacing, sample, held, jobs, judged) is none
+  prove need(spacing, sample, held, jobs, crossed) is none
+  prove need(spacing, sample, held, jobs, pair) is none
 }
