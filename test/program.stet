@@ -1,6 +1,8 @@
-// Runs the built server for the scripts.
+// Runs the built server for the scripts, and checks its answers.
 import exec
+import json
 import settings
+import web
 
 // Starts the server, and waits until it says that it's ready.
 pub fn start() -> exec.Child {
@@ -9,4 +11,13 @@ pub fn start() -> exec.Child {
   :started(server) = exec.start(program, options) else panic("the server didn't start")
   if Exec.stream(server, :output)?.next() is none { panic("the server didn't start") }
   server
+}
+
+pub fn check_equal(found: Str, wanted: Str) {
+  if found != wanted { panic("wanted {wanted}, and found {found}") }
+}
+
+pub fn look_up(api: web.Client, font: Str, left: Str, right: Str) -> Text {
+  pair = api.get_json<json.Tree>("/fonts/{font}/pair?left={left}&right={right}")
+  "{pair.at("value").int()} {pair.at("status").text()} {pair.at("is_exception").bool()}"
 }

@@ -7,20 +7,11 @@ import io
 import json
 import settings
 import web
-import ./program { start }
+import ./program { check_equal, look_up, start }
 
 const stored = embed "before_follow_ups/"
 
 const follow_up = `{"left":"W","right":"ö","value":-80,"frequency":1,"reason":"follow_up"}`
-
-fn check_equal(found: Str, wanted: Str) {
-  if found != wanted { panic("wanted {wanted}, and found {found}") }
-}
-
-fn look_up(api: web.Client, font: Str, left: Str, right: Str) -> Text {
-  pair = api.get_json<json.Tree>("/fonts/{font}/pair?left={left}&right={right}")
-  "{pair.at("value").int()} {pair.at("status").text()} {pair.at("is_exception").bool()}"
-}
 
 fn check_font(api: web.Client, font: Str, wanted_pairs: Str) {
   check_equal(look_up(api, font, "W", "ö"), "-80 unreviewed false")
