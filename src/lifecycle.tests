@@ -1,9 +1,11 @@
 // Follows a font through many reviews and redraws, with the queue, splits and export together.
 import json
+import random
 import sim
 import ./compact { CompactTable }
 import ./coverage
 import ./design
+import ./font_settings { Settings }
 import ./helpers { group, letter, starting }
 import ./letters { Adjustment, Pair, Side }
 import ./queue
@@ -49,13 +51,80 @@ fn tally(spacing: Spacing, weight: fn(Pair) -> Int) -> coverage.Tally {
   }
 }
 
+fn is_near(spacing: Spacing, a: Int, b: Int) -> Bool {
+  max(a, b) - min(a, b) <= spacing.settings.tolerance
+}
+
+// The values that the pair's letter on this side has been approved at, in the pair's cell.
+fn letter_values(spacing: Spacing, approved: Map<Pair, Int>, pair: Pair, side: Side) -> List<Int> {
+  approved
+    .filter((other, _) => {
+      other.on(side) == pair.on(side) and spacing.cell_of(other) == spacing.cell_of(pair)
+    })
+    .values()
+}
+
+fn any_fits(spacing: Spacing, values: [Int], pair: Pair) -> Bool {
+  values.any(value => is_near(spacing, value, spacing.group_value(pair)))
+}
+
 // A plain model of doubt, which goes by the test's own record of approvals.
+fn is_doubted(spacing: Spacing, approved: Map<Pair, Int>, pair: Pair, side: Side) -> Bool {
+  values = letter_values(spacing, approved, pair, side)
+  not values.is_empty() and not any_fits(spacing, values, pair)
+}
+
 fn has_letter_in_doubt(spacing: Spacing, approved: Map<Pair, Int>, pair: Pair) -> Bool {
-  in_cell = approved.filter((other, _) => spacing.cell_of(other) == spacing.cell_of(pair))
-  Side.all.any(side => {
-    values = in_cell.filter((other, _) => other.on(side) == pair.on(side)).values()
-    not values.is_empty() and not values.has(spacing.group_value(pair))
+  Side.all.any(side => is_doubted(spacing, approved, pair, side))
+}
+
+// Whether the pair is under the threshold, as a probe of its letter on this side.
+fn is_spared(spacing: Spacing, approved: Map<Pair, Int>, pair: Pair, side: Side) -> Bool {
+  spacing.group_value(pair).abs() < spacing.settings.probe_threshold
+    and not text.contains("{pair.left}{pair.right}")
+    and not approved.any((other, _) => {
+      other.on(side) == pair.on(side) and is_doubted(spacing, approved, other, side)
+    })
+}
+
+// The probes are just the pairs that try a letter beside one that fits, and aren't spared.
+fn check_probes(spacing: Spacing, approved: Map<Pair, Int>) {
+  sample = Sample(text)
+  jobs = queue.open_jobs(spacing, sample, Set(), limit: 100)
+  var seen = spacing.reviews.keys()
+  for pair in spacing.pairs().sorted_by(it => -sample.frequency(it)) {
+    is_probe = Side.all.any(side => {
+      is_tried = seen.any(other => {
+        other.on(side) == pair.on(side) and spacing.cell_of(other) == spacing.cell_of(pair)
+      })
+
+      not is_tried
+        and any_fits(spacing, letter_values(spacing, approved, pair, side.opposite()), pair)
+        and not is_spared(spacing, approved, pair, side)
+    })
+
+    reason = jobs.first_where(job => job.pair == pair)?.reason
+    expect (reason == :probe) == is_probe
+    if reason is not none { seen.push(pair) }
+  }
+}
+
+// The cell has an approved value that no other outvotes, or beats in a tie. `was` is the value
+// that it had, or none if a split has recounted it since the review.
+fn check_vote(spacing: Spacing, approved: Map<Pair, Int>, pair: Pair, was: Int?) {
+  votes = approved.filter((other, _) => spacing.cell_of(other) == spacing.cell_of(pair)).values()
+  ranks = Map.of(votes, value => {
+    (value, (votes.count(it => is_near(spacing, it, value)), votes.count(it => it == value)))
   })
+
+  chosen = Int(spacing.group_value(pair))
+  expect votes.has(chosen)
+  for rival in votes {
+    expect ranks[rival] <= ranks[chosen]
+    if ranks[rival] == ranks[chosen] and was is some(current) {
+      expect ((chosen - current).abs(), chosen) <= ((rival - current).abs(), rival)
+    }
+  }
 }
 
 // Just the pairs that are in doubt are followed up, and none of them is inferred.
@@ -73,12 +142,14 @@ fn check_follow_ups(spacing: Spacing, approved: Map<Pair, Int>) {
 
 type Opinion = Int where -1 <= it <= 1
 type Patience = Int where 1 <= it <= 3
-type Step = review(job: u8, opinion: Opinion) | redraw(u8)
+type Tens = Int where 0 <= it <= 2
+type Step = review(job: u8, opinion: Opinion) | redraw(u8) | set(tolerance: Tens, threshold: Tens)
 
 test "whatever reviewers say, approvals are kept and the queue can be finished" (
   steps: List<Step>,
   split_after: Patience,
 ) {
+  has_settings = each(false, true)
   var spacing = new_font(), approved = Map<Pair, Int>()
   for step in steps {
     match step {
@@ -86,21 +157,24 @@ test "whatever reviewers say, approvals are kept and the queue can be finished" 
         jobs = queue.open_jobs(spacing, Sample(text), Set(), limit: 100)
         if jobs.is_empty() { continue }
         pair = jobs[Int(choice) % jobs.size].pair
-        for split in splitting.apply_review(edit spacing, pair, opinion * 10, split_after) {
-          expect spacing.groups(split.side).values().has(split.from)
-        }
+        was = spacing.group_value(pair)
+        splits = splitting.apply_review(edit spacing, pair, opinion * 10, split_after)
+        for split in splits { expect spacing.groups(split.side).values().has(split.from) }
 
         approved[pair] = opinion * 10
-
-        // The cell takes a value that no other outvotes.
-        votes = approved.filter((other, _) => spacing.cell_of(other) == spacing.cell_of(pair))
-        winning = votes.count((_, value) => value == spacing.group_value(pair))
-        expect votes.all((_, rival) => votes.count((_, value) => value == rival) <= winning)
+        check_vote(spacing, approved, pair, if splits.is_empty() { was } else { none })
       }
       :redraw(choice) => {
         redrawn = spacing.letters()[choice % 8]
         spacing.redraw(redrawn)
         approved.retain((pair, _) => pair.left != redrawn and pair.right != redrawn)
+      }
+      :set(tolerance, threshold) => {
+        if not has_settings { continue }
+        spacing.change_settings(Settings {
+          tolerance: tolerance * 10,
+          probe_threshold: threshold * 10,
+        })
       }
     }
 
@@ -111,16 +185,19 @@ test "whatever reviewers say, approvals are kept and the queue can be finished" 
     }
 
     check_follow_ups(spacing, approved)
+    check_probes(spacing, approved)
     measured = coverage.measure(spacing, Sample(text))
     expect measured.pairs == tally(spacing, _ => 1)
     expect measured.sample == tally(spacing, pair => text.count("{pair.left}{pair.right}"))
   }
 
-  // An empty queue means that every member of every cell has been judged there.
+  // An empty queue means that every member of every cell has been judged there, unless the cell is
+  // under the threshold.
   _ = finish(edit spacing, split_after, _ => Sim.below(2) * 10)
   expect spacing.reviews.all((_, review) => review.is_approved)
   for pair in spacing.pairs() {
     expect coverage.status_of(spacing, pair) is :approved | :inferred
+    if spacing.group_value(pair).abs() < spacing.settings.probe_threshold { continue }
     for side in Side.all {
       expect spacing.reviews.any((reviewed, _) => {
         reviewed.on(side) == pair.on(side) and spacing.cell_of(reviewed) == spacing.cell_of(pair)
@@ -154,4 +231,11 @@ test "a misplaced letter is found, and the table comes out right without reviewi
   expect spacing.pairs().all(pair => spacing.value_of(pair) == true_value(pair))
   expect compact.compact(spacing).exceptions.is_empty()
   expect coverage.measure(spacing, Sample(text)).pairs.unreviewed == 0
+}
+
+test "reviewers who are each off by up to 2 make no more work under a tolerance of 4" (seed: u64) {
+  var exact = new_font(), unsteady = new_font(), hand = random.new(seed)
+  unsteady.change_settings(Settings { tolerance: 4 })
+  expect finish(edit unsteady, 1, _ => -52 + hand.below(5)) == finish(edit exact, 1, _ => -50)
+  expect Side.all.all(side => unsteady.groups(side) == new_font().groups(side))
 }

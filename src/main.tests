@@ -828,6 +828,8 @@ type Action =
   | answer(u8, Opinion)
   | give_back(u8)
   | redraw(u8)
+  | set_tolerance(u8)
+  | set_threshold(u8)
   | idle
   | cut_power
 
@@ -885,6 +887,12 @@ test "the server agrees with a plain record of claims and reviews" (actions: Act
           for edit loan in loans {
             if pair_in(loan.claimed).contains(letter) { loan.hours_left = 0 }
           }
+        }
+        :set_tolerance(choice) => {
+          expect set_setting(ann, font, "tolerance", choice % 3).status() == 200
+        }
+        :set_threshold(choice) => {
+          expect set_setting(ann, font, "probe_threshold", choice % 3).status() == 200
         }
         :idle => {
           move_clock(1h)
