@@ -3,7 +3,7 @@ import exec
 import json { Json }
 import settings
 import web
-import ./program { start }
+import ./program { check_equal, look_up, start }
 
 const letter_count = 500
 const review_count = 20
@@ -76,6 +76,23 @@ fn check_follow_ups(api: web.Client) {
   }
 }
 
+// At the largest settings, only the sample's pairs are probed in the largest cell.
+fn check_settings(api: web.Client) {
+  font = api.post_json<json.Tree>("/fonts", one_cell_font()).at("id").text()
+  _ = api.post_json<json.Tree>(
+    "/fonts/{font}/settings",
+    `{"tolerance":1000,"probe_threshold":1000}`,
+  )
+  review_next(api, font, -999)
+  review_next(api, font, 1)
+
+  queue = api.get_json<json.Tree>("/fonts/{font}/queue?limit=1000")
+  jobs = queue.at("jobs").list(f: job => "{job.at("right").text()} {job.at("reason").text()}")
+  if jobs.size != letter_count - 1 { panic("the wrong number of pairs is probed") }
+  for job in jobs { check_equal(job, "{letter(1)} probe") }
+  check_equal(look_up(api, font, "{letter(0)}", "{letter(2)}"), "-999 inferred false")
+}
+
 fn main() {
   url = settings.url("URL") else panic("URL isn't set")
   var api = web.Client { site: web.site(url) }, server = start()
@@ -107,5 +124,6 @@ fn main() {
   if Set.of(groups.values()).size != letter_count { panic("some letters weren't split off") }
   review_next(api, divided, -15)
   check_follow_ups(api)
+  check_settings(api)
   if exec.stop(server, :term, 10s) is not :exited(0) { panic("the server didn't stop cleanly") }
 }
