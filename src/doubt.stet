@@ -36,12 +36,22 @@ pub type Doubts {
 }
 
 pub fn Doubts.new(spacing: Spacing) -> Doubts {
-  claim result.describes(spacing)
+  claim result.describes(spacing) and result.describes_letters(spacing)
 
   var members = members_with_misfits(spacing)
   if not members.is_empty() { remove_fitting(edit members, spacing) }
-  letters = Set.of(members.map(found => (found.letter, found.side)))
-  Doubts { members, letters }
+  Doubts { letters: letters_of(members), members }
+}
+
+fn letters_of(members: Set<Member>) -> Set<(Letter, Side)> {
+  claim every found in members { result.has((found.letter, found.side)) }
+  claim every entry in result {
+    any found in members { entry == (found.letter, found.side) }
+  }
+
+  var letters = Set<(Letter, Side)>()
+  for found in members { letters.add((found.letter, found.side)) }
+  letters
 }
 
 fn members_with_misfits(spacing: Spacing) -> Set<Member> {
@@ -50,6 +60,12 @@ fn members_with_misfits(spacing: Spacing) -> Set<Member> {
       if spacing.has_pair(pair) {
         result.has(member(spacing, pair, side)) == has_misfit(spacing, pair, side)
       }
+    }
+  }
+
+  claim every found in result {
+    any pair: Pair {
+      spacing.has_pair(pair) and found == member(spacing, pair, found.side)
     }
   }
 
@@ -74,6 +90,7 @@ fn members_with_misfits(spacing: Spacing) -> Set<Member> {
 }
 
 fn remove_fitting(edit members: Set<Member>, spacing: Spacing) {
+  claim every found in members { (old members).has(found) }
   claim every pair: Pair {
     every side: Side {
       if spacing.has_pair(pair) {
@@ -112,6 +129,14 @@ pub spec fn Doubts.describes(self, spacing: Spacing) -> Bool {
   every pair: Pair {
     if spacing.has_pair(pair) and not spacing.reviews.has(pair) {
       @has_letter_of(spacing, pair) == is_in_doubt(spacing, pair)
+    }
+  }
+}
+
+pub spec fn Doubts.describes_letters(self, spacing: Spacing) -> Bool {
+  every letter: Letter {
+    every side: Side {
+      @has_anywhere(letter, side) == is_in_doubt_anywhere(spacing, letter, side)
     }
   }
 }

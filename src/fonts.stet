@@ -8,7 +8,7 @@ import ./access { Viewer }
 import ./design { Group, StartingValue }
 import ./font_settings { ProbeThreshold, Settings, Tolerance }
 import ./sample { Sample }
-import ./spacing { NamedGroups }
+import ./spacing { NamedGroups, Spacing }
 import ./splitting { SplitAfter }
 import ./state { database, Font, FontName, Role, State }
 
@@ -32,6 +32,14 @@ data NewFont is Json {
   probe_threshold: ProbeThreshold = 0,
 }
 
+fn NewFont.first_spacing(self, sample: Sample) -> Spacing {
+  claim if succeeds { result.reviews.is_empty() }
+
+  var spacing = design.first_spacing(@groups, @values, sample)
+  spacing.change_settings(Settings { tolerance: @tolerance, probe_threshold: @probe_threshold })
+  spacing
+}
+
 data FontSummary is Json { id: Text, name: Text, role: Role }
 
 fn summary(state: State, viewer: Viewer) -> FontSummary {
@@ -40,12 +48,7 @@ fn summary(state: State, viewer: Viewer) -> FontSummary {
 
 fn create(caller: SignedIn<Text>, request: Request, new: NewFont) -> Response {
   sample = request.compute(() => Sample(new.sample))
-  var spacing = design.first_spacing(new.groups, new.values, sample)
-  spacing.change_settings(Settings {
-    tolerance: new.tolerance,
-    probe_threshold: new.probe_threshold,
-  })
-
+  spacing = new.first_spacing(sample)
   database.write(request, caller, (state, tx) => {
     access.permit_creation(tx)
     if state.roles.count_by(it => it.designer, tx.user_id) >= max_fonts_per_designer {

@@ -12,8 +12,10 @@
 //   and `State.rules` refuses an approval that has no live claim.
 // - The queue skips a pair that needs a reviewer, or ends while one is neither approved nor
 //   inferred. See the claims on `queue.open_jobs`.
-// - A pair is called inferred while one of its letters is in doubt. See the claims on
-//   `coverage.status_of` and `coverage.measure`.
+// - A pair is called inferred while nothing fits its cell, or one of its letters is in doubt. See
+//   the claims on `coverage.status_of` and `coverage.measure`.
+// - A reviewer changes the settings, or changing them alters a value, a group, a review or a claim.
+//   See `State.rules`.
 // - Two reviewers hold one pair. The claims table has a unique index.
 // - A font grows too large to review. What's kept for each cell or pair has a fixed size, as
 //   spacing.tests, queue.tests and doubt.tests check.

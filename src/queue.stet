@@ -137,6 +137,19 @@ pub fn open_jobs(spacing: Spacing, sample: Sample, held: Set<Pair>, limit: Size)
   // When the work is over, a reviewer has spoken for every pair.
   claim if result.is_empty() and held.is_empty() and limit > 0 { is_covered(spacing) }
 
+  // Whatever the threshold, the work isn't over while a letter that's known to collide has yet to
+  // be tried beside a partner that fits.
+  claim if result.is_empty() and limit > 0 {
+    every pair: Pair {
+      every side: Side {
+        if is_in_doubt_anywhere(spacing, pair.on(side), side)
+            and fits(spacing, pair, side.opposite()) {
+          is_tried(spacing, held, result, pair, side)
+        }
+      }
+    }
+  }
+
   var progress = Progress(spacing, held), jobs = List<Job>()
   doubts = Doubts(spacing)
   ranked = by_frequency(spacing, sample)

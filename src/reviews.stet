@@ -66,6 +66,7 @@ fn accept_review(
 
   claim if succeeds {
     history.keeps_letters(viewer.spacing(old state), viewer.spacing(state))
+      and viewer.spacing(state).settings == viewer.spacing(old state).settings
   }
 
   claim state.spacings.differs_only_at((old state).spacings, viewer.font_id())

@@ -262,7 +262,11 @@ pub fn Spacing.value_of(self, pair: Pair) -> Adjustment {
 pub fn Spacing.is_exception(self, pair: Pair) -> Bool { @value_of(pair) != @group_value(pair) }
 
 // Whether the pair is an exception by more than the tolerance.
-pub fn Spacing.disagrees(self, pair: Pair) -> Bool { not @agrees_with_cell(pair, @value_of(pair)) }
+pub fn Spacing.disagrees(self, pair: Pair) -> Bool {
+  claim result == ((@value_of(pair) - @group_value(pair)).abs() > @settings.tolerance)
+
+  not @agrees_with_cell(pair, @value_of(pair))
+}
 
 pub spec fn Spacing.cell_value(self, cell: Cell) -> Int { @values.get(cell) else 0 }
 
@@ -355,7 +359,7 @@ fn elect(edit values: Map<Cell, Adjustment>, votes: Votes, tolerance: Tolerance)
 
   for cell, cast in votes {
     current = values.get(cell) else 0
-    values[cell] = vote.winner(cast, current, tolerance)
+    values[cell] = vote.winner(cast.sorted(), current, tolerance)
   }
 }
 

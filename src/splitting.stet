@@ -58,6 +58,7 @@ pub fn apply_review(
 
   claim invents_no_value(old spacing, spacing)
   claim spacing.names.extends((old spacing).names)  // No group is renamed.
+  claim spacing.settings == (old spacing).settings
 
   cell = spacing.own_cell(pair)
   spacing.approve(pair, value)
@@ -85,6 +86,7 @@ fn split_if_due(
   claim if result is none { identical(spacing, old spacing) }
   claim identical(spacing.reviews, (old spacing).reviews)
   claim spacing.names.extends((old spacing).names)
+  claim spacing.settings == (old spacing).settings
   claim identical(spacing.groups(side.opposite()), (old spacing).groups(side.opposite()))
   claim if result is some(split) {
     split.side == side and split.from == from and every letter: Letter {

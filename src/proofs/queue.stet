@@ -62,6 +62,7 @@ proof fn reason_is_need(
   pair: Pair,
 ) {
   require progress.describes(spacing, held, jobs), doubts.describes(spacing), spacing.has_pair(pair)
+  require doubts.describes_letters(spacing)
   require not held.has(pair), not is_queued(jobs, pair), spacing.approved_value(pair) is none
   claim if progress.reason_for(doubts, spacing, sample, pair) returns reason {
     reason == need(spacing, sample, held, jobs, pair)
