@@ -57,6 +57,7 @@ None.
   Reopened reviews don't count, and don't vote.
 - A letter leaves with the one that causes a split if its disagreements agree with that letter's, and
   it fits in none of the cells where that letter disagrees. The leavers needn't agree with each other.
+  If a letter disagrees twice in a cell, the pair whose first review came later gives its value there.
 - Neither a redraw nor a change of settings recounts a cell or splits a group. A cell keeps its value
   until its next review or split, even if the approvals that are left all differ from it.
 - A group splits when one of its letters has disagreed in three cells, unless the font gives another
