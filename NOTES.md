@@ -1,7 +1,8 @@
 # Notes
 
 ## Open questions
-None.
+- Should a reviewer be able to pick a pair that's already approved, to correct it? That would break
+  rule 2, so for now such a pick gets 409 `already_approved`, and only a redraw reopens the pair.
 
 ## What must always hold
 1. Each of my font's letters is in exactly one left group and one right group, and every pair of them
@@ -11,7 +12,8 @@ None.
 3. The compact table gives every pair the same value as the service does, approved or not.
 4. Redrawing a letter reopens every review that used it, and no other. A judgment of the old drawing
    that's still out is never accepted.
-5. Reviewers get the most frequent open pair first, and no two hold the same pair at once.
+5. The queue gives reviewers the most frequent open pair first. No two hold the same pair at once,
+   whether they picked it or had it from the queue.
 6. Only a font's designer and the reviewers they added can see or change it.
 7. A review that the service has acknowledged is never lost.
 8. A review changes no other review, and no value outside its own cell and the groups that it splits.
@@ -22,6 +24,8 @@ None.
 11. A follow-up never changes a value that a reviewer approved.
 12. Only the designer changes a font's settings, and that changes no value, group, review or claim.
 13. While a font's settings have only ever been 0, only equal values agree, and no probe is left out.
+14. Picking a pair changes no value, group or status until it's answered, and a pick that's refused
+    changes nothing.
 
 ## Other rules
 - A letter is one Unicode character, so there are no ligatures or alternates, and the ohm sign
@@ -66,6 +70,11 @@ None.
   group's next review, and if none comes, the letter stays, with its exceptions.
 - A split is on one side only, names the new group like `round.2`, and is never undone. Where a half
   has no approvals, it keeps the shared value.
+- A pick of a pair that anyone holds gets 409 `already_claimed`, even if the caller is the holder. So
+  picking it again doesn't extend a claim. A reopened pair, or one whose claim has expired, can be
+  picked.
+- If several refusals fit a pick, it gets the first of these: a letter that the font lacks, an
+  approved pair, a held pair, too many claims.
 - A claim that has expired, been answered or been ended by a redraw gets 404.
 - The designer may review too.
 - The service is for a studio's own trusted network. Anyone who can reach it may sign up, and there's
