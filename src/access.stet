@@ -10,7 +10,7 @@ import ./spacing { Spacing }
 import ./state { Claim, ClaimKey, Font, Role, State }
 
 // The right to read one font.
-pub check Viewer { reader: Reader, member: Text, pub readonly role: Role }
+pub check Viewer { reader: Reader, pub readonly member: Text, pub readonly role: Role }
 
 pub fn team_member(state: State, caller: SignedIn<Text>, font: Str) -> Viewer {
   claim if succeeds {

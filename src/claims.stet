@@ -1,12 +1,13 @@
-// The routes by which reviewers take pairs from the queue, and give them back.
+// The routes by which reviewers take pairs from the queue or pick their own, and give them back.
 import error
 import json { Json }
 import server/http { Created, Reply, Request, Response, SignedIn }
 import server/private_rows { Private }
 import server/verbs { Verbs }
 import ./access { Viewer }
-import ./letters { Adjustment, Letter }
+import ./letters { Adjustment, Letter, Pair }
 import ./queue { Job, Reason }
+import ./sample { Sample }
 import ./spacing { Spacing }
 import ./state { Claim, database, State }
 
@@ -17,6 +18,7 @@ pub fn add_routes(edit router: http.Router<Text>) {
   router.read("GET /fonts/:font/queue", show_queue)
   router.read("GET /fonts/:font/claims", list)
   router.write("POST /fonts/:font/claims", claim_next)
+  router.write("POST /fonts/:font/picks", pick)
   router.write("DELETE /fonts/:font/claims/:id", release)
 }
 
@@ -86,22 +88,60 @@ fn list(caller: SignedIn<Text>, request: Request, font: Str) -> ClaimList {
 fn claim_next(caller: SignedIn<Text>, request: Request, font: Str) -> Response {
   database.write(request, caller, (state, tx) => {
     viewer = access.writer(state, tx, font)
-    viewer.end_claims(edit state, held => not held.is_live(tx.now))
-    if state.claims.count_under((font, tx.user_id)) >= max_claims_per_reviewer {
-      fail error.conflict(
-        "you already hold {max_claims_per_reviewer} pairs",
-        code: "too_many_claims",
-      )
-    }
-
+    make_room(edit state, viewer, tx.now)
     spacing = viewer.spacing(state)
     [job] = open_jobs(state, viewer, spacing, tx.now, limit: 1) else return http.empty(204)
 
     id = tx.new_id()
-    held = Claim { job, expires: tx.now + claim_lifetime }
-    state.claims.insert((font, tx.user_id, id), Private(font, held))
+    held = start_claim(edit state, viewer, id, job, tx.now)
     Created(ClaimView(id, held, spacing)).respond()
   })
+}
+
+data NewPick is Json { left: Letter, right: Letter }
+
+fn pick(caller: SignedIn<Text>, request: Request, font: Str, new: NewPick) -> Response {
+  database.write(request, caller, (state, tx) => {
+    viewer = access.writer(state, tx, font)
+    spacing = viewer.spacing(state)
+    pair = Pair { left: new.left, right: new.right }
+    job = picked_job(spacing, viewer.sample(state), viewer.held_pairs(state, tx.now), pair)
+    make_room(edit state, viewer, tx.now)
+
+    id = tx.new_id()
+    held = start_claim(edit state, viewer, id, job, tx.now)
+    Created(ClaimView(id, held, spacing)).respond()
+  })
+}
+
+// Unlike the queue, a reviewer may name a pair that's approved, or that someone holds.
+fn picked_job(spacing: Spacing, sample: Sample, held: Set<Pair>, pair: Pair) -> Job {
+  if spacing.cell_of(pair) is none { fail error.not_found("the font has no such letter") }
+  if spacing.approved_value(pair) is not none {
+    fail error.conflict("that pair is already approved", code: "already_approved")
+  }
+
+  if held.has(pair) {
+    fail error.conflict("that pair is already claimed", code: "already_claimed")
+  }
+
+  Job { pair, frequency: sample.frequency(pair), reason: :picked }
+}
+
+// Removes the font's expired claims, which would block new ones on their pairs. Fails if the viewer
+// still has no room for another.
+fn make_room(edit state: State, viewer: Viewer, now: Moment) {
+  viewer.end_claims(edit state, held => not held.is_live(now))
+  if state.claims.count_under((viewer.font_id(), viewer.member)) >= max_claims_per_reviewer {
+    fail error.conflict("you already hold {max_claims_per_reviewer} pairs", code: "too_many_claims")
+  }
+}
+
+fn start_claim(edit state: State, viewer: Viewer, id: Str, job: Job, now: Moment) -> Claim {
+  font = viewer.font_id()
+  held = Claim { job, expires: now + claim_lifetime }
+  state.claims.insert((font, viewer.member, id), Private(font, held))
+  held
 }
 
 fn release(caller: SignedIn<Text>, request: Request, font: Str, id: Str) -> Response {

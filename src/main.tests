@@ -820,6 +820,125 @@ test "a claimed probe can be answered after the threshold has risen past it" wit
   })
 }
 
+fn pick_pair(reviewer: TestClient, font: Str, pair: Str) -> Reply {
+  body = json.object().put("left", pair[..1]).put("right", pair[1..]).finish()
+  reviewer.post("{font}/picks", body)
+}
+
+// The font's groups, values and coverage, its queue, and the asker's claims.
+fn snapshot(asker: TestClient, font: Str) -> List<Text> {
+  ["", "/table", "/queue", "/claims"].map(part => asker.get(font + part).body)
+}
+
+test "an inferred pair can be picked, and stays inferred until it's answered" with scenarios {
+  with_server(() => {
+    ann = sign_up("ann")
+    font = add_vee_font(ann)
+    bo = add_reviewer(ann, font, "bo")
+    _ = review_each(ann, font, "Vo Ve Wo Vö", [-80; 4])
+    expect look_up(bo, font, "Wö") == "-80 inferred" and vee_jobs(bo, font) == []
+
+    before = snapshot(ann, font)
+    picked = pick_pair(bo, font, "Wö")
+    expect picked.status() == 201
+    expect picked.json_at("job")
+      == `{"left":"W","right":"ö","value":-80,"frequency":1,"reason":"picked"}`
+    expect look_up(bo, font, "Wö") == "-80 inferred" and snapshot(ann, font) == before
+
+    expect difference_in(send_review(bo, font, picked, -40)) == :real
+    expect vee_value(bo, font) == -80
+    expect bo.get("{font}/table").json_at("spacing.exceptions") == `{"W":{"ö":-40}}`
+    expect look_up(bo, font, "We") == "-80 inferred"
+  })
+}
+
+test "a pick needs two of the font's letters, and someone on its team" with scenarios {
+  with_server(() => {
+    ann = sign_up("ann")
+    font = add_vee_font(ann)
+    before = snapshot(ann, font)
+    for pair in ["Vz", "zV"] { expect pick_pair(ann, font, pair).status() == 404 }
+    for (body, field) in [
+      (`{"left":"V"}`, "right"),
+      (`{"left":"V","right":"oe"}`, "right"),
+      (`{"left":"V","right":null}`, "right"),
+      (`{"right":"o"}`, "left"),
+      (`{"left":"","right":"o"}`, "left"),
+      (`{"left":" ","right":"o"}`, "left"),
+    ] {
+      reply = ann.post("{font}/picks", body)
+      expect reply.status() == 400 and reply.text_at("field") == field
+    }
+
+    expect pick_pair(sign_up("cy"), font, "Vo").status() == 404
+    expect pick_pair(anonymous(), font, "Vo").status() == 401
+    expect snapshot(ann, font) == before
+  })
+}
+
+fn conflict_in(reply: Reply) -> Text {
+  expect reply.status() == 409
+  reply.text_at("error")
+}
+
+test "an approved pair can't be picked until a redraw reopens it" with scenarios {
+  with_server(() => {
+    ann = sign_up("ann")
+    font = add_vee_font(ann)
+    _ = review_next(ann, font, "Vo", -80)
+    before = snapshot(ann, font)
+    expect conflict_in(pick_pair(ann, font, "Vo")) == "already_approved"
+    expect snapshot(ann, font) == before
+
+    expect ann.post("{font}/redraws", `{"letter":"o"}`).status() == 200
+    picked = pick_pair(ann, font, "Vo")
+    expect picked.text_at("job.reason") == "picked" and look_up(ann, font, "Vo") == "-80 reopened"
+    expect send_review(ann, font, picked, -60).status() == 200
+    expect look_up(ann, font, "Vo") == "-60 approved"
+  })
+}
+
+test "a held pair can't be picked, even by its holder, until the claim expires" with scenarios {
+  was_picked = each(false, true)
+  with_server(() => {
+    ann = sign_up("ann")
+    font = add_vee_font(ann)
+    bo = add_reviewer(ann, font, "bo")
+    held = if was_picked { pick_pair(bo, font, "Vo") } else { claim_pair(bo, font) }
+    before = snapshot(bo, font)
+
+    move_clock(119m)
+    for picker in [ann, bo] {
+      expect conflict_in(pick_pair(picker, font, "Vo")) == "already_claimed"
+    }
+
+    expect snapshot(bo, font) == before
+
+    move_clock(1m)
+    expect pick_pair(ann, font, "Vo").status() == 201
+    expect send_review(bo, font, held, -80).status() == 404
+  })
+}
+
+test "a pick counts towards a reviewer's 50 claims" with scenarios {
+  with_server(() => {
+    ann = sign_up("ann")
+    created = ann.post("/fonts", `{"name":"Wide","groups":[],"sample":"abcdefghij"}`)
+    font = "/fonts/{created.text_at("id")}"
+    bo = add_reviewer(ann, font, "bo")
+    for _ in 0..49 { expect claim_pair(bo, font).status() == 201 }
+    expect pick_pair(bo, font, "jj").status() == 201
+    expect conflict_in(pick_pair(bo, font, "ji")) == "too_many_claims"
+    expect conflict_in(claim_pair(bo, font)) == "too_many_claims"
+
+    expect pick_pair(bo, font, "jz").status() == 404
+    expect conflict_in(pick_pair(bo, font, "jj")) == "already_claimed"
+    expect pick_pair(ann, font, "ji").status() == 201
+    move_clock(2h)
+    expect pick_pair(bo, font, "jh").status() == 201
+  })
+}
+
 type Person = ann | bo
 type Opinion = Int where -1 <= it <= 1
 
@@ -938,7 +1057,7 @@ test "an outsider can't tell that a font exists" with scenarios {
   set_time_limit(5m)
   two_worlds.run(with_server, worlds => {
     (ann, bo) = (sign_up("ann"), sign_up("bo"))
-    _ = add_font(bo, "Antiqua")
+    expect pick_pair(bo, add_font(bo, "Antiqua"), "To").status() == 201
     _ = worlds.secretly(
       owner: ann,
       outsiders: [bo, anonymous()],
@@ -954,7 +1073,7 @@ test "a reviewer who was removed can't tell what's approved afterward" with scen
     ann = sign_up("ann")
     font = add_font(ann)
     bo = add_reviewer(ann, font, "bo")
-    _ = (claim_pair(bo, font), look_up(bo, font, "To"))
+    _ = (claim_pair(bo, font), pick_pair(bo, font, "Te"), look_up(bo, font, "To"))
     expect ann.delete(team_path(ann, font, "bo")).status() == 204
 
     held = claim_pair(ann, font)
@@ -993,6 +1112,7 @@ fn set_up_customer(name: Str) -> Customer {
   _ = designer.post("{font}/redraws", `{"letter":"V"}`)
   _ = designer.post("{font}/settings", `{"tolerance":4,"probe_threshold":10}`)
   for person in [designer, reviewer, spare] { _ = claim_pair(person, font) }
+  expect pick_pair(reviewer, font, "We").status() == 201
 
   Customer {
     people: [designer, reviewer],

@@ -15,6 +15,7 @@ pub type Reason =
   | probe           // It tries one more member of a group beside a letter that fits the cell.
   | reopened        // One of its letters has been redrawn since its review.
   | follow_up       // One of its letters is in doubt in its cell.
+  | picked          // A reviewer asked for it. The queue never gives this reason.
 
 pub Reason is Json
 
