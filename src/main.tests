@@ -939,6 +939,117 @@ test "a pick counts towards a reviewer's 50 claims" with scenarios {
   })
 }
 
+test "a pick starts its cell, leaves no trace if it's given back, and votes" with scenarios {
+  with_server(() => {
+    ann = sign_up("ann")
+    font = add_vee_font(ann)
+    before = snapshot(ann, font)
+    picked = pick_pair(ann, font, "Wö")
+    expect vee_jobs(ann, font) == []
+    expect ann.delete(claim_path(font, picked)).status() == 204
+    expect snapshot(ann, font) == before
+
+    expect send_review(ann, font, pick_pair(ann, font, "Wö"), -60).status() == 200
+    expect vee_value(ann, font) == -60
+    expect vee_jobs(ann, font) == ["Wo -60 probe", "Vö -60 probe", "We -60 probe"]
+
+    // Ve isn't queued, but tries both of its letters while it's held.
+    expect pick_pair(ann, font, "Ve").status() == 201
+    expect vee_jobs(ann, font) == ["Wo -60 probe"]
+  })
+}
+
+test "a queued pair can be picked out of turn, and its review can split a group" with scenarios {
+  with_server(() => {
+    ann = sign_up("ann")
+    font = add_vee_font(ann, split_after: 1)
+    _ = review_next(ann, font, "Vo", -80)
+    expect vee_jobs(ann, font) == ["Ve -80 probe", "Wo -80 probe", "Vö -80 probe"]
+
+    picked = pick_pair(ann, font, "Vö")
+    expect picked.text_at("job.reason") == "picked" and pair_in(claim_pair(ann, font)) == "Ve"
+    expect send_review(ann, font, picked, -40).json_at("splits")
+      == `[{"side":"right","from":"round","into":"round.2","letters":["ö"]}]`
+    expect look_up(ann, font, "Wö") == "-40 inferred"
+  })
+}
+
+test "a pair that the threshold left out can be picked, and put its letter in doubt"
+    with scenarios {
+  with_server(() => {
+    ann = sign_up("ann")
+    font = add_round_font(ann, "eoö", "To To To To no no no ne ne", [("probe_threshold", 10)])
+    _ = review_each(ann, font, "To no ne", [0; 3])
+    expect probes(ann, font) == ""
+
+    picked = pick_pair(ann, font, "nö")
+    expect picked.int_at("job.frequency") == 0
+    expect difference_in(send_review(ann, font, picked, 20)) == :real
+    expect probes(ann, font) == "Tö"
+  })
+}
+
+test "a picked follow-up leaves the queue, and its review can end the doubt" with scenarios {
+  with_server(() => {
+    ann = sign_up("ann")
+    font = add_font_with_follow_ups(ann)
+    picked = pick_pair(ann, font, "Yö")
+    expect picked.text_at("job.reason") == "picked" and vee_jobs(ann, font) == ["Wö -80 follow_up"]
+    expect send_review(ann, font, picked, -80).status() == 200
+    expect vee_jobs(ann, font) == [] and look_up(ann, font, "Wö") == "-80 inferred"
+  })
+}
+
+test "a pick outlasts a restart, but not a redraw of its letter" with scenarios {
+  with_server(() => {
+    ann = sign_up("ann")
+    font = add_vee_font(ann)
+    (picked, stale) = (pick_pair(ann, font, "We"), pick_pair(ann, font, "Vo"))
+    expect ann.post("{font}/redraws", `{"letter":"V"}`).status() == 200
+
+    power_loss()
+    start([])
+    listed = ann.get("{font}/claims")
+    expect listed.json_at("claims") == "[{picked.body}]"
+    expect listed.text_at("claims.0.job.reason") == "picked"
+    expect send_review(ann, font, stale, -70).status() == 404
+    expect send_review(ann, font, picked, -70).status() == 200
+    expect look_up(ann, font, "We") == "-70 approved"
+  })
+}
+
+test "of two picks and a claim from the queue at once, only one gets the pair" with scenarios {
+  with_server(() => {
+    ann = sign_up("ann")
+    font = add_font(ann)
+    pickers = [add_reviewer(ann, font, "bo"), add_reviewer(ann, font, "cy")]
+    replies = simulate(only: [], () => tasks.map_index(3, i => {
+      if i == 0 { claim_pair(ann, font) } else { pick_pair(pickers[i - 1], font, "To") }
+    }))
+
+    ends = replies.map(it => if it.status() == 201 { pair_in(it) } else { conflict_in(it) })
+    expect ends is ["To", "already_claimed", "already_claimed"]
+      | ["Vo", "To", "already_claimed"]
+      | ["Vo", "already_claimed", "To"]
+  })
+}
+
+test "a pick that races with its pair's review is refused" with scenarios {
+  with_server(() => {
+    ann = sign_up("ann")
+    font = add_font(ann)
+    bo = add_reviewer(ann, font, "bo")
+    held = claim_pair(ann, font)
+    (reviewed, picked) = simulate(
+      only: [],
+      () => tasks.all(() => send_review(ann, font, held, -80), () => pick_pair(bo, font, "To")),
+    )
+
+    expect reviewed.status() == 200 and look_up(ann, font, "To") == "-80 approved"
+    expect conflict_in(picked) is "already_claimed" | "already_approved"
+  })
+}
+
 type Person = ann | bo
 type Opinion = Int where -1 <= it <= 1
 
