@@ -143,7 +143,15 @@ fn check_follow_ups(spacing: Spacing, approved: Map<Pair, Int>) {
 type Opinion = Int where -1 <= it <= 1
 type Patience = Int where 1 <= it <= 3
 type Tens = Int where 0 <= it <= 2
-type Step = review(job: u8, opinion: Opinion) | redraw(u8) | set(tolerance: Tens, threshold: Tens)
+type Source = queued | picked
+type Step = review(Source, u8, Opinion) | redraw(u8) | set(tolerance: Tens, threshold: Tens)
+
+fn reviewable_pairs(spacing: Spacing, source: Source) -> List<Pair> {
+  match source {
+    :queued => queue.open_jobs(spacing, Sample(text), Set(), limit: 100).map(job => job.pair)
+    :picked => spacing.pairs().filter(pair => spacing.approved_value(pair) is none)
+  }
+}
 
 test "whatever reviewers say, approvals are kept and the queue can be finished" (
   steps: List<Step>,
@@ -153,10 +161,10 @@ test "whatever reviewers say, approvals are kept and the queue can be finished" 
   var spacing = new_font(), approved = Map<Pair, Int>()
   for step in steps {
     match step {
-      :review(choice, opinion) => {
-        jobs = queue.open_jobs(spacing, Sample(text), Set(), limit: 100)
-        if jobs.is_empty() { continue }
-        pair = jobs[Int(choice) % jobs.size].pair
+      :review(source, choice, opinion) => {
+        pairs = reviewable_pairs(spacing, source)
+        if pairs.is_empty() { continue }
+        pair = pairs[Int(choice) % pairs.size]
         was = spacing.group_value(pair)
         splits = splitting.apply_review(edit spacing, pair, opinion * 10, split_after)
         for split in splits { expect spacing.groups(split.side).values().has(split.from) }

@@ -1055,6 +1055,7 @@ type Opinion = Int where -1 <= it <= 1
 
 type Action =
   | take_pair(Person)
+  | pick(Person, u8)
   | answer(u8, Opinion)
   | give_back(u8)
   | redraw(u8)
@@ -1067,6 +1068,8 @@ type Actions = List<Action> where it.size <= 30
 
 // A claim that was handed out, which may have ended since.
 data Loan { holder: Person, claimed: Reply, hours_left: Int = 2 }
+
+fn Loan.holds(self, pair: Str) -> Bool { @hours_left > 0 and pair_in(@claimed) == pair }
 
 test "the server agrees with a plain record of claims and reviews" (actions: Actions)
     with scenarios {
@@ -1092,6 +1095,20 @@ test "the server agrees with a plain record of claims and reviews" (actions: Act
             loan => loan.hours_left <= 0 or pair_in(loan.claimed) != pair_in(claimed)
           )
           loans.push(Loan { holder, claimed })
+        }
+        :pick(holder, choice) => {
+          pair = ["To", "Vo", "Td", "Te", "de", "ed"][choice % 6]
+          table_before = ann.get("{font}/table").body
+          claimed = pick_pair(people[Int(holder)], font, pair)
+          expect ann.get("{font}/table").body == table_before
+          if approved.has(pair) {
+            expect conflict_in(claimed) == "already_approved"
+          } else if loans.any(loan => loan.holds(pair)) {
+            expect conflict_in(claimed) == "already_claimed"
+          } else {
+            expect claimed.status() == 201 and pair_in(claimed) == pair
+            loans.push(Loan { holder, claimed })
+          }
         }
         :answer(choice, opinion) => {
           edit loan = loans[Int(choice) % loans.size]
@@ -1139,7 +1156,7 @@ test "the server agrees with a plain record of claims and reviews" (actions: Act
         status = if approved.has(pair) { "approved" } else { "reopened" }
         expect look_up(ann, font, pair) == "{value} {status}"
 
-        is_held = loans.any(loan => loan.hours_left > 0 and pair_in(loan.claimed) == pair)
+        is_held = loans.any(loan => loan.holds(pair))
         expect pairs_queued(queued).has(pair) == not (approved.has(pair) or is_held)
       }
     }
