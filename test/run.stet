@@ -93,6 +93,18 @@ fn check_settings(api: web.Client) {
   check_equal(look_up(api, font, "{letter(0)}", "{letter(2)}"), "-999 inferred false")
 }
 
+// The last letter's pair with itself is at the very end of the queue.
+fn check_pick(api: web.Client, font: Str) {
+  last = "{letter(letter_count - 1)}"
+  pick = json.object().put("left", last).put("right", last).finish()
+  claimed = api.post_json<json.Tree>("/fonts/{font}/picks", pick)
+  check_equal(claimed.at("job").at("reason").text(), "picked")
+
+  id = claimed.at("id").text()
+  _ = api.post_json<json.Tree>("/fonts/{font}/claims/{id}/review", `{"value":30}`)
+  check_equal(look_up(api, font, last, last), "30 approved false")
+}
+
 fn main() {
   url = settings.url("URL") else panic("URL isn't set")
   var api = web.Client { site: web.site(url) }, server = start()
@@ -123,6 +135,8 @@ fn main() {
   groups = api.get_json<json.Tree>("/fonts/{divided}").at("left_groups").decode<Map<Text, Text>>()
   if Set.of(groups.values()).size != letter_count { panic("some letters weren't split off") }
   review_next(api, divided, -15)
+  check_pick(api, font)
+  check_pick(api, divided)
   check_follow_ups(api)
   check_settings(api)
   if exec.stop(server, :term, 10s) is not :exited(0) { panic("the server didn't stop cleanly") }

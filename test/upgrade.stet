@@ -29,6 +29,9 @@ fn check_font(api: web.Client, font: Str, wanted_pairs: Str) {
   id = claimed.at("id").text()
   _ = api.post_json<json.Tree>("/fonts/{font}/claims/{id}/review", `{"value":-40}`)
   check_equal(look_up(api, font, "W", "ö"), "-40 approved true")
+
+  picked = api.post_json<json.Tree>("/fonts/{font}/picks", `{"left":"W","right":"e"}`)
+  check_equal(picked.at("job").at("reason").text(), "picked")
 }
 
 fn main() {
