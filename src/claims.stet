@@ -9,7 +9,7 @@ import ./letters { Adjustment, Letter, Pair }
 import ./queue { Job, Reason }
 import ./sample { Sample }
 import ./spacing { Spacing }
-import ./state { Claim, database, State }
+import ./state { Claim, ClaimKey, database, State }
 
 const claim_lifetime = 2h
 const max_claims_per_reviewer = 50
@@ -101,21 +101,43 @@ fn claim_next(caller: SignedIn<Text>, request: Request, font: Str) -> Response {
 data NewPick is Json { left: Letter, right: Letter }
 
 fn pick(caller: SignedIn<Text>, request: Request, font: Str, new: NewPick) -> Response {
+  pair = Pair { left: new.left, right: new.right }
   database.write(request, caller, (state, tx) => {
     viewer = access.writer(state, tx, font)
-    spacing = viewer.spacing(state)
-    pair = Pair { left: new.left, right: new.right }
-    job = picked_job(spacing, viewer.sample(state), viewer.held_pairs(state, tx.now), pair)
-    make_room(edit state, viewer, tx.now)
-
-    id = tx.new_id()
-    held = start_claim(edit state, viewer, id, job, tx.now)
-    Created(ClaimView(id, held, spacing)).respond()
+    Created(accept_pick(edit state, viewer, tx.new_id(), pair, tx.now)).respond()
   })
+}
+
+fn accept_pick(edit state: State, viewer: Viewer, id: Str, pair: Pair, now: Moment) -> ClaimView {
+  // Values, groups and statuses all come from tables that this leaves alone.
+  claim identical(state, State { ..old state, claims: state.claims })
+
+  // A pick never puts an approval at risk, or takes a pair from whoever is working on it.
+  claim if succeeds { viewer.spacing(state).approved_value(pair) is none }
+  claim every key: ClaimKey {
+    every held: Pair {
+      if key.0 == viewer.font_id() and viewer.is_hold(old state, key, held, now) {
+        identical(state.claims.row(key), (old state).claims.row(key)) and (fails or held != pair)
+      }
+    }
+  }
+
+  claim if succeeds {
+    state.claimed_pair((viewer.font_id(), viewer.member, id)) == pair
+      and result.job.reason == :picked
+  }
+
+  spacing = viewer.spacing(state)
+  job = picked_job(spacing, viewer.sample(state), viewer.held_pairs(state, now), pair)
+  make_room(edit state, viewer, now)
+  ClaimView(id, start_claim(edit state, viewer, id, job, now), spacing)
 }
 
 // Unlike the queue, a reviewer may name a pair that's approved, or that someone holds.
 fn picked_job(spacing: Spacing, sample: Sample, held: Set<Pair>, pair: Pair) -> Job {
+  claim succeeds
+    == (spacing.has_pair(pair) and spacing.approved_value(pair) is none and not held.has(pair))
+
   if spacing.cell_of(pair) is none { fail error.not_found("the font has no such letter") }
   if spacing.approved_value(pair) is not none {
     fail error.conflict("that pair is already approved", code: "already_approved")

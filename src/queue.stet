@@ -90,6 +90,7 @@ pub fn open_jobs(spacing: Spacing, sample: Sample, held: Set<Pair>, limit: Size)
     not held.has(job.pair) and spacing.approved_value(job.pair) is none
   }
 
+  claim every job in result { job.reason != :picked }
   claim every job in result { job.frequency == sample.frequency(job.pair) }
   claim every i in 1..result.size { result[i - 1].frequency >= result[i].frequency }
 
