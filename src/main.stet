@@ -17,6 +17,8 @@
 // - A reviewer changes the settings, or changing them alters a value, a group, a review or a claim.
 //   See `State.rules`.
 // - Two reviewers hold one pair. The claims table has a unique index.
+// - A pick takes a pair that's approved or held, or changes a value, a group or a status. See the
+//   claims on `accept_pick`.
 // - A font grows too large to review. What's kept for each cell or pair has a fixed size, as
 //   spacing.tests, queue.tests and doubt.tests check.
 // - Someone outside a font's team reads or changes it. See access.stet and `State.rules`.
