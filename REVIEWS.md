@@ -63,6 +63,9 @@ Each of these was seen on the built server, and could hurt a user. The worst is 
   redraw, and 79 of deleting an account with adding it to a team and picking, a third with a kill.
 - 53,000 starting values, a retried redraw of 999 reviews after one was approved again, retry keys
   across members and sessions, and a kill just after deleting the designer of 100 of the largest fonts.
+- A real wait of two hours, with a kill along the way. Claims held five seconds before their end. Four
+  seconds after it they got 404, their pairs could be claimed and picked, and the holder had room for 50.
+- Not tried: a disk that's really full, a clock that's set back, and a retry after a day.
 
 ## 2027-01-08, at 6b431cf
 
