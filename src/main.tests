@@ -1050,6 +1050,56 @@ test "a pick that races with its pair's review is refused" with scenarios {
   })
 }
 
+// Answers one claim at a time until the queue is empty, and returns the pairs that were offered.
+fn finish_queue(reviewer: TestClient, font: Str, judge: fn(Str) -> Int) -> List<Text> {
+  var offered = List<Text>()
+  loop {
+    claimed = claim_pair(reviewer, font)
+    if claimed.status() == 204 { return offered }
+    expect send_review(reviewer, font, claimed, judge(pair_in(claimed))).status() == 200
+    offered.push(pair_in(claimed))
+  }
+}
+
+const crossed_sample = "Vo Vo Vo Vo Vö Vö Vö Wo Wo Wö"
+
+test "two differences that cancel out end no doubt" with scenarios {
+  with_server(() => {
+    ann = sign_up("ann")
+    font = add_vee_font(ann, "VWY", crossed_sample)
+    replies = review_each(ann, font, "Vo Vö Wo Wö", [-80, -50, -110, -80])
+    expect replies.map(difference_in) == [:same, :real, :real, :same]
+
+    doubted = ["Ve", "We", "Yo", "Yö"]
+    expect vee_jobs(ann, font) == doubted.map(pair => "{pair} -80 follow_up")
+    expect doubted.all(pair => look_up(ann, font, pair) == "-80 unreviewed")
+    expect look_up(ann, font, "Ye") == "-80 inferred"
+
+    _ = finish_queue(ann, font, pair => match pair {
+      "We" => -110
+      "Yö" => -50
+      else => -80
+    })
+
+    expect vee_value(ann, font) == -80
+    expect ann.get("{font}/table").json_at("spacing.exceptions")
+      == `{"V":{"ö":-50},"W":{"e":-110,"o":-110},"Y":{"ö":-50}}`
+    for pair in "Ve Vo Vö We Wo Wö Ye Yo Yö".words() {
+      expect get_pair(ann, font, pair).text_at("status") == "approved"
+    }
+  })
+}
+
+test "a fit beside a partner that has no misfit ends a doubt" with scenarios {
+  with_server(() => {
+    ann = sign_up("ann")
+    font = add_vee_font(ann, "VWY", crossed_sample)
+    _ = review_each(ann, font, "Vo Vö Wo Wö", [-80, -50, -80, -80])
+    expect vee_jobs(ann, font) == ["Ve -80 probe", "Yo -80 probe"]
+    expect look_up(ann, font, "Yö") == "-80 inferred"
+  })
+}
+
 type Person = ann | bo
 type Opinion = Int where -1 <= it <= 1
 

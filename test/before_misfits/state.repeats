@@ -1,0 +1,1 @@
+f®%f³€lTlØw™.Kô‘_;èÈíÄ”sÁ»½z4‹ö½Ò‘¥
