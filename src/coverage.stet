@@ -56,7 +56,29 @@ pub fn status_of(spacing: Spacing, pair: Pair) -> Status {
     }
   }
 
+  // Nor one that any of them speaks against, unless the letter also bears it out beside a partner
+  // that never differs. Otherwise the partner's difference could be hiding the letter's.
+  claim every side: Side {
+    if result == :inferred and ever_differs(spacing, pair, side, spacing.value_of(pair)) {
+      any agreed: Pair {
+        spacing.approved_value(agreed) is some(value)
+          and (value - spacing.value_of(pair)).abs() <= spacing.settings.tolerance
+          and share_member(spacing, agreed, pair, side)
+          and not ever_differs(spacing, agreed, side.opposite(), spacing.value_of(pair))
+      }
+    }
+  }
+
   status_among(confirmed_cells(spacing), Doubts(spacing), spacing, pair)
+}
+
+// Whether the pair's letter on this side has an approval in the cell that disagrees with `trusted`.
+spec fn ever_differs(spacing: Spacing, pair: Pair, side: Side, trusted: Int) -> Bool {
+  any judged: Pair {
+    spacing.approved_value(judged) is some(value)
+      and (value - trusted).abs() > spacing.settings.tolerance
+      and share_member(spacing, judged, pair, side)
+  }
 }
 
 pub spec fn is_inferred(spacing: Spacing, pair: Pair) -> Bool {
