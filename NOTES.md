@@ -26,6 +26,8 @@
 13. While a font's settings have only ever been 0, only equal values agree, and no probe is left out.
 14. Picking a pair changes no value, group or status until it's answered, and a pick that's refused
     changes nothing.
+15. A pair is never inferred while one of its letters has a misfit in its cell, unless that letter also
+    fits there beside a partner that has no misfit.
 
 ## Other rules
 - A letter is one Unicode character, so there are no ligatures or alternates, and the ohm sign
@@ -37,15 +39,16 @@
   are two values for one cell and a letter in two groups on the same side.
 - A reviewer sends the pair's whole adjustment, and not a change to the current one.
 - Two values agree when they differ by no more than the font's `tolerance`. An approved pair fits when
-  its value agrees with its cell's present value.
+  its value agrees with its cell's present value, and is otherwise a misfit.
 - `disagrees` goes by a pair's value and not its status, so a reopened pair may disagree too.
 - A setting of `null` gets 400. It doesn't count as left out.
 - For now, nobody can correct an approval. Only a redraw reopens a review.
 - A reopened pair keeps its value until it's reviewed again, but that no longer counts as approved.
 - Pairs that aren't in the sample are queued too, last. Equally frequent pairs go in Unicode order.
 - A cell's probes wait for its representative's review, so an empty queue may fill again.
-- A letter is in doubt in a cell, on one side, when it has approved pairs there and none of them
-  fits. Reopened reviews don't count. Doubt follows the cell's present value, the present groups and
+- A letter is in doubt in a cell, on one side, when it has a misfit there, and no fitting pair beside a
+  partner that has none. A pair whose letters both have misfits ends no doubt, but fits in everything
+  else. Reopened reviews don't count. Doubt follows the cell's present value, the present groups and
   the present tolerance, in fonts that were stored before this rule too.
 - A pair with no review is in doubt when its left letter is on the left of its cell, or its right
   letter on the right. It's `unreviewed`, held or not, and is queued as a `follow_up` unless it's

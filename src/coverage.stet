@@ -1,7 +1,7 @@
 // How much of a font its reviews speak for.
 import json { Json }
-import ./cell_members { share_member }
-import ./doubt { Doubts, is_in_doubt }
+import ./cell_members { share_cell, share_member }
+import ./doubt { Doubts, has_misfit, is_in_doubt }
 import ./letters { Pair, Side }
 import ./sample { Sample }
 import ./spacing { Cell, Spacing }
@@ -65,6 +65,15 @@ pub fn status_of(spacing: Spacing, pair: Pair) -> Status {
           and (value - spacing.value_of(pair)).abs() <= spacing.settings.tolerance
           and share_member(spacing, agreed, pair, side)
           and not ever_differs(spacing, agreed, side.opposite(), spacing.value_of(pair))
+      }
+    }
+  }
+
+  prove every other: Pair {
+    every side: Side {
+      if not spacing.reviews.has(pair) and share_cell(spacing, other, pair) {
+        ever_differs(spacing, other, side, spacing.value_of(pair))
+          == has_misfit(spacing, other, side)
       }
     }
   }

@@ -1,6 +1,6 @@
-// Finds the letters whose only approvals in a cell speak against its value. Doubt isn't stored, so
-// it always follows the cell's present value, the present groups and the present tolerance.
-import ./cell_members { fits, Member, member, share_member }
+// Finds the letters whose approvals in a cell speak against its value. Doubt isn't stored, so it
+// always follows the cell's present value, the present groups and the present tolerance.
+import ./cell_members { Member, member, share_member }
 import ./letters { Letter, Pair, Side }
 import ./spacing { Spacing }
 
@@ -11,7 +11,7 @@ pub spec fn is_in_doubt(spacing: Spacing, pair: Pair) -> Bool {
 }
 
 pub spec fn is_letter_in_doubt(spacing: Spacing, pair: Pair, side: Side) -> Bool {
-  has_misfit(spacing, pair, side) and not fits(spacing, pair, side)
+  has_misfit(spacing, pair, side) and not is_cleared(spacing, pair, side)
 }
 
 pub spec fn is_in_doubt_anywhere(spacing: Spacing, letter: Letter, side: Side) -> Bool {
@@ -21,11 +21,21 @@ pub spec fn is_in_doubt_anywhere(spacing: Spacing, letter: Letter, side: Side) -
 }
 
 // Whether the pair's letter on this side has an approved pair that doesn't fit the cell.
-spec fn has_misfit(spacing: Spacing, pair: Pair, side: Side) -> Bool {
+pub spec fn has_misfit(spacing: Spacing, pair: Pair, side: Side) -> Bool {
   any other, review in spacing.reviews {
     review.is_approved
       and not spacing.agrees_with_cell(other, review.value)
       and share_member(spacing, other, pair, side)
+  }
+}
+
+// Whether the pair's letter on this side fits the cell beside a partner that has no misfit there.
+// Beside any other, two differences may have canceled out.
+spec fn is_cleared(spacing: Spacing, pair: Pair, side: Side) -> Bool {
+  any other: Pair {
+    spacing.is_typical(other)
+      and share_member(spacing, other, pair, side)
+      and not has_misfit(spacing, other, side.opposite())
   }
 }
 
@@ -38,8 +48,7 @@ pub type Doubts {
 pub fn Doubts.new(spacing: Spacing) -> Doubts {
   claim result.describes(spacing) and result.describes_letters(spacing)
 
-  var members = members_with_misfits(spacing)
-  if not members.is_empty() { remove_fitting(edit members, spacing) }
+  members = members_in_doubt(spacing)
   Doubts { letters: letters_of(members), members }
 }
 
@@ -89,32 +98,44 @@ fn members_with_misfits(spacing: Spacing) -> Set<Member> {
   members
 }
 
-fn remove_fitting(edit members: Set<Member>, spacing: Spacing) {
-  claim every found in members { (old members).has(found) }
+fn members_in_doubt(spacing: Spacing) -> Set<Member> {
   claim every pair: Pair {
     every side: Side {
       if spacing.has_pair(pair) {
-        members.has(member(spacing, pair, side))
-          == ((old members).has(member(spacing, pair, side)) and not fits(spacing, pair, side))
+        result.has(member(spacing, pair, side)) == is_letter_in_doubt(spacing, pair, side)
       }
     }
   }
 
+  claim every found in result {
+    any pair: Pair {
+      spacing.has_pair(pair) and found == member(spacing, pair, found.side)
+    }
+  }
+
+  with_misfits = members_with_misfits(spacing)
+  if with_misfits.is_empty() { return with_misfits }
+
+  var members = copy with_misfits
   for pair, review in spacing.reviews {
     invariant every found: Member {
       members.has(found)
-        == ((old members).has(found) and not any done: Pair {
+        == (with_misfits.has(found) and not any done: Pair {
           spacing.is_typical(done)
             and not _rest.has(done)
             and found == member(spacing, done, found.side)
+            and not with_misfits.has(member(spacing, done, found.side.opposite()))
         })
     }
 
     if review.is_approved and spacing.agrees_with_cell(pair, review.value) {
-      members.swap_remove(member(spacing, pair, :left))
-      members.swap_remove(member(spacing, pair, :right))
+      (left, right) = (member(spacing, pair, :left), member(spacing, pair, :right))
+      if not with_misfits.has(right) { members.swap_remove(left) }
+      if not with_misfits.has(left) { members.swap_remove(right) }
     }
   }
+
+  members
 }
 
 pub fn Doubts.has_letter_of(self, spacing: Spacing, pair: Pair) -> Bool {

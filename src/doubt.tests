@@ -34,6 +34,20 @@ test "one approval at the cell's value ends the doubt, until it's reopened" {
   expect pairs_in_doubt(spacing) == "Yö"
 }
 
+test "a doubt returns for as long as the partner that ended it has a misfit in the cell" {
+  var spacing = with_collision()
+  approve_all(edit spacing, "Wö", -80)
+  approve_all(edit spacing, "VV", 0)
+  approve_all(edit spacing, "WV", 30)
+  expect pairs_in_doubt(spacing) == ""
+
+  // W itself isn't in doubt, since it fits beside o.
+  approve_all(edit spacing, "We", -120)
+  expect pairs_in_doubt(spacing) == "Ye Yö"
+  spacing.redraw(letter('e'))
+  expect pairs_in_doubt(spacing) == ""
+}
+
 test "a difference within the tolerance raises no doubt, and ends one" {
   var spacing = with_collision()
   spacing.change_settings(Settings { tolerance: 40 })

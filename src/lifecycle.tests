@@ -68,10 +68,19 @@ fn any_fits(spacing: Spacing, values: [Int], pair: Pair) -> Bool {
   values.any(value => is_near(spacing, value, spacing.group_value(pair)))
 }
 
+fn has_misfit(spacing: Spacing, approved: Map<Pair, Int>, pair: Pair, side: Side) -> Bool {
+  letter_values(spacing, approved, pair, side)
+    .any(value => not is_near(spacing, value, spacing.group_value(pair)))
+}
+
 // A plain model of doubt, which goes by the test's own record of approvals.
 fn is_doubted(spacing: Spacing, approved: Map<Pair, Int>, pair: Pair, side: Side) -> Bool {
-  values = letter_values(spacing, approved, pair, side)
-  not values.is_empty() and not any_fits(spacing, values, pair)
+  has_misfit(spacing, approved, pair, side) and not approved.any((other, value) => {
+    other.on(side) == pair.on(side)
+      and spacing.cell_of(other) == spacing.cell_of(pair)
+      and is_near(spacing, value, spacing.group_value(pair))
+      and not has_misfit(spacing, approved, other, side.opposite())
+  })
 }
 
 fn has_letter_in_doubt(spacing: Spacing, approved: Map<Pair, Int>, pair: Pair) -> Bool {

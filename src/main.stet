@@ -14,6 +14,8 @@
 //   inferred. See the claims on `queue.open_jobs`.
 // - A pair is called inferred while nothing fits its cell, or one of its letters is in doubt. See
 //   the claims on `coverage.status_of` and `coverage.measure`.
+// - A letter with a misfit is trusted because it fits beside another that has one. See the claims
+//   on `coverage.status_of`.
 // - A reviewer changes the settings, or changing them alters a value, a group, a review or a claim.
 //   See `State.rules`.
 // - Two reviewers hold one pair. The claims table has a unique index.

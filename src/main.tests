@@ -1083,7 +1083,7 @@ test "two differences that cancel out end no doubt" with scenarios {
 
     expect vee_value(ann, font) == -80
     expect ann.get("{font}/table").json_at("spacing.exceptions")
-      == `{"V":{"ö":-50},"W":{"e":-110,"o":-110},"Y":{"ö":-50}}`
+      == `{"V":{"ö":-50},"W":{"o":-110,"e":-110},"Y":{"ö":-50}}`
     for pair in "Ve Vo Vö We Wo Wö Ye Yo Yö".words() {
       expect get_pair(ann, font, pair).text_at("status") == "approved"
     }
