@@ -427,11 +427,18 @@ fn find_collision(reviewer: TestClient, font: Str, pairs: Str = "Vo Ve Wo") -> R
 }
 
 // The queue's jobs that pair a letter of "vee" with one of "round".
-fn vee_jobs(asker: TestClient, font: Str) -> List<Text> {
+fn vee_jobs(asker: TestClient, font: Str) -> List<Text> { round_jobs(asker, font, "VWY") }
+
+fn is_before_round(pair: Str, lefts: Str) -> Bool {
+  pair.char_list() is [left, 'c' | 'e' | 'o' | 'ë' | 'ö'] and lefts.char_list().has(left)
+}
+
+// The queue's jobs that pair one of these left letters with one of "round".
+fn round_jobs(asker: TestClient, font: Str, lefts: Str) -> List<Text> {
   queued = asker.get("{font}/queue")
   var jobs = List<Text>()
   for i, pair in pairs_queued(queued) {
-    if pair.char_list() is ['V' | 'W' | 'Y', 'e' | 'o' | 'ö'] {
+    if is_before_round(pair, lefts) {
       jobs.push("{pair} {queued.int_at("jobs.{i}.value")} {queued.text_at("jobs.{i}.reason")}")
     }
   }
@@ -1097,6 +1104,49 @@ test "a fit beside a partner that has no misfit ends a doubt" with scenarios {
     _ = review_each(ann, font, "Vo Vö Wo Wö", [-80, -50, -80, -80])
     expect vee_jobs(ann, font) == ["Ve -80 probe", "Yo -80 probe"]
     expect look_up(ann, font, "Yö") == "-80 inferred"
+  })
+}
+
+// Returns a font with a probe threshold of 10, where this group starts at `value` before "round".
+fn add_two_group_font(designer: TestClient, left: Group, value: i16, sample: Str) -> Text {
+  design = json.object()
+    .put("name", "B")
+    .put("groups", [Group { ..left, side: :left }, Group { ..group("round", "eoö"), side: :right }])
+    .put("values", [starting(left.name, "round", value)])
+    .put("sample", sample)
+    .put("probe_threshold", 10)
+  "/fonts/{designer.post("/fonts", design.finish()).text_at("id")}"
+}
+
+fn review_pick(reviewer: TestClient, font: Str, pair: Str, value: Int) {
+  expect send_review(reviewer, font, pick_pair(reviewer, font, pair), value).status() == 200
+}
+
+test "a rare pick under the threshold doesn't speak for the sample's letters" with scenarios {
+  with_server(() => {
+    ann = sign_up("ann")
+    font = add_two_group_font(ann, group("vee", "VW"), -80, "Vo Vo Ve")
+    review_pick(ann, font, "Wö", 0)
+    expect vee_jobs(ann, font) == ["Vö 0 probe", "We 0 probe", "Wo 0 probe"]
+
+    offered = finish_queue(ann, font, pair => if pair == "Vö" { 0 } else { -80 })
+    expect offered.filter(pair => is_before_round(pair, "VW")) == ["Vö", "Vo", "Ve", "We"]
+    expect vee_value(ann, font) == -80 and look_up(ann, font, "Wo") == "-80 inferred"
+    expect ann.get("{font}/table").json_at("spacing.exceptions") == `{"V":{"ö":0},"W":{"ö":0}}`
+  })
+}
+
+test "the sample's letters are tried under the threshold, by pairs outside it if need be"
+    with scenarios {
+  with_server(() => {
+    ann = sign_up("ann")
+    font = add_two_group_font(ann, group("hook", "ft"), 0, "to to to fö fö")
+    _ = review_next(ann, font, "to", 0)
+    expect round_jobs(ann, font, "ft") == ["fo 0 probe", "tö 0 probe"]
+    review_pick(ann, font, "fo", 0)
+    expect round_jobs(ann, font, "ft") == ["fö 0 probe"]
+    _ = review_next(ann, font, "fö", 0)
+    expect round_jobs(ann, font, "ft") == [] and look_up(ann, font, "te") == "0 inferred"
   })
 }
 
