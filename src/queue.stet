@@ -76,6 +76,13 @@ spec fn is_tried(spacing: Spacing, held: Set<Pair>, jobs: [Job], pair: Pair, sid
   }
 }
 
+// Whether the pair's letter on this side has been approved in its cell, beside any partner.
+spec fn is_judged(spacing: Spacing, pair: Pair, side: Side) -> Bool {
+  any other: Pair {
+    spacing.approved_value(other) is not none and share_member(spacing, other, pair, side)
+  }
+}
+
 spec fn is_covered(spacing: Spacing) -> Bool {
   every pair: Pair {
     if spacing.has_pair(pair) {
@@ -138,6 +145,15 @@ pub fn open_jobs(spacing: Spacing, sample: Sample, held: Set<Pair>, limit: Size)
 
   // When the work is over, a reviewer has spoken for every pair.
   claim if result.is_empty() and held.is_empty() and limit > 0 { is_covered(spacing) }
+
+  // By then, both letters of each of the sample's pairs have been judged in that pair's cell.
+  claim if result.is_empty() and held.is_empty() and limit > 0 {
+    every pair: Pair {
+      if spacing.has_pair(pair) and sample.frequency(pair) > 0 {
+        is_judged(spacing, pair, :left) and is_judged(spacing, pair, :right)
+      }
+    }
+  }
 
   // Whatever the threshold, the work isn't over while a letter that's known to collide has yet to
   // be tried beside a partner that fits.
