@@ -87,10 +87,16 @@ fn has_letter_in_doubt(spacing: Spacing, approved: Map<Pair, Int>, pair: Pair) -
   Side.all.any(side => is_doubted(spacing, approved, pair, side))
 }
 
+fn is_sampled(spacing: Spacing, pair: Pair, side: Side) -> Bool {
+  text.words().map(helpers.pair).any(other => {
+    other.on(side) == pair.on(side) and spacing.cell_of(other) == spacing.cell_of(pair)
+  })
+}
+
 // Whether the pair is under the threshold, as a probe of its letter on this side.
 fn is_spared(spacing: Spacing, approved: Map<Pair, Int>, pair: Pair, side: Side) -> Bool {
   spacing.group_value(pair).abs() < spacing.settings.probe_threshold
-    and not text.contains("{pair.left}{pair.right}")
+    and not is_sampled(spacing, pair, side)
     and not approved.any((other, _) => {
       other.on(side) == pair.on(side) and is_doubted(spacing, approved, other, side)
     })
@@ -209,13 +215,14 @@ test "whatever reviewers say, approvals are kept and the queue can be finished" 
   }
 
   // An empty queue means that every member of every cell has been judged there, unless the cell is
-  // under the threshold.
+  // under the threshold and the sample doesn't have the letter there.
   _ = finish(edit spacing, split_after, _ => Sim.below(2) * 10)
   expect spacing.reviews.all((_, review) => review.is_approved)
   for pair in spacing.pairs() {
     expect coverage.status_of(spacing, pair) is :approved | :inferred
-    if spacing.group_value(pair).abs() < spacing.settings.probe_threshold { continue }
+    is_slight = spacing.group_value(pair).abs() < spacing.settings.probe_threshold
     for side in Side.all {
+      if is_slight and not is_sampled(spacing, pair, side) { continue }
       expect spacing.reviews.any((reviewed, _) => {
         reviewed.on(side) == pair.on(side) and spacing.cell_of(reviewed) == spacing.cell_of(pair)
       })

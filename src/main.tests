@@ -1132,7 +1132,7 @@ test "a rare pick under the threshold doesn't speak for the sample's letters" wi
     offered = finish_queue(ann, font, pair => if pair == "Vö" { 0 } else { -80 })
     expect offered.filter(pair => is_before_round(pair, "VW")) == ["Vö", "Vo", "Ve", "We"]
     expect vee_value(ann, font) == -80 and look_up(ann, font, "Wo") == "-80 inferred"
-    expect ann.get("{font}/table").json_at("spacing.exceptions") == `{"V":{"ö":0},"W":{"ö":0}}`
+    expect ann.get("{font}/table").json_at("spacing.exceptions") == `{"W":{"ö":0},"V":{"ö":0}}`
   })
 }
 

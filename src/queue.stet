@@ -50,9 +50,16 @@ pub spec fn need(
 // Whether the threshold spares reviewers this pair, as a probe of its letter on this side.
 spec fn is_left_out(spacing: Spacing, sample: Sample, pair: Pair, side: Side) -> Bool {
   threshold = spacing.settings.probe_threshold
-  sample.frequency(pair) == 0
+  not is_sampled(spacing, sample, pair, side)
     and -threshold < spacing.group_value(pair) < threshold
     and not is_in_doubt_anywhere(spacing, pair.on(side), side)
+}
+
+// Whether the sample has the pair's letter on this side in its cell, beside any partner.
+spec fn is_sampled(spacing: Spacing, sample: Sample, pair: Pair, side: Side) -> Bool {
+  any other: Pair {
+    sample.counts.has(other) and share_member(spacing, other, pair, side)
+  }
 }
 
 pub spec fn is_queued(jobs: [Job], pair: Pair) -> Bool {
@@ -170,6 +177,8 @@ pub fn open_jobs(spacing: Spacing, sample: Sample, held: Set<Pair>, limit: Size)
 
   var progress = Progress(spacing, held), jobs = List<Job>()
   doubts = Doubts(spacing)
+  sampled = sampled_members(spacing, sample, progress.started)
+  prove describes_sample(sampled, spacing, sample)
   ranked = by_frequency(spacing, sample)
   for at, (pair, frequency) in ranked {
     invariant progress.describes(spacing, held, jobs)
@@ -189,8 +198,8 @@ pub fn open_jobs(spacing: Spacing, sample: Sample, held: Set<Pair>, limit: Size)
 
     if jobs.size == limit { break }
     if held.has(pair) or spacing.approved_value(pair) is not none { continue }
-    proof reason_is_need(progress, doubts, spacing, sample, held, jobs, pair)
-    reason = progress.reason_for(doubts, spacing, sample, pair) else continue
+    proof reason_is_need(progress, doubts, sampled, spacing, sample, held, jobs, pair)
+    reason = progress.reason_for(doubts, sampled, spacing, pair) else continue
     job = Job { pair, frequency, reason }
     proof one_more_job(spacing, sample, held, jobs, job)
     progress.add(spacing, pair)
@@ -199,6 +208,16 @@ pub fn open_jobs(spacing: Spacing, sample: Sample, held: Set<Pair>, limit: Size)
 
   prove if jobs.is_empty() and held.is_empty() and limit > 0 { is_covered(spacing) } by {
     no_work_is_coverage(spacing, sample, held, jobs)
+  }
+
+  prove every pair: Pair {
+    every side: Side {
+      if jobs.is_empty() and held.is_empty() and limit > 0 and spacing.has_pair(pair) {
+        is_judged(spacing, pair, side) or is_left_out(spacing, sample, pair, side)
+      }
+    }
+  } by {
+    judged_or_left_out(spacing, sample, held, jobs, pair, side)
   }
 
   jobs
@@ -217,6 +236,41 @@ fn by_frequency(spacing: Spacing, sample: Sample) -> List<(Pair, Int)> {
   }
 
   spacing.pairs().map(pair => (pair, sample.frequency(pair))).sorted_by(entry => -entry.1)
+}
+
+// The letters that the sample has in these cells. Only a threshold needs them.
+fn sampled_members(spacing: Spacing, sample: Sample, cells: Set<Cell>) -> Set<Member> {
+  claim every pair: Pair {
+    every side: Side {
+      if spacing.settings.probe_threshold > 0
+          and spacing.cell_of(pair) is some(cell)
+          and cells.has(cell) {
+        result.has(member(spacing, pair, side)) == is_sampled(spacing, sample, pair, side)
+      }
+    }
+  }
+
+  var members = Set<Member>()
+  if spacing.settings.probe_threshold == 0 { return members }
+
+  for pair, _ in sample.counts {
+    invariant every found: Member {
+      members.has(found) == any done: Pair {
+        sample.counts.has(done)
+          and not _rest.has(done)
+          and spacing.cell_of(done) is some(cell)
+          and cells.has(cell)
+          and found == member(spacing, done, found.side)
+      }
+    }
+
+    if spacing.cell_of(pair) is some(cell) and cells.has(cell) {
+      members.add(member(spacing, pair, :left))
+      members.add(member(spacing, pair, :right))
+    }
+  }
+
+  members
 }
 
 // What the reviewed, claimed and queued pairs cover so far.
@@ -268,8 +322,8 @@ fn Progress.add(edit self, spacing: Spacing, pair: Pair) {
 fn Progress.reason_for(
   self,
   doubts: Doubts,
+  sampled: Set<Member>,
   spacing: Spacing,
-  sample: Sample,
   pair: Pair,
 ) -> Reason? {
   if spacing.reviews.has(pair) { return :reopened }
@@ -279,7 +333,7 @@ fn Progress.reason_for(
   is_probe = Side.all.any(side => {
     not @has_tried(spacing, pair, side)
       and @has_fitted(spacing, pair, side.opposite())
-      and is_worth_probing(doubts, spacing, sample, pair, side)
+      and is_worth_probing(doubts, sampled, spacing, pair, side)
   })
 
   if is_probe { :probe } else { none }
@@ -287,12 +341,12 @@ fn Progress.reason_for(
 
 fn is_worth_probing(
   doubts: Doubts,
+  sampled: Set<Member>,
   spacing: Spacing,
-  sample: Sample,
   pair: Pair,
   untried: Side,
 ) -> Bool {
   spacing.group_value(pair).abs() >= spacing.settings.probe_threshold
-    or sample.frequency(pair) != 0
+    or sampled.has(member(spacing, pair, untried))
     or doubts.has_anywhere(pair.on(untried), untried)
 }

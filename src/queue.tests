@@ -69,17 +69,24 @@ fn with_threshold() -> Spacing {
   spacing
 }
 
-test "probes outside the sample are left out if the cell is nearer to 0 than the threshold" {
+test "letters outside the sample are left out if the cell is nearer to 0 than the threshold" {
   sign = each(-1, 1)
   var near = with_threshold(), far = with_threshold()
   near.approve(pair("Ve"), sign * 9)
   far.approve(pair("Ve"), sign * 10)
-  expect queued(near, held: "oV VV cc") == ["We probe"]
+  expect queued(near, held: "oV VV cc") == ["We probe", "Vo probe"]
   expect queued(far, held: "oV VV cc") == ["We probe", "Vc probe", "Vo probe"]
 
-  // Vo was left out, so o is still untried.
+  // Vo wasn't claimed, so o is still untried.
   near.approve(pair("We"), sign * 9)
   expect queued(near, held: "oV VV cc") == ["Wo probe"]
+}
+
+test "the sample only brings back a letter's probe in its own cell, and on its own side" {
+  var spacing = with_threshold()
+  for reviewed in ["ee", "Ve", "eV", "VV"] { spacing.approve(pair(reviewed), 0) }
+  jobs = open_jobs(spacing, Sample("oc"), Set(), limit: 100)
+  expect jobs.map(job => job.pair) == [pair("ec"), pair("oe")]
 }
 
 test "representatives, follow-ups and reopened pairs are never left out" {
@@ -97,7 +104,7 @@ test "a letter in doubt is probed in other cells, on that side alone, while the 
   spacing.approve(pair("ee"), 0)
   spacing.approve(pair("Ve"), 0)
   spacing.approve(pair("Vc"), -40)
-  expect queued(spacing, held: "oV VV") == ["We probe", "Wc follow_up", "ec probe"]
+  expect queued(spacing, held: "oV VV") == ["We probe", "Vo probe", "Wc follow_up", "ec probe"]
   spacing.approve(pair("Wc"), 0)
   expect queued(spacing, held: "oV VV") == ["Wo probe"]
 }

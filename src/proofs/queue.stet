@@ -46,6 +46,19 @@ spec fn Progress.extends(self, before: Progress, spacing: Spacing, added: Pair) 
   }
 }
 
+// Whether `sampled` is right about every letter that the threshold could keep from being probed.
+spec fn describes_sample(sampled: Set<Member>, spacing: Spacing, sample: Sample) -> Bool {
+  every pair: Pair {
+    every side: Side {
+      if spacing.settings.probe_threshold > 0
+          and spacing.has_pair(pair)
+          and fits(spacing, pair, side.opposite()) {
+        sampled.has(member(spacing, pair, side)) == is_sampled(spacing, sample, pair, side)
+      }
+    }
+  }
+}
+
 spec fn all_needed(spacing: Spacing, sample: Sample, held: Set<Pair>, jobs: [Job]) -> Bool {
   every i, job in jobs {
     need(spacing, sample, held, jobs[..i], job.pair) == job.reason
@@ -55,6 +68,7 @@ spec fn all_needed(spacing: Spacing, sample: Sample, held: Set<Pair>, jobs: [Job
 proof fn reason_is_need(
   progress: Progress,
   doubts: Doubts,
+  sampled: Set<Member>,
   spacing: Spacing,
   sample: Sample,
   held: Set<Pair>,
@@ -62,9 +76,9 @@ proof fn reason_is_need(
   pair: Pair,
 ) {
   require progress.describes(spacing, held, jobs), doubts.describes(spacing), spacing.has_pair(pair)
-  require doubts.describes_letters(spacing)
+  require doubts.describes_letters(spacing), describes_sample(sampled, spacing, sample)
   require not held.has(pair), not is_queued(jobs, pair), spacing.approved_value(pair) is none
-  claim if progress.reason_for(doubts, spacing, sample, pair) returns reason {
+  claim if progress.reason_for(doubts, sampled, spacing, pair) returns reason {
     reason == need(spacing, sample, held, jobs, pair)
   }
 }
@@ -145,4 +159,34 @@ proof fn inferred_from(
   prove need(spacing, sample, held, jobs, judged) is none
   prove need(spacing, sample, held, jobs, crossed) is none
   prove need(spacing, sample, held, jobs, pair) is none
+}
+
+// A pair that isn't approved is inferred from one that fits. So `crossed` would probe its letter
+// beside one of that pair's, unless the threshold leaves that letter out.
+proof fn judged_or_left_out(
+  spacing: Spacing,
+  sample: Sample,
+  held: Set<Pair>,
+  jobs: [Job],
+  pair: Pair,
+  side: Side,
+) {
+  require held.is_empty(), jobs.is_empty(), is_covered(spacing), spacing.has_pair(pair)
+  require every other: Pair { need(spacing, sample, held, jobs, other) is none }
+  claim is_judged(spacing, pair, side) or is_left_out(spacing, sample, pair, side)
+
+  prove every fitting: Pair {
+    if spacing.is_typical(fitting) and share_cell(spacing, fitting, pair) {
+      is_judged(spacing, pair, side) or is_left_out(spacing, sample, pair, side)
+    }
+  } by {
+    crossed = match side {
+      :left => Pair { left: pair.left, right: fitting.right }
+      :right => Pair { left: fitting.left, right: pair.right }
+    }
+
+    prove share_member(spacing, crossed, pair, side)
+      and share_member(spacing, fitting, crossed, side.opposite())
+    prove need(spacing, sample, held, jobs, crossed) is none
+  }
 }
