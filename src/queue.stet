@@ -9,6 +9,7 @@ import ./doubt { Doubts, is_in_doubt, is_in_doubt_anywhere }
 import ./letters { Pair, Side }
 import ./sample { Sample }
 import ./spacing { Cell, Spacing }
+import ./threshold { Exemptions, is_left_out, is_worth_probing }
 
 pub type Reason =
   | representative  // It's the most frequent pair of a cell that nobody has looked at.
@@ -45,21 +46,6 @@ pub spec fn need(
   }
 
   none
-}
-
-// Whether the threshold spares reviewers this pair, as a probe of its letter on this side.
-spec fn is_left_out(spacing: Spacing, sample: Sample, pair: Pair, side: Side) -> Bool {
-  threshold = spacing.settings.probe_threshold
-  not is_sampled(spacing, sample, pair, side)
-    and -threshold < spacing.group_value(pair) < threshold
-    and not is_in_doubt_anywhere(spacing, pair.on(side), side)
-}
-
-// Whether the sample has the pair's letter on this side in its cell, beside any partner.
-spec fn is_sampled(spacing: Spacing, sample: Sample, pair: Pair, side: Side) -> Bool {
-  any other: Pair {
-    sample.counts.has(other) and share_member(spacing, other, pair, side)
-  }
 }
 
 pub spec fn is_queued(jobs: [Job], pair: Pair) -> Bool {
@@ -177,8 +163,8 @@ pub fn open_jobs(spacing: Spacing, sample: Sample, held: Set<Pair>, limit: Size)
 
   var progress = Progress(spacing, held), jobs = List<Job>()
   doubts = Doubts(spacing)
-  sampled = sampled_members(spacing, sample, progress.started)
-  prove describes_sample(sampled, spacing, sample)
+  exemptions = Exemptions(spacing, sample, progress.started)
+  prove covers_probes(exemptions, spacing, sample)
   ranked = by_frequency(spacing, sample)
   for at, (pair, frequency) in ranked {
     invariant progress.describes(spacing, held, jobs)
@@ -198,8 +184,8 @@ pub fn open_jobs(spacing: Spacing, sample: Sample, held: Set<Pair>, limit: Size)
 
     if jobs.size == limit { break }
     if held.has(pair) or spacing.approved_value(pair) is not none { continue }
-    proof reason_is_need(progress, doubts, sampled, spacing, sample, held, jobs, pair)
-    reason = progress.reason_for(doubts, sampled, spacing, pair) else continue
+    proof reason_is_need(progress, exemptions, doubts, spacing, sample, held, jobs, pair)
+    reason = progress.reason_for(exemptions, doubts, spacing, pair) else continue
     job = Job { pair, frequency, reason }
     proof one_more_job(spacing, sample, held, jobs, job)
     progress.add(spacing, pair)
@@ -236,41 +222,6 @@ fn by_frequency(spacing: Spacing, sample: Sample) -> List<(Pair, Int)> {
   }
 
   spacing.pairs().map(pair => (pair, sample.frequency(pair))).sorted_by(entry => -entry.1)
-}
-
-// The letters that the sample has in these cells. Only a threshold needs them.
-fn sampled_members(spacing: Spacing, sample: Sample, cells: Set<Cell>) -> Set<Member> {
-  claim every pair: Pair {
-    every side: Side {
-      if spacing.settings.probe_threshold > 0
-          and spacing.cell_of(pair) is some(cell)
-          and cells.has(cell) {
-        result.has(member(spacing, pair, side)) == is_sampled(spacing, sample, pair, side)
-      }
-    }
-  }
-
-  var members = Set<Member>()
-  if spacing.settings.probe_threshold == 0 { return members }
-
-  for pair, _ in sample.counts {
-    invariant every found: Member {
-      members.has(found) == any done: Pair {
-        sample.counts.has(done)
-          and not _rest.has(done)
-          and spacing.cell_of(done) is some(cell)
-          and cells.has(cell)
-          and found == member(spacing, done, found.side)
-      }
-    }
-
-    if spacing.cell_of(pair) is some(cell) and cells.has(cell) {
-      members.add(member(spacing, pair, :left))
-      members.add(member(spacing, pair, :right))
-    }
-  }
-
-  members
 }
 
 // What the reviewed, claimed and queued pairs cover so far.
@@ -321,8 +272,8 @@ fn Progress.add(edit self, spacing: Spacing, pair: Pair) {
 // so that a disagreement can be put down to that letter.
 fn Progress.reason_for(
   self,
+  exemptions: Exemptions,
   doubts: Doubts,
-  sampled: Set<Member>,
   spacing: Spacing,
   pair: Pair,
 ) -> Reason? {
@@ -333,20 +284,8 @@ fn Progress.reason_for(
   is_probe = Side.all.any(side => {
     not @has_tried(spacing, pair, side)
       and @has_fitted(spacing, pair, side.opposite())
-      and is_worth_probing(doubts, sampled, spacing, pair, side)
+      and is_worth_probing(exemptions, doubts, spacing, pair, side)
   })
 
   if is_probe { :probe } else { none }
-}
-
-fn is_worth_probing(
-  doubts: Doubts,
-  sampled: Set<Member>,
-  spacing: Spacing,
-  pair: Pair,
-  untried: Side,
-) -> Bool {
-  spacing.group_value(pair).abs() >= spacing.settings.probe_threshold
-    or sampled.has(member(spacing, pair, untried))
-    or doubts.has_anywhere(pair.on(untried), untried)
 }

@@ -46,15 +46,11 @@ spec fn Progress.extends(self, before: Progress, spacing: Spacing, added: Pair) 
   }
 }
 
-// Whether `sampled` is right about every letter that the threshold could keep from being probed.
-spec fn describes_sample(sampled: Set<Member>, spacing: Spacing, sample: Sample) -> Bool {
+// Whether the exemptions are right about every pair that could be a probe.
+spec fn covers_probes(exemptions: Exemptions, spacing: Spacing, sample: Sample) -> Bool {
   every pair: Pair {
-    every side: Side {
-      if spacing.settings.probe_threshold > 0
-          and spacing.has_pair(pair)
-          and fits(spacing, pair, side.opposite()) {
-        sampled.has(member(spacing, pair, side)) == is_sampled(spacing, sample, pair, side)
-      }
+    if spacing.has_pair(pair) and (fits(spacing, pair, :left) or fits(spacing, pair, :right)) {
+      exemptions.describes(spacing, sample, pair)
     }
   }
 }
@@ -67,8 +63,8 @@ spec fn all_needed(spacing: Spacing, sample: Sample, held: Set<Pair>, jobs: [Job
 
 proof fn reason_is_need(
   progress: Progress,
+  exemptions: Exemptions,
   doubts: Doubts,
-  sampled: Set<Member>,
   spacing: Spacing,
   sample: Sample,
   held: Set<Pair>,
@@ -76,9 +72,9 @@ proof fn reason_is_need(
   pair: Pair,
 ) {
   require progress.describes(spacing, held, jobs), doubts.describes(spacing), spacing.has_pair(pair)
-  require doubts.describes_letters(spacing), describes_sample(sampled, spacing, sample)
+  require doubts.describes_letters(spacing), covers_probes(exemptions, spacing, sample)
   require not held.has(pair), not is_queued(jobs, pair), spacing.approved_value(pair) is none
-  claim if progress.reason_for(doubts, sampled, spacing, pair) returns reason {
+  claim if progress.reason_for(exemptions, doubts, spacing, pair) returns reason {
     reason == need(spacing, sample, held, jobs, pair)
   }
 }

@@ -1,0 +1,85 @@
+// Decides which probes the font's `probe_threshold` leaves out of the queue.
+import ./cell_members { Member, member, share_member }
+import ./doubt { Doubts, is_in_doubt_anywhere }
+import ./letters { Pair, Side }
+import ./sample { Sample }
+import ./spacing { Cell, Spacing }
+
+// Whether the threshold spares reviewers this pair, as a probe of its letter on this side.
+pub spec fn is_left_out(spacing: Spacing, sample: Sample, pair: Pair, side: Side) -> Bool {
+  threshold = spacing.settings.probe_threshold
+  not is_sampled(spacing, sample, pair, side)
+    and -threshold < spacing.group_value(pair) < threshold
+    and not is_in_doubt_anywhere(spacing, pair.on(side), side)
+}
+
+// Whether the sample has the pair's letter on this side in its cell, beside any partner.
+spec fn is_sampled(spacing: Spacing, sample: Sample, pair: Pair, side: Side) -> Bool {
+  any other: Pair {
+    sample.counts.has(other) and share_member(spacing, other, pair, side)
+  }
+}
+
+// What's probed however near to 0 its cell's value is.
+pub type Exemptions { sampled: Set<Member> = Set() }
+
+// A font may have 250,000 cells, so this only covers those that are `started`. No other has a
+// probe.
+pub fn Exemptions.new(spacing: Spacing, sample: Sample, started: Set<Cell>) -> Exemptions {
+  claim every pair: Pair {
+    if spacing.cell_of(pair) is some(cell) and started.has(cell) {
+      result.describes(spacing, sample, pair)
+    }
+  }
+
+  if spacing.settings.probe_threshold == 0 { return Exemptions {} }
+  Exemptions { sampled: sampled_members(spacing, sample, started) }
+}
+
+fn sampled_members(spacing: Spacing, sample: Sample, cells: Set<Cell>) -> Set<Member> {
+  claim every pair: Pair {
+    every side: Side {
+      if spacing.cell_of(pair) is some(cell) and cells.has(cell) {
+        result.has(member(spacing, pair, side)) == is_sampled(spacing, sample, pair, side)
+      }
+    }
+  }
+
+  var members = Set<Member>()
+  for pair, _ in sample.counts {
+    invariant every found: Member {
+      members.has(found) == any done: Pair {
+        sample.counts.has(done)
+          and not _rest.has(done)
+          and spacing.cell_of(done) is some(cell)
+          and cells.has(cell)
+          and found == member(spacing, done, found.side)
+      }
+    }
+
+    if spacing.cell_of(pair) is some(cell) and cells.has(cell) {
+      members.add(member(spacing, pair, :left))
+      members.add(member(spacing, pair, :right))
+    }
+  }
+
+  members
+}
+
+pub fn is_worth_probing(
+  exemptions: Exemptions,
+  doubts: Doubts,
+  spacing: Spacing,
+  pair: Pair,
+  untried: Side,
+) -> Bool {
+  spacing.group_value(pair).abs() >= spacing.settings.probe_threshold
+    or exemptions.sampled.has(member(spacing, pair, untried))
+    or doubts.has_anywhere(pair.on(untried), untried)
+}
+
+pub spec fn Exemptions.describes(self, spacing: Spacing, sample: Sample, pair: Pair) -> Bool {
+  spacing.settings.probe_threshold == 0 or every side: Side {
+    @sampled.has(member(spacing, pair, side)) == is_sampled(spacing, sample, pair, side)
+  }
+}
