@@ -1150,6 +1150,37 @@ test "the sample's letters are tried under the threshold, by pairs outside it if
   })
 }
 
+test "picked collisions bring back their cell's probes, even once they've outvoted it"
+    with scenarios {
+  with_server(() => {
+    ann = sign_up("ann")
+    font = add_round_font(ann, "ceoëö", "fo", [("probe_threshold", 10)])
+    _ = finish_queue(ann, font, _ => 0)
+    review_pick(ann, font, "fö", 8)
+    expect round_jobs(ann, font, "f") == ["fc 0 probe", "fe 0 probe", "fë 0 probe"]
+    review_pick(ann, font, "fë", 8)
+    expect round_jobs(ann, font, "f") == ["fc 8 probe", "fe 8 probe"]
+
+    offered = finish_queue(ann, font, _ => 0)
+    expect offered.filter(pair => is_before_round(pair, "f")) == ["fc", "fe"]
+    exported = ann.get("{font}/table")
+    expect exported.json_at("spacing.values") == `{}`
+    expect exported.json_at("spacing.exceptions") == `{"f":{"ö":8,"ë":8}}`
+  })
+}
+
+test "a cell's probes are left out again once the tolerance covers its misfit" with scenarios {
+  with_server(() => {
+    ann = sign_up("ann")
+    font = add_round_font(ann, "ceoëö", "fo", [("probe_threshold", 10)])
+    review_pick(ann, font, "fö", 8)
+    _ = review_next(ann, font, "fo", 0)
+    expect round_jobs(ann, font, "f") == ["fc 8 probe", "fe 8 probe", "fë 8 probe"]
+    expect settings_in(set_setting(ann, font, "tolerance", 8)) == (8, 10)
+    expect round_jobs(ann, font, "f") == []
+  })
+}
+
 type Person = ann | bo
 type Opinion = Int where -1 <= it <= 1
 
