@@ -148,6 +148,18 @@ pub fn open_jobs(spacing: Spacing, sample: Sample, held: Set<Pair>, limit: Size)
     }
   }
 
+  // So has every letter of a cell whose value any reviewer has spoken against.
+  claim if result.is_empty() and held.is_empty() and limit > 0 {
+    every disputed, review in spacing.reviews {
+      every pair: Pair {
+        if share_cell(spacing, disputed, pair)
+            and (review.value - spacing.group_value(pair)).abs() > spacing.settings.tolerance {
+          is_judged(spacing, pair, :left) and is_judged(spacing, pair, :right)
+        }
+      }
+    }
+  }
+
   // Whatever the threshold, the work isn't over while a letter that's known to collide has yet to
   // be tried beside a partner that fits.
   claim if result.is_empty() and limit > 0 {
