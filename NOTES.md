@@ -57,10 +57,10 @@
   held. It keeps its cell's value, and never takes an exception's.
 - A follow-up that's held or ahead in the queue counts as trying its letters, so neither is probed.
 - When a doubt ends, its unclaimed follow-ups leave the queue. A claimed one can still be answered.
-- A probe is left out while its cell's value is nearer to 0 than the font's `probe_threshold`, and the
-  letter that it would try is, on that side, neither in any of the cell's pairs that the sample has,
-  nor in doubt in any cell. It then tries no letter. One that was already claimed still does, and can
-  be answered.
+- A probe is left out while its cell has no misfit and a value nearer to 0 than the font's
+  `probe_threshold`, and the letter that it would try is, on that side, neither in any of the cell's
+  pairs that the sample has, nor in doubt in any cell. It then tries no letter. One that was already
+  claimed still does, and can be answered.
 - A cell takes the approved value that most of its approved pairs agree with. A tie goes to the one
   that most have exactly, then to the nearest to its current value, and then to the lower.
 - A pair that doesn't fit counts against a letter only if a groupmate fits beside the same partner.

@@ -97,6 +97,10 @@ fn is_sampled(spacing: Spacing, pair: Pair, side: Side) -> Bool {
 fn is_spared(spacing: Spacing, approved: Map<Pair, Int>, pair: Pair, side: Side) -> Bool {
   spacing.group_value(pair).abs() < spacing.settings.probe_threshold
     and not is_sampled(spacing, pair, side)
+    and not approved.any((other, value) => {
+      spacing.cell_of(other) == spacing.cell_of(pair)
+        and not is_near(spacing, value, spacing.group_value(pair))
+    })
     and not approved.any((other, _) => {
       other.on(side) == pair.on(side) and is_doubted(spacing, approved, other, side)
     })
@@ -214,15 +218,14 @@ test "whatever reviewers say, approvals are kept and the queue can be finished" 
     expect measured.sample == tally(spacing, pair => text.count("{pair.left}{pair.right}"))
   }
 
-  // An empty queue means that every member of every cell has been judged there, unless the cell is
-  // under the threshold and the sample doesn't have the letter there.
+  // An empty queue means that every member of every cell has been judged there, unless it's spared.
   _ = finish(edit spacing, split_after, _ => Sim.below(2) * 10)
   expect spacing.reviews.all((_, review) => review.is_approved)
+  for pair, review in spacing.reviews { approved[pair] = review.value }
   for pair in spacing.pairs() {
     expect coverage.status_of(spacing, pair) is :approved | :inferred
-    is_slight = spacing.group_value(pair).abs() < spacing.settings.probe_threshold
     for side in Side.all {
-      if is_slight and not is_sampled(spacing, pair, side) { continue }
+      if is_spared(spacing, approved, pair, side) { continue }
       expect spacing.reviews.any((reviewed, _) => {
         reviewed.on(side) == pair.on(side) and spacing.cell_of(reviewed) == spacing.cell_of(pair)
       })

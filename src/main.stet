@@ -12,8 +12,8 @@
 //   and `State.rules` refuses an approval that has no live claim.
 // - The queue skips a pair that needs a reviewer, or ends while one is neither approved nor
 //   inferred. See the claims on `queue.open_jobs`.
-// - The queue ends before both letters of each of the sample's pairs have been tried in its cell.
-//   See the claims on `queue.open_jobs`.
+// - The queue ends before both letters of each of the sample's pairs have been tried in its cell,
+//   or every letter of a cell that has a misfit. See the claims on `queue.open_jobs`.
 // - A pair is called inferred while nothing fits its cell, or one of its letters is in doubt. See
 //   the claims on `coverage.status_of` and `coverage.measure`.
 // - A letter with a misfit is trusted because it fits beside another that has one. See the claims

@@ -94,7 +94,7 @@ test "representatives, follow-ups and reopened pairs are never left out" {
   expect queued(spacing) == queued(two_groups())
   spacing.approve(pair("VV"), 0)
   spacing.approve(pair("VW"), 5)
-  expect queued(spacing, held: "Ve oV cc") == ["WW follow_up"]
+  expect queued(spacing, held: "Ve oV cc") == ["WV probe", "WW follow_up"]
   spacing.redraw(letter('W'))
   expect queued(spacing, held: "Ve oV cc") == ["VW reopened"]
 }
@@ -107,6 +107,15 @@ test "a letter in doubt is probed in other cells, on that side alone, while the 
   expect queued(spacing, held: "oV VV") == ["We probe", "Vo probe", "Wc follow_up", "ec probe"]
   spacing.approve(pair("Wc"), 0)
   expect queued(spacing, held: "oV VV") == ["Wo probe"]
+}
+
+test "a misfit brings back its own cell's probes, even with no doubt, until it's reopened" {
+  var spacing = with_threshold()
+  for reviewed in ["Ve", "We", "Vo", "ee"] { spacing.approve(pair(reviewed), 0) }
+  spacing.approve(pair("Wo"), 5)
+  expect queued(spacing, held: "oV VV") == ["Vc probe"]
+  spacing.redraw(letter('W'))
+  expect queued(spacing, held: "oV VV") == ["Wo reopened", "We reopened"]
 }
 
 test "what the queue remembers of each pair has a fixed size" {

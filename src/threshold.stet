@@ -1,5 +1,5 @@
 // Decides which probes the font's `probe_threshold` leaves out of the queue.
-import ./cell_members { Member, member, share_member }
+import ./cell_members { Member, member, share_cell, share_member }
 import ./doubt { Doubts, is_in_doubt_anywhere }
 import ./letters { Pair, Side }
 import ./sample { Sample }
@@ -10,6 +10,7 @@ pub spec fn is_left_out(spacing: Spacing, sample: Sample, pair: Pair, side: Side
   threshold = spacing.settings.probe_threshold
   not is_sampled(spacing, sample, pair, side)
     and -threshold < spacing.group_value(pair) < threshold
+    and not cell_has_misfit(spacing, pair)
     and not is_in_doubt_anywhere(spacing, pair.on(side), side)
 }
 
@@ -20,8 +21,16 @@ spec fn is_sampled(spacing: Spacing, sample: Sample, pair: Pair, side: Side) -> 
   }
 }
 
+spec fn cell_has_misfit(spacing: Spacing, pair: Pair) -> Bool {
+  any other, review in spacing.reviews {
+    review.is_approved
+      and not spacing.agrees_with_cell(other, review.value)
+      and share_cell(spacing, other, pair)
+  }
+}
+
 // What's probed however near to 0 its cell's value is.
-pub type Exemptions { sampled: Set<Member> = Set() }
+pub type Exemptions { sampled: Set<Member> = Set(), with_misfits: Set<Cell> = Set() }
 
 // A font may have 250,000 cells, so this only covers those that are `started`. No other has a
 // probe.
@@ -33,7 +42,10 @@ pub fn Exemptions.new(spacing: Spacing, sample: Sample, started: Set<Cell>) -> E
   }
 
   if spacing.settings.probe_threshold == 0 { return Exemptions {} }
-  Exemptions { sampled: sampled_members(spacing, sample, started) }
+  Exemptions {
+    sampled: sampled_members(spacing, sample, started),
+    with_misfits: cells_with_misfits(spacing),
+  }
 }
 
 fn sampled_members(spacing: Spacing, sample: Sample, cells: Set<Cell>) -> Set<Member> {
@@ -66,6 +78,21 @@ fn sampled_members(spacing: Spacing, sample: Sample, cells: Set<Cell>) -> Set<Me
   members
 }
 
+fn cells_with_misfits(spacing: Spacing) -> Set<Cell> {
+  claim every pair: Pair {
+    if spacing.cell_of(pair) is some(cell) { result.has(cell) == cell_has_misfit(spacing, pair) }
+  }
+
+  var cells = Set<Cell>()
+  for pair, review in spacing.reviews {
+    if review.is_approved and not spacing.agrees_with_cell(pair, review.value) {
+      cells.add(spacing.own_cell(pair))
+    }
+  }
+
+  cells
+}
+
 pub fn is_worth_probing(
   exemptions: Exemptions,
   doubts: Doubts,
@@ -75,11 +102,14 @@ pub fn is_worth_probing(
 ) -> Bool {
   spacing.group_value(pair).abs() >= spacing.settings.probe_threshold
     or exemptions.sampled.has(member(spacing, pair, untried))
+    or exemptions.with_misfits.has(spacing.own_cell(pair))
     or doubts.has_anywhere(pair.on(untried), untried)
 }
 
 pub spec fn Exemptions.describes(self, spacing: Spacing, sample: Sample, pair: Pair) -> Bool {
-  spacing.settings.probe_threshold == 0 or every side: Side {
+  if spacing.settings.probe_threshold == 0 { return true }
+  cell = spacing.cell_of(pair) else return false
+  @with_misfits.has(cell) == cell_has_misfit(spacing, pair) and every side: Side {
     @sampled.has(member(spacing, pair, side)) == is_sampled(spacing, sample, pair, side)
   }
 }
