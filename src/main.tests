@@ -1181,6 +1181,61 @@ test "a cell's probes are left out again once the tolerance covers its misfit" w
   })
 }
 
+test "a designer can't leave while any of their fonts has a reviewer" with scenarios {
+  with_server(() => {
+    ann = sign_up("ann")
+    (own, common) = (add_font(ann), add_font(ann))
+    bo = add_reviewer(ann, common, "bo")
+    held = claim_pair(bo, common)
+    before = snapshot(ann, own) + snapshot(bo, common)
+
+    expect conflict_in(ann.delete("/me")) == "font_has_reviewers"
+    wait(1m)
+    expect snapshot(ann, own) + snapshot(bo, common) == before
+    expect send_review(bo, common, held, -80).status() == 200
+
+    expect bo.delete("/me").status() == 204
+    expect ann.delete("/me").status() == 204
+    expect becomes_true(1m, () => stored_rows("spacings").is_empty())
+  })
+}
+
+test "a designer is told how to leave before they're asked for a password" with scenarios {
+  deletes_font = each(false, true)
+  with_server(() => {
+    ann = sign_up("ann")
+    font = add_font(ann)
+    _ = add_reviewer(ann, font, "bo")
+    wait(day)
+    refused = ann.delete("/me")
+    expect conflict_in(refused) == "font_has_reviewers"
+    expect refused.text_at("message").contains("delete those fonts or remove their reviewers first")
+
+    expect ann.delete(if deletes_font { font } else { team_path(ann, font, "bo") }).status() == 204
+    expect ann.delete("/me").status() == 403
+    expect ann.call("DELETE", "/me", `{"password":"ann password"}`).status() == 204
+  })
+}
+
+test "of a designer's leaving and their adding a reviewer at once, only one is done"
+    with scenarios {
+  with_server(() => {
+    (ann, bo) = (sign_up("ann"), sign_up("bo"))
+    font = add_font(ann)
+    wait(11m)  // Checking the password then leaves time for the other request.
+    (left, added) = simulate(
+      only: [],
+      () => tasks.all(
+        () => ann.call("DELETE", "/me", `{"password":"ann password"}`).status(),
+        () => add_to_team(ann, font, "bo").status(),
+      ),
+    )
+
+    wait(1m)
+    expect (left, added, bo.get("{font}/table").status()) is (409, 201, 200) | (204, 401, 404)
+  })
+}
+
 type Person = ann | bo
 type Opinion = Int where -1 <= it <= 1
 
