@@ -1,5 +1,6 @@
 // The stored data, and the rules that every change to it has to pass.
 import json { Json }
+import server/members { Members }
 import server/private_rows { Private }
 import server/saved_state { Tx }
 import server/store
@@ -80,10 +81,28 @@ pub fn State.remove_reviewer(edit self, font: Str, member: Str) {
   _ = @claims.remove_range(:under((font, member)))
 }
 
+// Whether anyone but this member is on the font's team. Someone whose account is deleted isn't,
+// though their roles are only removed a moment later.
+fn State.has_teammates(self, font: Str, member: Str, accounts: Members) -> Bool {
+  @roles.keys_in(:under(font)).any(((_, id)) => id != member and accounts.get(id) is not none)
+}
+
 // The library calls this, as the member, once their account has been deleted.
 pub fn State.remove_member(edit self, edit tx: Tx, _member_id: Str) {
   claim every font: Text {
     @spacings.row(font) is none or identical(@spacings.row(font), (old @spacings).row(font))
+  }
+
+  // Nobody else loses their place on a team, or the work that's been done on its font.
+  claim every font: Text {
+    every other: Text {
+      if other != tx.user_id
+          and tx.members.get(other) is not none
+          and (old @roles).row((font, other)) is not none {
+        @roles.row((font, other)) is not none
+          and @has_all_rows(font) == (old self).has_all_rows(font)
+      }
+    }
   }
 
   for ((font, member), role) in @roles.all_with_key(it => it.member, tx.user_id).to_list() {
@@ -249,6 +268,17 @@ pub State is saved_state.Stored {
     )
     kept_team_goes = tx.keeps_rule("a font's team is removed with it", team_goes)
     proved require kept_team_goes
+
+    // This isn't proved of every route, since a proof can't tell that a caller's account exists.
+    spares_teams = tx.members.get(user) is not none
+      or fonts.all_changes(before.fonts, (font, _, now) => {
+        now is not none or not before.has_teammates(font, user, tx.members)
+      })
+
+    tx.guard_rule(
+      "deleting an account removes no font that has anyone else on its team",
+      spares_teams,
+    )
 
     same_sample = samples.all_changes(before.samples, (_, was, now) => was is none or now is none)
     kept_same_sample = tx.keeps_rule("a font's sample is never edited", same_sample)

@@ -211,6 +211,23 @@ test "a team doesn't outlast its font" {
   }) == []
 }
 
+// Returns the state and a change for Ann, once her account and Bo's are deleted. Cy still has hers.
+fn after_ann_left(is_cy_on_team: Bool) -> (State, Tx) {
+  var state = font_in_review(), tx = saved_state.fake_tx("ann", Moment.epoch())
+  cy = members.add_account(edit tx, "cy", members.no_password(), database)
+  if is_cy_on_team { state.roles.insert(("f", cy.id), :reviewer) }
+  (state, tx)
+}
+
+test "a font may only go with its designer's account if nobody else is on its team" {
+  is_cy_on_team = each(false, true)
+  var (before, tx) = after_ann_left(is_cy_on_team)
+  var after = copy before
+  after.remove_font("f")
+  saved_state.run_rules(before, after, edit tx)
+  expect (tx.broken_rule is not none) == is_cy_on_team
+}
+
 fn State.grow_team(edit self, size: Int) {
   for i in @roles.size()..size { @roles.insert(("f", "reviewer{i}"), :reviewer) }
 }
