@@ -30,6 +30,7 @@
     fits there beside a partner that has no misfit.
 16. When the queue is empty and nothing is claimed, both letters of every pair in the sample have been
     tried in its cell, whatever the settings are.
+17. Deleting an account never deletes a font that has anyone else on its team.
 
 ## Other rules
 - A letter is one Unicode character, so there are no ligatures or alternates, and the ohm sign
@@ -89,5 +90,8 @@
 - A retry with an `Idempotency-Key` gets the first reply, even if the font has been deleted. If its
   sender has since left any team, it gets 409 `already_done`. It's never done twice within a day.
 - A reviewer who leaves loses their claims, but their reviews stay. A designer's fonts are deleted
-  with their account.
+  with their account. While any has a reviewer, they get 409 `font_has_reviewers` instead, before
+  they're asked for a password. A reviewer who has deleted their account stops counting at once.
+- If an earlier build deleted a designer's account, and stopped before it removed their fonts, those
+  that have reviewers stay, with no designer.
 - A member's name is only a handle. One that looks like an email address isn't verified.

@@ -2,6 +2,7 @@
 // themselves.
 import error
 import server/http { SignedIn }
+import server/members { Members }
 import server/private_rows { Private, Reader }
 import server/saved_state { Tx }
 import ./letters { Pair }
@@ -73,6 +74,16 @@ pub fn permit_creation(tx: Tx) {
 // The designer may remove a reviewer, and a reviewer may leave.
 pub fn permit_removal(state: State, tx: Tx, font: Str, member: Str) {
   _ = if member == tx.user_id { writer(state, tx, font) } else { designer(state, tx, font) }
+}
+
+// A designer's fonts go with their account, which mustn't cost anyone else their work.
+pub fn permit_leaving(state: State, member: Str, accounts: Members) {
+  if state.designs_with_reviewers(member, accounts) {
+    fail error.conflict(
+      "you design fonts that have reviewers, so delete those fonts or remove their reviewers first",
+      code: "font_has_reviewers",
+    )
+  }
 }
 
 pub fn Viewer.font_id(self) -> Str { @reader.owner }

@@ -3,6 +3,7 @@ import server/account
 import server/http { Anyone, NoLimit, Request, Response, SignedIn }
 import server/members
 import server/verbs { Verbs }
+import ./access
 import ./state { database, State }
 
 pub fn add_routes(edit router: http.Router<Text>) {
@@ -33,6 +34,12 @@ fn log_out(caller: SignedIn<Text>, request: Request) -> Response {
 
 // Ten minutes after logging in, a member has to send their password to do this.
 fn leave(caller: SignedIn<Text>, request: Request) -> Response {
-  password = account.password_if_sent(request)
-  members.delete_account(request, caller, password, database, password_grace: 600s)
+  // This is checked first too, so that nobody is asked for a password only to be refused.
+  access.permit_leaving(database.state(), caller.id, database.members())
+  members.confirm_caller(request, caller, account.password_if_sent(request), database, grace: 600s)
+  database.write(request, caller, (state, tx) => {
+    access.permit_leaving(state, tx.user_id, tx.members)
+    members.remove_account(edit tx, caller.id, members.as_self(), database)
+    http.empty(204)
+  })
 }

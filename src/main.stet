@@ -23,6 +23,8 @@
 // - Two reviewers hold one pair. The claims table has a unique index.
 // - A pick takes a pair that's approved or held, or changes a value, a group or a status. See the
 //   claims on `accept_pick`.
+// - Deleting an account deletes a font that has anyone else on its team. See
+//   `access.permit_leaving`, the claims on `State.remove_member`, and `State.rules`.
 // - A font grows too large to review. What's kept for each cell or pair has a fixed size, as
 //   spacing.tests, queue.tests and doubt.tests check.
 // - Someone outside a font's team reads or changes it. See access.stet and `State.rules`.

@@ -84,10 +84,22 @@ pub fn State.remove_reviewer(edit self, font: Str, member: Str) {
 // Whether anyone but this member is on the font's team. Someone whose account is deleted isn't,
 // though their roles are only removed a moment later.
 fn State.has_teammates(self, font: Str, member: Str, accounts: Members) -> Bool {
+  claim result == any other: Text {
+    other != member and @roles.row((font, other)) is not none and accounts.get(other) is not none
+  }
+
   @roles.keys_in(:under(font)).any(((_, id)) => id != member and accounts.get(id) is not none)
 }
 
-// The library calls this, as the member, once their account has been deleted.
+pub fn State.designs_with_reviewers(self, member: Str, accounts: Members) -> Bool {
+  @roles
+    .all_with_key(it => it.designer, member)
+    .keys()
+    .any(((font, _)) => @has_teammates(font, member, accounts))
+}
+
+// The library calls this, as the member, once their account has been deleted. A designer who has
+// reviewers can't leave, but an earlier build may have let them and stopped before it got this far.
 pub fn State.remove_member(edit self, edit tx: Tx, _member_id: Str) {
   claim every font: Text {
     @spacings.row(font) is none or identical(@spacings.row(font), (old @spacings).row(font))
@@ -107,7 +119,7 @@ pub fn State.remove_member(edit self, edit tx: Tx, _member_id: Str) {
 
   for ((font, member), role) in @roles.all_with_key(it => it.member, tx.user_id).to_list() {
     match role {
-      :designer => @remove_font(font)
+      :designer => if not @has_teammates(font, member, tx.members) { @remove_font(font) }
       :reviewer => @remove_reviewer(font, member)
     }
   }

@@ -228,6 +228,13 @@ test "a font may only go with its designer's account if nobody else is on its te
   expect (tx.broken_rule is not none) == is_cy_on_team
 }
 
+test "a team keeps its font if an earlier build let the designer leave" {
+  is_cy_on_team = each(false, true)
+  var (state, tx) = after_ann_left(is_cy_on_team)
+  state.remove_member(edit tx, "ann")
+  expect state.has_all_rows("f") == is_cy_on_team
+}
+
 fn State.grow_team(edit self, size: Int) {
   for i in @roles.size()..size { @roles.insert(("f", "reviewer{i}"), :reviewer) }
 }
