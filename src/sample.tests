@@ -1,5 +1,16 @@
 import ./helpers { letter, pair }
 
+// The sample of one word, in which each character is a letter.
+fn counted(word: Str) -> Sample {
+  letters = word.char_list().map(letter)
+  var sample = Sample { letters: Set.of(letters) }
+  for i in 1..letters.size {
+    sample.counts.increment(Pair { left: letters[i - 1], right: letters[i] })
+  }
+
+  sample
+}
+
 test "pairs overlap, and have an order" {
   expect Sample("AVAV").counts == Map.of_pairs([(pair("AV"), 2), (pair("VA"), 1)])
   expect Sample("AAA").frequency(pair("AA")) == 2
@@ -14,6 +25,18 @@ test "no pair spans a space or a line break" {
 
 test "punctuation is counted, and an accent is part of its letter" {
   expect Sample("Te\u{301}.").counts == Map.of_pairs([(pair("Té"), 1), (pair("é."), 1)])
+}
+
+test "a vowel sign's halves are joined after a letter that NFC would take apart" {
+  sample = Sample("\u{9df}\u{9c7}\u{9be}\u{99c}")
+  expect sample.letters == Set.of("\u{99c}\u{9cb}\u{9df}".char_list().map(letter))
+  expect sample.frequency(pair("\u{9cb}\u{99c}")) == 1
+  expect Sample("\u{9dc}\u{9c7}\u{9be}") == counted("\u{9dc}\u{9cb}")
+  expect Sample("\u{b5c}\u{b47}\u{b3e}") == counted("\u{b5c}\u{b4b}")
+}
+
+test "what NFC doesn't join stays apart, though Unicode has one character for it" {
+  expect Sample("\u{91c}\u{93c}") == counted("\u{91c}\u{93c}")
 }
 
 type Keystroke = a | v | space
@@ -38,12 +61,7 @@ test "every character is the same letter in the sample as in a group or a query"
 const unjoinable = "T\u{2126}\u{3a9}\u{1f71}\u{37e}\u{958}\u{93e}\u{fb2a}\u{5b8}\u{5bc}\u{f900}"
 
 test "a sample with no accent to join is counted as it was typed" (keys: List<u8>) {
-  keyboard = unjoinable.char_list().map(letter)
-  typed = keys.map(key => keyboard[Int(key) % keyboard.size])
-  var expected = Sample { letters: Set.of(typed) }
-  for i in 1..typed.size {
-    expected.counts.increment(Pair { left: typed[i - 1], right: typed[i] })
-  }
-
-  expect Sample(typed.map(it => "{it}").join("")) == expected
+  keyboard = unjoinable.char_list()
+  typed = keys.map(key => "{keyboard[Int(key) % keyboard.size]}").join("")
+  expect Sample(typed) == counted(typed)
 }
