@@ -65,3 +65,57 @@ test "a sample with no accent to join is counted as it was typed" (keys: List<u8
   typed = keys.map(key => "{keyboard[Int(key) % keyboard.size]}").join("")
   expect Sample(typed) == counted(typed)
 }
+
+fn letters_where(is_wanted: fn(Str) -> Bool) -> List<Text> {
+  var found = List<Text>()
+  for code in 0..=0x10ffff {
+    named = Letter.from_char(Char.of(u32(code)) else continue) else continue
+    if is_wanted("{named}") { found.push("{named}") }
+  }
+
+  found
+}
+
+fn is_composed(text: Str) -> Bool { unicode.nfd(text) != text and unicode.nfc(text) == text }
+
+fn is_mark(text: Str) -> Bool { unicode.grapheme_count("T{text}") == 1 }
+
+test "every sign that's typed in parts is joined, and the letter before it stays as it was" {
+  set_time_limit(120s)
+  signs = letters_where(text => is_composed(text) and is_mark(text))
+  altered = letters_where(text => unicode.nfc(text) != text)
+  expect signs.has("\u{9cb}") and altered.has("\u{9df}") and altered.has("\u{2126}")
+
+  // NFC would reorder the accents of the last two.
+  others: List<Text> = ["", "T", "\u{995}", "é\u{323}", "\u{5e9}\u{5bc}\u{5b8}"]
+  for before in altered + others {
+    for sign in signs {
+      expect Sample(before + unicode.nfd(sign)) == counted(before + sign)
+    }
+  }
+}
+
+test "every letter that's typed in parts is joined, even before a mark that NFC would take apart" {
+  set_time_limit(120s)
+  for whole in letters_where(is_composed) {
+    for after in ["", "\u{344}", "\u{f73}", "\u{f76}"] {
+      // A few letters can take the first mark's diaeresis too.
+      if not unicode.nfc(whole + after).starts_with(whole) { continue }
+      expect Sample(unicode.nfd(whole) + after) == counted(whole + after)
+    }
+  }
+}
+
+test "accents are joined as NFC joins them, in whatever order and form they're typed" {
+  for (typed, joined) in [
+    ("e\u{302}\u{323}", "ệ"),
+    ("ê\u{323}", "ệ"),
+    ("e\u{301}\u{323}", "ẹ\u{301}"),
+    ("a\u{316}\u{301}", "á\u{316}"),
+    ("u\u{344}", "ǘ"),
+    ("\u{1f71}\u{345}", "\u{1fb4}"),
+    ("\u{c15}\u{c46}\u{c4d}\u{c56}", "\u{c15}\u{c48}\u{c4d}"),
+  ] {
+    expect Sample(typed) == counted(joined)
+  }
+}
