@@ -34,9 +34,11 @@
 
 ## Other rules
 - A letter is one Unicode character, so there are no ligatures or alternates, and the ohm sign
-  isn't an omega. In the sample, an accent that's typed after its letter is joined to it if Unicode
-  has one character for both, and is otherwise a letter itself. No pair spans a space or an
-  invisible character.
+  isn't an omega. No pair spans a space or an invisible character.
+- In the sample, a letter and its accents, or the halves of a vowel sign, are joined only where
+  Unicode's standard composition (NFC) joins them. Otherwise each is a letter, as in U+091C U+093C.
+  Halves are joined whatever letter they follow, and it stays as it was typed. A stored font keeps the
+  letters and frequencies that it was created with.
 - A font's letters, sample and starting values can't be edited once it's created.
 - A starting value is between two groups. One for a single member of a larger group is refused, as
   are two values for one cell and a letter in two groups on the same side.
