@@ -69,9 +69,10 @@ fn sampled_members(spacing: Spacing, sample: Sample, cells: Set<Cell>) -> Set<Me
       }
     }
 
+    // `member` would look up both groups again, for each of up to 250,000 pairs.
     if spacing.cell_of(pair) is some(cell) and cells.has(cell) {
-      members.add(member(spacing, pair, :left))
-      members.add(member(spacing, pair, :right))
+      members.add(Member { letter: pair.left, side: :left, opposite_group: cell.right })
+      members.add(Member { letter: pair.right, side: :right, opposite_group: cell.left })
     }
   }
 
