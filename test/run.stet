@@ -10,13 +10,18 @@ const review_count = 20
 
 fn letter(number: Int) -> Char { Char.of(u32(0x4e00 + number)) else panic("not a character") }
 
-// The sample has every pair once, and is padded to bring the request near its limit of 2 MB.
-fn largest_font() -> Text {
+fn every_pair() -> Text {
   var sample = ""
   for left in 0..letter_count {
     for right in 0..letter_count { sample.add("{letter(left)}{letter(right)} ") }
   }
 
+  sample
+}
+
+// The sample has every pair once, and is padded to bring the request near its limit of 2 MB.
+fn largest_font() -> Text {
+  var sample = every_pair()
   sample.add(" ".repeat(1_999_900 - sample.size))
   json.object().put("name", "Huge").put("groups", List<Text>()).put("sample", sample).finish()
 }
@@ -93,6 +98,34 @@ fn check_settings(api: web.Client) {
   check_equal(look_up(api, font, "{letter(0)}", "{letter(2)}"), "-999 inferred false")
 }
 
+// With every pair in the sample, the largest threshold leaves out none of the largest cell's
+// probes.
+fn check_sampled_letters(api: web.Client) {
+  letters = List.filled_by(letter_count, number => "{letter(number)}")
+  design = json.object()
+    .put("name", "Sampled")
+    .put("groups", ["left", "right"].map(side => Group { name: "all", side, letters }))
+    .put("sample", every_pair())
+    .put("probe_threshold", 1_000)
+  font = api.post_json<json.Tree>("/fonts", design.finish()).at("id").text()
+  review_next(api, font, 0)
+
+  queue = api.get_json<json.Tree>("/fonts/{font}/queue?limit=1000")
+  reasons = queue.at("jobs").list(f: job => job.at("reason").text())
+  if reasons.count(reason => reason == "probe") != 2 * (letter_count - 1) {
+    panic("the wrong number of the sample's letters is probed")
+  }
+}
+
+// The whole sample is one grapheme, of a consonant and some 333,000 vowel signs in halves.
+fn check_halves(api: web.Client) {
+  sample = "\u{9df}" + "\u{9c7}\u{9be}".repeat(333_000)
+  design = json.object().put("name", "Halves").put("groups", List<Text>()).put("sample", sample)
+  font = api.post_json<json.Tree>("/fonts", design.finish()).at("id").text()
+  groups = api.get_json<json.Tree>("/fonts/{font}").at("left_groups").decode<Map<Text, Text>>()
+  check_equal(groups.keys().sorted().join(" "), "\u{9cb} \u{9df}")
+}
+
 // The last letter's pair with itself is at the very end of the queue.
 fn check_pick(api: web.Client, font: Str) {
   last = "{letter(letter_count - 1)}"
@@ -139,5 +172,7 @@ fn main() {
   check_pick(api, divided)
   check_follow_ups(api)
   check_settings(api)
+  check_sampled_letters(api)
+  check_halves(api)
   if exec.stop(server, :term, 10s) is not :exited(0) { panic("the server didn't stop cleanly") }
 }
