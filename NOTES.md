@@ -1,8 +1,7 @@
 # Notes
 
 ## Open questions
-- Should a reviewer be able to pick a pair that's already approved, to correct it? That would break
-  rule 2, so for now such a pick gets 409 `already_approved`, and only a redraw reopens the pair.
+None.
 
 ## What must always hold
 1. Each of my font's letters is in exactly one left group and one right group, and every pair of them
@@ -47,7 +46,7 @@
   its value agrees with its cell's present value, and is otherwise a misfit.
 - `disagrees` goes by a pair's value and not its status, so a reopened pair may disagree too.
 - A setting of `null` gets 400. It doesn't count as left out.
-- For now, nobody can correct an approval. Only a redraw reopens a review.
+- A pick never corrects an approval. Only a redraw reopens a review.
 - A reopened pair keeps its value until it's reviewed again, but that no longer counts as approved.
 - Pairs that aren't in the sample are queued too, last. Equally frequent pairs go in Unicode order.
 - A cell's probes wait for its representative's review, so an empty queue may fill again.
