@@ -106,13 +106,14 @@ fn is_spared(spacing: Spacing, approved: Map<Pair, Int>, pair: Pair, side: Side)
     })
 }
 
-// The probes are just the pairs that try a letter beside one that fits, and aren't spared.
+// The probes are just the pairs that try a letter beside one that fits, and aren't spared. A letter
+// that fits may still be in doubt, and then its pairs are follow-ups instead.
 fn check_probes(spacing: Spacing, approved: Map<Pair, Int>) {
   sample = Sample(text)
   jobs = queue.open_jobs(spacing, sample, Set(), limit: 100)
   var seen = spacing.reviews.keys()
   for pair in spacing.pairs().sorted_by(it => -sample.frequency(it)) {
-    is_probe = Side.all.any(side => {
+    is_probe = not has_letter_in_doubt(spacing, approved, pair) and Side.all.any(side => {
       is_tried = seen.any(other => {
         other.on(side) == pair.on(side) and spacing.cell_of(other) == spacing.cell_of(pair)
       })
@@ -157,6 +158,18 @@ fn check_follow_ups(spacing: Spacing, approved: Map<Pair, Int>) {
       expect spacing.value_of(pair) == spacing.group_value(pair)
     }
   }
+}
+
+test "a letter that fits but is in doubt is followed up beside a new partner, and not probed" {
+  var spacing = new_font(), approved = Map<Pair, Int>()
+  for (reviewed, value) in [("ed", 0), ("Te", 0), ("To", 0), ("VY", 0), ("VV", 10), ("YY", -10)] {
+    _ = splitting.apply_review(edit spacing, helpers.pair(reviewed), value, split_after: 2)
+    approved[helpers.pair(reviewed)] = value
+  }
+
+  expect has_letter_in_doubt(spacing, approved, helpers.pair("VW"))
+  check_follow_ups(spacing, approved)
+  check_probes(spacing, approved)
 }
 
 type Opinion = Int where -1 <= it <= 1
