@@ -5,7 +5,7 @@ import settings
 import web
 import ./program { check_equal, look_up, start }
 
-const letter_count = 500
+pub const letter_count = 500
 const review_count = 20
 
 fn letter(number: Int) -> Char { Char.of(u32(0x4e00 + number)) else panic("not a character") }
@@ -138,7 +138,10 @@ fn check_pick(api: web.Client, font: Str) {
   check_equal(look_up(api, font, last, last), "30 approved false")
 }
 
-fn main() {
+// Splitting off every letter takes over a minute, so that's left to slow/splits.stet.
+fn main() { check_largest_fonts(split_count: 100) }
+
+pub fn check_largest_fonts(split_count: Int) {
   url = settings.url("URL") else panic("URL isn't set")
   var api = web.Client { site: web.site(url) }, server = start()
   joined = api.post_json<json.Tree>("/join", `{"name":"ann","password":"a long password"}`)
@@ -151,9 +154,9 @@ fn main() {
     json.object().put("letter", letter(1)).finish(),
   )
 
-  // No two letters agree, so each ends up alone, and every pair has a cell.
+  // No two letters agree, so each that's reviewed ends up in a different group.
   divided = api.post_json<json.Tree>("/fonts", font_to_split()).at("id").text()
-  for value in 0..letter_count { review_next(api, divided, value) }
+  for value in 0..split_count { review_next(api, divided, value) }
 
   _ = exec.stop(server, :kill, 0s)
   server = start()
@@ -166,7 +169,7 @@ fn main() {
   if queue.at("jobs").item(0).at("reason").text() != "reopened" { panic("the redraw is lost") }
 
   groups = api.get_json<json.Tree>("/fonts/{divided}").at("left_groups").decode<Map<Text, Text>>()
-  if Set.of(groups.values()).size != letter_count { panic("some letters weren't split off") }
+  if Set.of(groups.values()).size != split_count { panic("some letters weren't split off") }
   review_next(api, divided, -15)
   check_pick(api, font)
   check_pick(api, divided)
