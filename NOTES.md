@@ -4,10 +4,12 @@
 None.
 
 ## What must always hold
-1. Each of my font's letters is in exactly one left group and one right group, and every pair of them
+The top of src/main.stet says what enforces each of these, under the same numbers.
+
+1. Each of a font's letters is in exactly one left group and one right group, and every pair of them
    has exactly one whole-number adjustment.
-2. A value that a reviewer approved stays exactly as they sent it, whatever else is reviewed, however
-   groups split and whatever the font's settings are.
+2. A value that a reviewer approved stays exactly as they sent it, whatever else is reviewed or
+   followed up, however groups split and whatever the font's settings are.
 3. The compact table gives every pair the same value as the service does, approved or not.
 4. Redrawing a letter reopens every review that used it, and no other. A judgment of the old drawing
    that's still out is never accepted.
@@ -17,19 +19,13 @@ None.
 7. A review that the service has acknowledged is never lost.
 8. A review changes no other review, and no value outside its own cell and the groups that it splits.
 9. A pair is only called inferred when an approved pair of its cell fits, and neither of its letters
-   is in doubt there.
-10. When the queue is empty and nothing is claimed, every pair is approved or inferred, whatever the
-    settings are.
-11. A follow-up never changes a value that a reviewer approved.
-12. Only the designer changes a font's settings, and that changes no value, group, review or claim.
-13. While a font's settings have only ever been 0, only equal values agree, and no probe is left out.
-14. Picking a pair changes no value, group or status until it's answered, and a pick that's refused
+   is in doubt there. So a letter that has a misfit there must also fit beside a partner that has none.
+10. When the queue is empty and nothing is claimed, every pair is approved or inferred, and both
+    letters of every pair in the sample have been tried in its cell, whatever the settings are.
+11. Only the designer changes a font's settings, and that changes no value, group, review or claim.
+12. Picking a pair changes no value, group or status until it's answered, and a pick that's refused
     changes nothing.
-15. A pair is never inferred while one of its letters has a misfit in its cell, unless that letter also
-    fits there beside a partner that has no misfit.
-16. When the queue is empty and nothing is claimed, both letters of every pair in the sample have been
-    tried in its cell, whatever the settings are.
-17. Deleting an account never deletes a font that has anyone else on its team.
+13. Deleting an account never deletes a font that has anyone else on its team.
 
 ## Other rules
 - A letter is one Unicode character, so there are no ligatures or alternates, and the ohm sign

@@ -1,33 +1,34 @@
 // A service that hands letter pairs to type reviewers, and builds a spacing table from their
 // answers.
 //
-// What must never happen, and what stops it:
-// - A pair has no value, or two. See the claims on `Spacing`, `value_of` and `first_spacing`.
-// - An approved value changes, by a follow-up or anything else. See the claims on `apply_review`
-//   and `compact`, and `State.rules`.
-// - A review disturbs an unrelated pair. See the claims on `apply_review`.
-// - A review is erased, or a redraw misses one or reopens another letter's. See `State.rules` and
-//   the claims on `record_redraw`.
-// - A judgment of an old drawing is accepted. A redraw ends the letter's claims in the same change,
-//   and `State.rules` refuses an approval that has no live claim.
-// - The queue skips a pair that needs a reviewer, or ends while one is neither approved nor
-//   inferred. See the claims on `queue.open_jobs`.
-// - The queue ends before both letters of each of the sample's pairs have been tried in its cell,
-//   or every letter of a cell that has a misfit. See the claims on `queue.open_jobs`.
-// - A pair is called inferred while nothing fits its cell, or one of its letters is in doubt. See
-//   the claims on `coverage.status_of` and `coverage.measure`.
-// - A letter with a misfit is trusted because it fits beside another that has one. See the claims
-//   on `coverage.status_of`.
-// - A reviewer changes the settings, or changing them alters a value, a group, a review or a claim.
-//   See `State.rules`.
-// - Two reviewers hold one pair. The claims table has a unique index.
-// - A pick takes a pair that's approved or held, or changes a value, a group or a status. See the
-//   claims on `accept_pick`.
-// - Deleting an account deletes a font that has anyone else on its team. See
-//   `access.permit_leaving`, the claims on `State.remove_member`, and `State.rules`.
-// - A font grows too large to review. What's kept for each cell or pair has a fixed size, as
-//   spacing.tests, queue.tests and doubt.tests check.
-// - Someone outside a font's team reads or changes it. See access.stet and `State.rules`.
+// What must never happen, and what stops it. The numbers are those of the rules in NOTES.md.
+// 1. A pair has no value, or two. See the claims on `Spacing`, `value_of` and `first_spacing`.
+// 2. An approved value changes, by a follow-up or anything else. See the claims on `apply_review`,
+//    and `State.rules`.
+// 3. The exported table gives a pair another value. See the claims on `compact`.
+// 4. A redraw misses a review or reopens another letter's, or a judgment of the old drawing is
+//    accepted. See the claims on `record_redraw`, which ends the letter's claims in the same
+//    change, and `State.rules`, which refuses an approval that has no live claim.
+// 5. The queue skips a pair that needs a reviewer, or two reviewers hold one pair. See the claims
+//    on `queue.open_jobs`, and the unique index of the claims table.
+// 6. Someone outside a font's team reads or changes it. See access.stet and `State.rules`.
+// 7. A review is lost. The store saves it before the reply, and `State.rules` lets none be erased.
+// 8. A review disturbs an unrelated pair. See the claims on `apply_review`.
+// 9. A pair is called inferred while nothing fits its cell, or one of its letters is in doubt, as
+//    when a letter with a misfit only fits beside another that has one. See the claims on
+//    `coverage.status_of` and `coverage.measure`.
+// 10. The queue ends while a pair is neither approved nor inferred, or before a letter has been
+//     tried in a cell where the sample has it, or in one that has a misfit. See the claims on
+//     `queue.open_jobs`.
+// 11. A reviewer changes the settings, or changing them alters a value, a group, a review or a
+//     claim. See `State.rules`.
+// 12. A pick changes a value, a group or a status, or takes a pair that's approved or held. See the
+//     claims on `accept_pick`.
+// 13. Deleting an account deletes a font that has anyone else on its team. See
+//     `access.permit_leaving`, the claims on `State.remove_member`, and `State.rules`.
+//
+// So that no font grows too large to review, what's kept for each cell or pair has a fixed size.
+// spacing.tests, queue.tests and doubt.tests check that.
 
 import cores
 import settings
