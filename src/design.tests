@@ -1,4 +1,4 @@
-import ./helpers { group, groups_of, pair, starting }
+import ./helpers { group, groups_of, left_group, pair, right_group, starting }
 
 // Returns the field that the design is refused for.
 fn refused_field(groups: [Group], values: [StartingValue]) -> Text? {
@@ -13,7 +13,7 @@ test "a group's letters share its starting value, and other pairs start at 0" {
 }
 
 test "a letter can be in a different group on each side" {
-  groups = [Group { ..group("O", "OD"), side: :left }, Group { ..group("H", "HD"), side: :right }]
+  groups = [left_group("O", "OD"), right_group("H", "HD")]
   spacing = first_spacing(groups, [], Sample(""))
   expect groups_of(spacing, "DD") == ("O", "H")
   expect groups_of(spacing, "HO") == ("H", "O")

@@ -15,6 +15,14 @@ pub fn group(name: Str, letters: Str) -> Group {
   Group { name, letters: letters.char_list().map(letter) }
 }
 
+pub fn left_group(name: Str, letters: Str) -> Group {
+  Group { ..group(name, letters), side: :left }
+}
+
+pub fn right_group(name: Str, letters: Str) -> Group {
+  Group { ..group(name, letters), side: :right }
+}
+
 pub fn starting(left: Str, right: Str, value: Adjustment) -> StartingValue {
   StartingValue { left, right, value }
 }
@@ -25,9 +33,7 @@ pub fn small_font() -> Spacing {
 }
 
 // The left group "vee" has these letters, and the right group "round" has e, o and ö.
-pub fn vee_groups(vee: Str) -> List<Group> {
-  [Group { ..group("vee", vee), side: :left }, Group { ..group("round", "eoö"), side: :right }]
-}
+pub fn vee_groups(vee: Str) -> List<Group> { [left_group("vee", vee), right_group("round", "eoö")] }
 
 pub fn vee_font(vee: Str) -> Spacing { design.first_spacing(vee_groups(vee), [], Sample("")) }
 

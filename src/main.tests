@@ -1,5 +1,5 @@
 // These tests run the real server on a simulated network, disk and clock.
-import json
+import json { Json }
 import tasks
 import server/access_test { Customer }
 import server/request_search
@@ -8,8 +8,8 @@ import server/scenarios {
   stored_rows, wait,
 }
 import server/two_worlds
-import ./design { Group }
-import ./helpers { group, starting, vee_groups }
+import ./design { Group, StartingValue }
+import ./helpers { group, left_group, right_group, starting, vee_groups }
 
 fn with_server(scenario: fn()) { scenarios.run(main, scenario) }
 
@@ -17,19 +17,35 @@ fn sign_up(name: Str) -> TestClient {
   as_user(name).with_login(anonymous().post("/join", "name={name}&password={name}+password", :form))
 }
 
+// The request that creates a font. An option that's none isn't sent.
+data Design is Json {
+  name: Text = "Grotesk",
+  groups: List<Group> = [],
+  values: List<StartingValue>? = none,
+  sample: Text,
+  split_after: Int? = none,
+  tolerance: Int? = none,
+  probe_threshold: Int? = none,
+}
+
 // The sample's pairs, from most frequent to least, are To, Vo, Wo, Td, Vd and Wd.
-fn font_design(name: Str) -> Text {
-  json.object()
-    .put("name", name)
-    .put("groups", [group("round", "oed")])
-    .put("values", [starting("T", "round", -10)])
-    .put("sample", "To To To To Vo Vo Vo Wo Wo Td Vd Wd")
-    .finish()
+const grotesk = Design {
+  groups: [group("round", "oed")],
+  values: [starting("T", "round", -10)],
+  sample: "To To To To Vo Vo Vo Wo Wo Td Vd Wd",
+}
+
+// All of the sample's pairs are in one cell, which has V and W before e, o and ö.
+const vee = Design {
+  groups: vee_groups("VW"),
+  sample: "Vo Vo Vo Vo Vo Ve Ve Ve Ve Wo Wo Wo Vö Vö Wö",
 }
 
 // Returns the new font's path.
-fn add_font(designer: TestClient, name: Str = "Grotesk") -> Text {
-  "/fonts/{designer.post("/fonts", font_design(name)).text_at("id")}"
+fn add_font(designer: TestClient, design: Design = grotesk) -> Text {
+  created = designer.post("/fonts", json.encode(design))
+  expect created.status() == 201
+  "/fonts/{created.text_at("id")}"
 }
 
 test "a designer creates, lists and deletes a font that nobody else can see" with scenarios {
@@ -39,7 +55,7 @@ test "a designer creates, lists and deletes a font that nobody else can see" wit
     expect ann.get("/fonts").text_at("fonts.0.name") == "Grotesk"
     expect ann.get(font).text_at("left_groups.e") == "round"
 
-    expect anonymous().post("/fonts", font_design("Grotesk")).status() == 401
+    expect anonymous().post("/fonts", json.encode(grotesk)).status() == 401
     expect bo.get("/fonts").int_at("fonts.size") == 0
     expect bo.get(font).status() == 404 and bo.delete(font).status() == 404
 
@@ -50,7 +66,7 @@ test "a designer creates, lists and deletes a font that nobody else can see" wit
 
 test "a bad design is refused, with the field at fault" with scenarios {
   with_server(() => {
-    reply = sign_up("ann").post("/fonts", font_design("Grotesk").replace(`"e"`, `"o"`))
+    reply = sign_up("ann").post("/fonts", json.encode(grotesk).replace(`"e"`, `"o"`))
     expect reply.status() == 400 and reply.text_at("field") == "groups[0].letters"
   })
 }
@@ -59,7 +75,7 @@ test "a designer has at most 100 fonts" with scenarios {
   with_server(() => {
     ann = sign_up("ann")
     for _ in 0..100 { _ = add_font(ann) }
-    expect ann.post("/fonts", font_design("Grotesk")).text_at("error") == "too_many_fonts"
+    expect ann.post("/fonts", json.encode(grotesk)).text_at("error") == "too_many_fonts"
   })
 }
 
@@ -178,12 +194,11 @@ test "pairs are claimed most frequent first, until none is open" with scenarios 
 test "the ohm sign is one letter, whether it's in a group or the sample" with scenarios {
   with_server(() => {
     ann = sign_up("ann")
-    design = json.object()
-      .put("name", "Technical")
-      .put("groups", [group("round", "O\u{2126}")])
-      .put("values", [starting("k", "round", -40)])
-      .put("sample", "k\u{2126} k\u{2126} kO")
-    font = "/fonts/{ann.post("/fonts", design.finish()).text_at("id")}"
+    font = add_font(ann, Design {
+      groups: [group("round", "O\u{2126}")],
+      values: [starting("k", "round", -40)],
+      sample: "k\u{2126} k\u{2126} kO",
+    })
 
     claimed = claim_pair(ann, font)
     expect claimed.int_at("job.value") == -40
@@ -237,8 +252,7 @@ test "a pair goes back in the queue when its claim ends" with scenarios {
 test "a reviewer holds at most 50 of a font's pairs" with scenarios {
   with_server(() => {
     ann = sign_up("ann")
-    created = ann.post("/fonts", `{"name":"Wide","groups":[],"sample":"abcdefgh"}`)
-    font = "/fonts/{created.text_at("id")}"
+    font = add_font(ann, Design { sample: "abcdefgh" })
     for _ in 0..50 { expect claim_pair(ann, font).status() == 201 }
     expect claim_pair(ann, font).text_at("error") == "too_many_claims"
   })
@@ -402,24 +416,6 @@ test "a review that races with a redraw never ends up approved" with scenarios {
   })
 }
 
-const vee_sample = "Vo Vo Vo Vo Vo Ve Ve Ve Ve Wo Wo Wo Vö Vö Wö"
-
-fn add_vee_font(
-  designer: TestClient,
-  vee: Str = "VW",
-  sample: Str = vee_sample,
-  split_after: Int = 3,
-  tolerance: Int? = none,
-) -> Text {
-  var design = json.object()
-    .put("name", "F")
-    .put("groups", vee_groups(vee))
-    .put("sample", sample)
-    .put("split_after", split_after)
-  if tolerance is some(units) { design = design.put("tolerance", units) }
-  "/fonts/{designer.post("/fonts", design.finish()).text_at("id")}"
-}
-
 // Approves these pairs at -80, and then Vö at -40, since its dots hit the arm.
 fn find_collision(reviewer: TestClient, font: Str, pairs: Str = "Vo Ve Wo") -> Reply {
   for pair in pairs.words() { _ = review_next(reviewer, font, pair, -80) }
@@ -465,7 +461,7 @@ test "an exception is followed up, and its follow-up is claimed and answered lik
     with scenarios {
   with_server(() => {
     ann = sign_up("ann")
-    font = add_vee_font(ann)
+    font = add_font(ann, vee)
     _ = find_collision(ann, font)
     expect_collision_followed_up(ann, font)
 
@@ -490,7 +486,7 @@ test "a follow-up goes when its exception is reopened, and returns when it's app
     with scenarios {
   with_server(() => {
     ann = sign_up("ann")
-    font = add_vee_font(ann)
+    font = add_font(ann, vee)
     _ = find_collision(ann, font)
     expect ann.post("{font}/redraws", `{"letter":"V"}`).status() == 200
     expect look_up(ann, font, "Wö") == "-80 inferred"
@@ -504,7 +500,7 @@ test "a follow-up goes when its exception is reopened, and returns when it's app
 test "a left letter is followed up too, in order of frequency among the probes" with scenarios {
   with_server(() => {
     ann = sign_up("ann")
-    font = add_vee_font(ann)
+    font = add_font(ann, vee)
     for (pair, value) in [("Vo", -80), ("Ve", -80), ("Wo", -40)] {
       _ = review_next(ann, font, pair, value)
     }
@@ -515,7 +511,8 @@ test "a left letter is followed up too, in order of frequency among the probes" 
 
 // Returns a font whose next jobs are two follow-ups of one exception.
 fn add_font_with_follow_ups(designer: TestClient) -> Text {
-  font = add_vee_font(designer, "VWY", "{vee_sample} Yo Yo Yo Yö")
+  design = Design { groups: vee_groups("VWY"), sample: "{vee.sample} Yo Yo Yo Yö" }
+  font = add_font(designer, design)
   _ = find_collision(designer, font, "Vo Ve Wo Yo")
   expect vee_jobs(designer, font) == ["Wö -80 follow_up", "Yö -80 follow_up"]
   font
@@ -564,7 +561,7 @@ test "a letter that's split off at once is probed in its new cell, and isn't in 
     with scenarios {
   with_server(() => {
     ann = sign_up("ann")
-    font = add_vee_font(ann, split_after: 1)
+    font = add_font(ann, Design { ..vee, split_after: 1 })
     expect find_collision(ann, font).json_at("splits")
       == `[{"side":"right","from":"round","into":"round.2","letters":["ö"]}]`
     expect look_up(ann, font, "Wö") == "-40 inferred"
@@ -582,17 +579,13 @@ fn settings_in(reply: Reply) -> (Int, Int) {
   (reply.int_at("tolerance"), reply.int_at("probe_threshold"))
 }
 
-fn create_with(designer: TestClient, fields: Str) -> Reply {
-  designer.post("/fonts", `{"name":"Plain","groups":[],"sample":"To",` + fields + "}")
-}
-
 test "a font's settings start at 0 unless they're given, and one that's left out stays"
     with scenarios {
   with_server(() => {
     ann = sign_up("ann")
     expect settings_in(ann.get(add_font(ann))) == (0, 0)
 
-    font = "/fonts/{create_with(ann, `"tolerance":1000,"probe_threshold":1000`).text_at("id")}"
+    font = add_font(ann, Design { sample: "To", tolerance: 1_000, probe_threshold: 1_000 })
     expect settings_in(ann.get(font)) == (1_000, 1_000)
     expect settings_in(set_setting(ann, font, "tolerance", 4)) == (4, 1_000)
     expect settings_in(set_setting(ann, font, "probe_threshold", 10)) == (4, 10)
@@ -618,7 +611,8 @@ test "a bad setting is refused on both routes, and a good one beside it isn't sa
     for (bad, good) in [("tolerance", "probe_threshold"), ("probe_threshold", "tolerance")] {
       for value in ["-1", "1001", "1.5", "null", `"4"`] {
         fields = "\"{good}\":5,\"{bad}\":{value}"
-        for reply in [create_with(ann, fields), ann.post("{font}/settings", "\{{fields}}")] {
+        design = json.encode(Design { sample: "To" }).replace("}", ",{fields}}")
+        for reply in [ann.post("/fonts", design), ann.post("{font}/settings", "\{{fields}}")] {
           expect reply.status() == 400 and reply.text_at("field") == bad
         }
       }
@@ -677,7 +671,7 @@ fn difference_in(reply: Reply) -> Difference {
 test "reviews within the tolerance are kept as exceptions, and need no follow-up" with scenarios {
   with_server(() => {
     ann = sign_up("ann")
-    font = add_vee_font(ann, tolerance: 4)
+    font = add_font(ann, Design { ..vee, tolerance: 4 })
     replies = review_each(ann, font, "Vo Ve Wo Vö", [-80, -78, -76, -84])
     expect replies.map(difference_in) == [:same, :slight, :slight, :slight]
     expect ["We", "Wö"].all(pair => look_up(ann, font, pair) == "-80 inferred")
@@ -693,7 +687,7 @@ test "reviews within the tolerance are kept as exceptions, and need no follow-up
 test "a review just past the tolerance disagrees, and is followed up" with scenarios {
   with_server(() => {
     ann = sign_up("ann")
-    font = add_vee_font(ann, tolerance: 4)
+    font = add_font(ann, Design { ..vee, tolerance: 4 })
     expect difference_in(review_each(ann, font, "Vo Ve Wo Vö", [-80, -78, -76, -85])[3]) == :real
     expect look_up(ann, font, "Wö") == "-80 unreviewed"
     expect vee_jobs(ann, font) == ["Wö -80 follow_up"]
@@ -710,14 +704,14 @@ fn vee_value(asker: TestClient, font: Str) -> Int {
 test "a cell takes the approved value that most of its pairs agree with" with scenarios {
   with_server(() => {
     ann = sign_up("ann")
-    font = add_vee_font(ann, tolerance: 4)
+    font = add_font(ann, Design { ..vee, tolerance: 4 })
     replies = review_each(ann, font, "Vo Ve Wo", [-80, -72, -76])
     expect replies.map(difference_in) == [:same, :real, :same] and vee_value(ann, font) == -76
     expect ["Vo", "Ve", "We"].map(pair => look_up(ann, font, pair))
       == ["-80 approved", "-72 approved", "-76 inferred"]
     expect ["Vo", "Ve"].all(pair => difference_in(get_pair(ann, font, pair)) == :slight)
 
-    tied = add_vee_font(ann, tolerance: 4)
+    tied = add_font(ann, Design { ..vee, tolerance: 4 })
     _ = review_each(ann, tied, "Vo Ve", [-80, -78])
     expect vee_value(ann, tied) == -80
     _ = review_next(ann, tied, "Wo", -78)
@@ -729,7 +723,7 @@ test "a new tolerance applies at once, but the cell waits for a review to be rec
     with scenarios {
   with_server(() => {
     ann = sign_up("ann")
-    font = add_vee_font(ann)
+    font = add_font(ann, vee)
     _ = review_each(ann, font, "Vo Ve Wo", [-80, -72, -76])
     expect vee_jobs(ann, font).has("We -80 follow_up")
 
@@ -744,14 +738,6 @@ test "a new tolerance applies at once, but the cell waits for a review to be rec
   })
 }
 
-// Returns the path of a font whose only group is "round", on the right.
-fn add_round_font(designer: TestClient, round: Str, sample: Str, options: [(Str, Int)]) -> Text {
-  groups = [Group { ..group("round", round), side: :right }]
-  var design = json.object().put("name", "H").put("groups", groups).put("sample", sample)
-  for (name, value) in options { design = design.put(name, value) }
-  "/fonts/{designer.post("/fonts", design.finish()).text_at("id")}"
-}
-
 test "letters leave a group together if their values agree" with scenarios {
   (circumflex, leavers, beside_v) = each((-43, `["ô","ö"]`, -20), (-45, `["ö"]`, -60))
   with_server(() => {
@@ -759,7 +745,8 @@ test "letters leave a group together if their values agree" with scenarios {
     pairs = "To Vo Te Ve Tô Tö Vö"
     var sample = ""
     for i, pair in pairs.words().list() { sample.add("{pair} ".repeat(8 - i)) }
-    font = add_round_font(ann, "eoôö", sample, [("split_after", 2), ("tolerance", 4)])
+    groups = [right_group("round", "eoôö")]
+    font = add_font(ann, Design { groups, sample, split_after: 2, tolerance: 4 })
 
     replies = review_each(ann, font, pairs, [-80, -60, -78, -62, circumflex, -40, -20])
     expect replies[..6].all(reply => reply.json_at("splits") == "[]")
@@ -771,9 +758,16 @@ test "letters leave a group together if their values agree" with scenarios {
   })
 }
 
+// The sample has To, no and ne, and ö is only in its group.
+const sparse = Design {
+  groups: [right_group("round", "eoö")],
+  sample: "To To To To no no no ne ne",
+  probe_threshold: 10,
+}
+
 // Returns a font with a probe threshold of 10, once To is approved at this value and no at 0.
 fn add_threshold_font(designer: TestClient, first: Int) -> Text {
-  font = add_round_font(designer, "eoö", "To To To To no no no ne ne Tö", [("probe_threshold", 10)])
+  font = add_font(designer, Design { ..sparse, sample: "{sparse.sample} Tö" })
   _ = review_each(designer, font, "To no", [first, 0])
   font
 }
@@ -816,7 +810,7 @@ test "a letter that collides is probed everywhere, until the tolerance covers it
 test "a claimed probe can be answered after the threshold has risen past it" with scenarios {
   with_server(() => {
     ann = sign_up("ann")
-    font = add_round_font(ann, "CO", "AO", [])
+    font = add_font(ann, Design { groups: [right_group("round", "CO")], sample: "AO" })
     _ = review_each(ann, font, "AO AA", [0, 0])
     held = claim_pair(ann, font)
     expect pair_in(held) == "AC" and held.text_at("job.reason") == "probe"
@@ -840,7 +834,7 @@ fn snapshot(asker: TestClient, font: Str) -> List<Text> {
 test "an inferred pair can be picked, and stays inferred until it's answered" with scenarios {
   with_server(() => {
     ann = sign_up("ann")
-    font = add_vee_font(ann)
+    font = add_font(ann, vee)
     bo = add_reviewer(ann, font, "bo")
     _ = review_each(ann, font, "Vo Ve Wo Vö", [-80; 4])
     expect look_up(bo, font, "Wö") == "-80 inferred" and vee_jobs(bo, font) == []
@@ -862,7 +856,7 @@ test "an inferred pair can be picked, and stays inferred until it's answered" wi
 test "a pick needs two of the font's letters, and someone on its team" with scenarios {
   with_server(() => {
     ann = sign_up("ann")
-    font = add_vee_font(ann)
+    font = add_font(ann, vee)
     before = snapshot(ann, font)
     for pair in ["Vz", "zV"] { expect pick_pair(ann, font, pair).status() == 404 }
     for (body, field) in [
@@ -891,7 +885,7 @@ fn conflict_in(reply: Reply) -> Text {
 test "an approved pair can't be picked until a redraw reopens it" with scenarios {
   with_server(() => {
     ann = sign_up("ann")
-    font = add_vee_font(ann)
+    font = add_font(ann, vee)
     _ = review_next(ann, font, "Vo", -80)
     before = snapshot(ann, font)
     expect conflict_in(pick_pair(ann, font, "Vo")) == "already_approved"
@@ -909,7 +903,7 @@ test "a held pair can't be picked, even by its holder, until the claim expires" 
   was_picked = each(false, true)
   with_server(() => {
     ann = sign_up("ann")
-    font = add_vee_font(ann)
+    font = add_font(ann, vee)
     bo = add_reviewer(ann, font, "bo")
     held = if was_picked { pick_pair(bo, font, "Vo") } else { claim_pair(bo, font) }
     before = snapshot(bo, font)
@@ -930,8 +924,7 @@ test "a held pair can't be picked, even by its holder, until the claim expires" 
 test "a pick counts towards a reviewer's 50 claims" with scenarios {
   with_server(() => {
     ann = sign_up("ann")
-    created = ann.post("/fonts", `{"name":"Wide","groups":[],"sample":"abcdefghij"}`)
-    font = "/fonts/{created.text_at("id")}"
+    font = add_font(ann, Design { sample: "abcdefghij" })
     bo = add_reviewer(ann, font, "bo")
     for _ in 0..49 { expect claim_pair(bo, font).status() == 201 }
     expect pick_pair(bo, font, "jj").status() == 201
@@ -949,7 +942,7 @@ test "a pick counts towards a reviewer's 50 claims" with scenarios {
 test "a pick starts its cell, leaves no trace if it's given back, and votes" with scenarios {
   with_server(() => {
     ann = sign_up("ann")
-    font = add_vee_font(ann)
+    font = add_font(ann, vee)
     before = snapshot(ann, font)
     picked = pick_pair(ann, font, "Wö")
     expect vee_jobs(ann, font) == []
@@ -969,7 +962,7 @@ test "a pick starts its cell, leaves no trace if it's given back, and votes" wit
 test "a queued pair can be picked out of turn, and its review can split a group" with scenarios {
   with_server(() => {
     ann = sign_up("ann")
-    font = add_vee_font(ann, split_after: 1)
+    font = add_font(ann, Design { ..vee, split_after: 1 })
     _ = review_next(ann, font, "Vo", -80)
     expect vee_jobs(ann, font) == ["Ve -80 probe", "Wo -80 probe", "Vö -80 probe"]
 
@@ -985,7 +978,7 @@ test "a pair that the threshold left out can be picked, and put its letter in do
     with scenarios {
   with_server(() => {
     ann = sign_up("ann")
-    font = add_round_font(ann, "eoö", "To To To To no no no ne ne", [("probe_threshold", 10)])
+    font = add_font(ann, sparse)
     _ = review_each(ann, font, "To no ne", [0; 3])
     expect probes(ann, font) == ""
 
@@ -1010,7 +1003,7 @@ test "a picked follow-up leaves the queue, and its review can end the doubt" wit
 test "a pick outlasts a restart, but not a redraw of its letter" with scenarios {
   with_server(() => {
     ann = sign_up("ann")
-    font = add_vee_font(ann)
+    font = add_font(ann, vee)
     (picked, stale) = (pick_pair(ann, font, "We"), pick_pair(ann, font, "Vo"))
     expect ann.post("{font}/redraws", `{"letter":"V"}`).status() == 200
 
@@ -1068,12 +1061,13 @@ fn finish_queue(reviewer: TestClient, font: Str, judge: fn(Str) -> Int) -> List<
   }
 }
 
-const crossed_sample = "Vo Vo Vo Vo Vö Vö Vö Wo Wo Wö"
+// Wö is reviewed after Vö and Wo, which each share a letter with it.
+const crossed = Design { groups: vee_groups("VWY"), sample: "Vo Vo Vo Vo Vö Vö Vö Wo Wo Wö" }
 
 test "two differences that cancel out end no doubt" with scenarios {
   with_server(() => {
     ann = sign_up("ann")
-    font = add_vee_font(ann, "VWY", crossed_sample)
+    font = add_font(ann, crossed)
     replies = review_each(ann, font, "Vo Vö Wo Wö", [-80, -50, -110, -80])
     expect replies.map(difference_in) == [:same, :real, :real, :same]
 
@@ -1100,22 +1094,11 @@ test "two differences that cancel out end no doubt" with scenarios {
 test "a fit beside a partner that has no misfit ends a doubt" with scenarios {
   with_server(() => {
     ann = sign_up("ann")
-    font = add_vee_font(ann, "VWY", crossed_sample)
+    font = add_font(ann, crossed)
     _ = review_each(ann, font, "Vo Vö Wo Wö", [-80, -50, -80, -80])
     expect vee_jobs(ann, font) == ["Ve -80 probe", "Yo -80 probe"]
     expect look_up(ann, font, "Yö") == "-80 inferred"
   })
-}
-
-// Returns a font with a probe threshold of 10, where this group starts at `value` before "round".
-fn add_two_group_font(designer: TestClient, left: Group, value: i16, sample: Str) -> Text {
-  design = json.object()
-    .put("name", "B")
-    .put("groups", [Group { ..left, side: :left }, Group { ..group("round", "eoö"), side: :right }])
-    .put("values", [starting(left.name, "round", value)])
-    .put("sample", sample)
-    .put("probe_threshold", 10)
-  "/fonts/{designer.post("/fonts", design.finish()).text_at("id")}"
 }
 
 fn review_pick(reviewer: TestClient, font: Str, pair: Str, value: Int) {
@@ -1125,7 +1108,13 @@ fn review_pick(reviewer: TestClient, font: Str, pair: Str, value: Int) {
 test "a rare pick under the threshold doesn't speak for the sample's letters" with scenarios {
   with_server(() => {
     ann = sign_up("ann")
-    font = add_two_group_font(ann, group("vee", "VW"), -80, "Vo Vo Ve")
+    font = add_font(ann, Design {
+      groups: vee_groups("VW"),
+      values: [starting("vee", "round", -80)],
+      sample: "Vo Vo Ve",
+      probe_threshold: 10,
+    })
+
     review_pick(ann, font, "Wö", 0)
     expect vee_jobs(ann, font) == ["Vö 0 probe", "We 0 probe", "Wo 0 probe"]
 
@@ -1140,7 +1129,13 @@ test "the sample's letters are tried under the threshold, by pairs outside it if
     with scenarios {
   with_server(() => {
     ann = sign_up("ann")
-    font = add_two_group_font(ann, group("hook", "ft"), 0, "to to to fö fö")
+    font = add_font(ann, Design {
+      groups: [left_group("hook", "ft"), right_group("round", "eoö")],
+      values: [starting("hook", "round", 0)],
+      sample: "to to to fö fö",
+      probe_threshold: 10,
+    })
+
     _ = review_next(ann, font, "to", 0)
     expect round_jobs(ann, font, "ft") == ["fo 0 probe", "tö 0 probe"]
     review_pick(ann, font, "fo", 0)
@@ -1150,11 +1145,14 @@ test "the sample's letters are tried under the threshold, by pairs outside it if
   })
 }
 
+// The dots of ë and ö hit the hook of f, but the sample has neither.
+const hooked = Design { groups: [right_group("round", "ceoëö")], sample: "fo", probe_threshold: 10 }
+
 test "picked collisions bring back their cell's probes, even once they've outvoted it"
     with scenarios {
   with_server(() => {
     ann = sign_up("ann")
-    font = add_round_font(ann, "ceoëö", "fo", [("probe_threshold", 10)])
+    font = add_font(ann, hooked)
     _ = finish_queue(ann, font, _ => 0)
     review_pick(ann, font, "fö", 8)
     expect round_jobs(ann, font, "f") == ["fc 0 probe", "fe 0 probe", "fë 0 probe"]
@@ -1172,7 +1170,7 @@ test "picked collisions bring back their cell's probes, even once they've outvot
 test "a cell's probes are left out again once the tolerance covers its misfit" with scenarios {
   with_server(() => {
     ann = sign_up("ann")
-    font = add_round_font(ann, "ceoëö", "fo", [("probe_threshold", 10)])
+    font = add_font(ann, hooked)
     review_pick(ann, font, "fö", 8)
     _ = review_next(ann, font, "fo", 0)
     expect round_jobs(ann, font, "f") == ["fc 8 probe", "fe 8 probe", "fë 8 probe"]
@@ -1371,11 +1369,11 @@ test "an outsider can't tell that a font exists" with scenarios {
   set_time_limit(5m)
   two_worlds.run(with_server, worlds => {
     (ann, bo) = (sign_up("ann"), sign_up("bo"))
-    expect pick_pair(bo, add_font(bo, "Antiqua"), "To").status() == 201
+    expect pick_pair(bo, add_font(bo, Design { ..grotesk, name: "Antiqua" }), "To").status() == 201
     _ = worlds.secretly(
       owner: ann,
       outsiders: [bo, anonymous()],
-      () => ann.post("/fonts", font_design("Grotesk")),
+      () => ann.post("/fonts", json.encode(grotesk)),
     )
     worlds.also_get(["/fonts/:font/pair?left=T&right=o"])
   })
@@ -1405,19 +1403,18 @@ fn set_up_customer(name: Str) -> Customer {
   designer = sign_up(name)
 
   // A leak of the table is recognized by the customer's name in a group's.
-  bowls = Group { ..group("{name} bowls", "OD"), side: :left }
-  stems = Group { ..group("stems", "HD"), side: :right }
-  one_sided = json.object()
-    .put("name", "Caps")
-    .put("groups", [bowls, stems])
-    .put("values", [starting(bowls.name, stems.name, -10)])
-    .put("sample", "DO")
-    .put("split_after", 2)
-    .put("tolerance", 2)
-    .put("probe_threshold", 5)
-    .finish()
-  expect designer.post("/fonts", one_sided).status() == 201
-  font = add_font(designer, "{name} Sans")
+  (bowls, stems) = (left_group("{name} bowls", "OD"), right_group("stems", "HD"))
+  _ = add_font(designer, Design {
+    name: "Caps",
+    groups: [bowls, stems],
+    values: [starting(bowls.name, stems.name, -10)],
+    sample: "DO",
+    split_after: 2,
+    tolerance: 2,
+    probe_threshold: 5,
+  })
+
+  font = add_font(designer, Design { ..grotesk, name: "{name} Sans" })
   reviewer = add_reviewer(designer, font, "{name}2")
   spare = add_reviewer(designer, font, "{name}3")
   _ = review_next(reviewer, font, "To", -80)
