@@ -1,51 +1,20 @@
 // These tests run the real server on a simulated network, disk and clock.
-import json { Json }
+import json
 import tasks
 import server/access_test { Customer }
 import server/request_search
 import server/scenarios {
-  Reply, TestClient, anonymous, as_user, becomes_true, day, move_clock, power_loss, start,
-  stored_rows, wait,
+  anonymous, becomes_true, day, move_clock, power_loss, Reply, start, stored_rows, TestClient, wait,
 }
 import server/two_worlds
-import ./design { Group, StartingValue }
 import ./helpers { group, left_group, right_group, starting, vee_groups }
-
-fn with_server(scenario: fn()) { scenarios.run(main, scenario) }
-
-fn sign_up(name: Str) -> TestClient {
-  as_user(name).with_login(anonymous().post("/join", "name={name}&password={name}+password", :form))
+import ./scenes/steps {
+  add_font, add_reviewer, add_to_team, claim_pair, claim_path, conflict_in, Design, difference_in,
+  finish_queue, get_pair, grotesk, look_up, pair_in, pairs_queued, pick_pair, review_each,
+  review_next, send_review, set_setting, settings_in, sign_up, snapshot, team_path, with_server,
 }
-
-// The request that creates a font. An option that's none isn't sent.
-data Design is Json {
-  name: Text = "Grotesk",
-  groups: List<Group> = [],
-  values: List<StartingValue>? = none,
-  sample: Text,
-  split_after: Int? = none,
-  tolerance: Int? = none,
-  probe_threshold: Int? = none,
-}
-
-// The sample's pairs, from most frequent to least, are To, Vo, Wo, Td, Vd and Wd.
-const grotesk = Design {
-  groups: [group("round", "oed")],
-  values: [starting("T", "round", -10)],
-  sample: "To To To To Vo Vo Vo Wo Wo Td Vd Wd",
-}
-
-// All of the sample's pairs are in one cell, which has V and W before e, o and ö.
-const vee = Design {
-  groups: vee_groups("VW"),
-  sample: "Vo Vo Vo Vo Vo Ve Ve Ve Ve Wo Wo Wo Vö Vö Wö",
-}
-
-// Returns the new font's path.
-fn add_font(designer: TestClient, design: Design = grotesk) -> Text {
-  created = designer.post("/fonts", json.encode(design))
-  expect created.status() == 201
-  "/fonts/{created.text_at("id")}"
+import ./scenes/vee_font {
+  add_font_with_follow_ups, find_collision, is_before_round, round_jobs, vee, vee_jobs, vee_value,
 }
 
 test "a designer creates, lists and deletes a font that nobody else can see" with scenarios {
@@ -99,28 +68,6 @@ test "an old session needs the password to delete the account" with scenarios {
   })
 }
 
-fn add_to_team(designer: TestClient, font: Str, name: Str) -> Reply {
-  designer.post("{font}/team", json.object().put("name", name).finish())
-}
-
-// Signs someone up, and adds them to the font's team.
-fn add_reviewer(designer: TestClient, font: Str, name: Str) -> TestClient {
-  reviewer = sign_up(name)
-  expect add_to_team(designer, font, name).status() == 201
-  reviewer
-}
-
-fn team_path(asker: TestClient, font: Str, name: Str) -> Text {
-  listed = asker.get("{font}/team")
-  for i in 0..listed.int_at("team.size") {
-    if listed.text_at("team.{i}.name") == name {
-      return "{font}/team/{listed.text_at("team.{i}.id")}"
-    }
-  }
-
-  panic("they aren't on the team")
-}
-
 test "only the designer manages the font and its team" with scenarios {
   with_server(() => {
     ann = sign_up("ann")
@@ -169,12 +116,6 @@ test "a team has at most 100 people, even if two are added at once" with scenari
     expect add_to_team(ann, font, left_out).status() == 201
   })
 }
-
-fn claim_pair(reviewer: TestClient, font: Str) -> Reply { reviewer.post("{font}/claims", "") }
-
-fn pair_in(claimed: Reply) -> Text { claimed.text_at("job.left") + claimed.text_at("job.right") }
-
-fn claim_path(font: Str, claimed: Reply) -> Text { "{font}/claims/{claimed.text_at("id")}" }
 
 test "pairs are claimed most frequent first, until none is open" with scenarios {
   with_server(() => {
@@ -258,19 +199,6 @@ test "a reviewer holds at most 50 of a font's pairs" with scenarios {
   })
 }
 
-fn send_review(reviewer: TestClient, font: Str, claimed: Reply, value: Int) -> Reply {
-  reviewer.post("{claim_path(font, claimed)}/review", json.object().put("value", value).finish())
-}
-
-// Claims the next pair, which has to be the expected one, and returns this value for it.
-fn review_next(reviewer: TestClient, font: Str, expected: Str, value: Int) -> Reply {
-  claimed = claim_pair(reviewer, font)
-  expect pair_in(claimed) == expected
-  reply = send_review(reviewer, font, claimed, value)
-  expect reply.status() == 200
-  reply
-}
-
 test "probes become exceptions, and the third disagreement splits the group" with scenarios {
   with_server(() => {
     ann = sign_up("ann")
@@ -320,15 +248,6 @@ test "of two answers to one claim, only one is accepted" with scenarios {
     replies = simulate(only: [], () => tasks.map_index(2, i => send_review(ann, font, held, i)))
     expect replies.map(reply => reply.status()).sorted() == [200, 404]
   })
-}
-
-fn get_pair(asker: TestClient, font: Str, pair: Str) -> Reply {
-  asker.get("{font}/pair?left={pair[..1]}&right={pair[1..].percent_encode()}")
-}
-
-fn look_up(asker: TestClient, font: Str, pair: Str) -> Text {
-  reply = get_pair(asker, font, pair)
-  "{reply.int_at("value")} {reply.text_at("status")}"
 }
 
 test "each pair's value can be looked up, and the table exported with its coverage" with scenarios {
@@ -416,32 +335,6 @@ test "a review that races with a redraw never ends up approved" with scenarios {
   })
 }
 
-// Approves these pairs at -80, and then Vö at -40, since its dots hit the arm.
-fn find_collision(reviewer: TestClient, font: Str, pairs: Str = "Vo Ve Wo") -> Reply {
-  for pair in pairs.words() { _ = review_next(reviewer, font, pair, -80) }
-  review_next(reviewer, font, "Vö", -40)
-}
-
-// The queue's jobs that pair a letter of "vee" with one of "round".
-fn vee_jobs(asker: TestClient, font: Str) -> List<Text> { round_jobs(asker, font, "VWY") }
-
-fn is_before_round(pair: Str, lefts: Str) -> Bool {
-  pair.char_list() is [left, 'c' | 'e' | 'o' | 'ë' | 'ö'] and lefts.char_list().has(left)
-}
-
-// The queue's jobs that pair one of these left letters with one of "round".
-fn round_jobs(asker: TestClient, font: Str, lefts: Str) -> List<Text> {
-  queued = asker.get("{font}/queue")
-  var jobs = List<Text>()
-  for i, pair in pairs_queued(queued) {
-    if is_before_round(pair, lefts) {
-      jobs.push("{pair} {queued.int_at("jobs.{i}.value")} {queued.text_at("jobs.{i}.reason")}")
-    }
-  }
-
-  jobs
-}
-
 fn expect_collision_followed_up(asker: TestClient, font: Str) {
   expect asker.get("{font}/queue").json_at("jobs.0")
     == `{"left":"W","right":"ö","value":-80,"frequency":1,"reason":"follow_up"}`
@@ -509,15 +402,6 @@ test "a left letter is followed up too, in order of frequency among the probes" 
   })
 }
 
-// Returns a font whose next jobs are two follow-ups of one exception.
-fn add_font_with_follow_ups(designer: TestClient) -> Text {
-  design = Design { groups: vee_groups("VWY"), sample: "{vee.sample} Yo Yo Yo Yö" }
-  font = add_font(designer, design)
-  _ = find_collision(designer, font, "Vo Ve Wo Yo")
-  expect vee_jobs(designer, font) == ["Wö -80 follow_up", "Yö -80 follow_up"]
-  font
-}
-
 test "a follow-up that agrees with the cell ends the others, and one that differs doesn't"
     with scenarios {
   with_server(() => {
@@ -567,16 +451,6 @@ test "a letter that's split off at once is probed in its new cell, and isn't in 
     expect look_up(ann, font, "Wö") == "-40 inferred"
     expect vee_jobs(ann, font) == ["Wö -40 probe"]
   })
-}
-
-fn set_setting(sender: TestClient, font: Str, name: Str, value: Int) -> Reply {
-  sender.post("{font}/settings", json.object().put(name, value).finish())
-}
-
-// The tolerance and the probe threshold.
-fn settings_in(reply: Reply) -> (Int, Int) {
-  expect reply.status() == 200
-  (reply.int_at("tolerance"), reply.int_at("probe_threshold"))
 }
 
 test "a font's settings start at 0 unless they're given, and one that's left out stays"
@@ -650,24 +524,6 @@ test "two settings and a review that are sent at once are all kept" with scenari
   })
 }
 
-// Approves these pairs as they're handed out, and returns the replies.
-fn review_each(reviewer: TestClient, font: Str, pairs: Str, values: [Int]) -> List<Reply> {
-  expected = pairs.words().list()
-  List.filled_by(expected.size, i => review_next(reviewer, font, expected[i], values[i]))
-}
-
-type Difference = same | slight | real
-
-// How a review's reply, or a lookup, says that the pair differs from its cell.
-fn difference_in(reply: Reply) -> Difference {
-  match (reply.json_at("is_exception"), reply.json_at("disagrees")) {
-    ("false", "false") => :same
-    ("true", "false") => :slight
-    ("true", "true") => :real
-    else => panic("a pair that disagrees is an exception")
-  }
-}
-
 test "reviews within the tolerance are kept as exceptions, and need no follow-up" with scenarios {
   with_server(() => {
     ann = sign_up("ann")
@@ -695,10 +551,6 @@ test "a review just past the tolerance disagrees, and is followed up" with scena
     expect ann.post("{font}/redraws", `{"letter":"ö"}`).status() == 200
     expect difference_in(get_pair(ann, font, "Vö")) == :real
   })
-}
-
-fn vee_value(asker: TestClient, font: Str) -> Int {
-  asker.get("{font}/table").int_at("spacing.values.vee.round")
 }
 
 test "a cell takes the approved value that most of its pairs agree with" with scenarios {
@@ -821,16 +673,6 @@ test "a claimed probe can be answered after the threshold has risen past it" wit
   })
 }
 
-fn pick_pair(reviewer: TestClient, font: Str, pair: Str) -> Reply {
-  body = json.object().put("left", pair[..1]).put("right", pair[1..]).finish()
-  reviewer.post("{font}/picks", body)
-}
-
-// The font's groups, values and coverage, its queue, and the asker's claims.
-fn snapshot(asker: TestClient, font: Str) -> List<Text> {
-  ["", "/table", "/queue", "/claims"].map(part => asker.get(font + part).body)
-}
-
 test "an inferred pair can be picked, and stays inferred until it's answered" with scenarios {
   with_server(() => {
     ann = sign_up("ann")
@@ -875,11 +717,6 @@ test "a pick needs two of the font's letters, and someone on its team" with scen
     expect pick_pair(anonymous(), font, "Vo").status() == 401
     expect snapshot(ann, font) == before
   })
-}
-
-fn conflict_in(reply: Reply) -> Text {
-  expect reply.status() == 409
-  reply.text_at("error")
 }
 
 test "an approved pair can't be picked until a redraw reopens it" with scenarios {
@@ -1048,17 +885,6 @@ test "a pick that races with its pair's review is refused" with scenarios {
     expect reviewed.status() == 200 and look_up(ann, font, "To") == "-80 approved"
     expect conflict_in(picked) is "already_claimed" | "already_approved"
   })
-}
-
-// Answers one claim at a time until the queue is empty, and returns the pairs that were offered.
-fn finish_queue(reviewer: TestClient, font: Str, judge: fn(Str) -> Int) -> List<Text> {
-  var offered = List<Text>()
-  loop {
-    claimed = claim_pair(reviewer, font)
-    if claimed.status() == 204 { return offered }
-    expect send_review(reviewer, font, claimed, judge(pair_in(claimed))).status() == 200
-    offered.push(pair_in(claimed))
-  }
 }
 
 // Wö is reviewed after Vö and Wo, which each share a letter with it.
@@ -1345,13 +1171,6 @@ test "the server agrees with a plain record of claims and reviews" (actions: Act
       }
     }
   })
-}
-
-fn pairs_queued(reply: Reply) -> List<Text> {
-  List.filled_by(
-    reply.int_at("jobs.size"),
-    i => reply.text_at("jobs.{i}.left") + reply.text_at("jobs.{i}.right"),
-  )
 }
 
 test "someone outside the team can read nothing about a font" with scenarios {
