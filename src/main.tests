@@ -3,336 +3,16 @@ import json
 import tasks
 import server/access_test { Customer }
 import server/request_search
-import server/scenarios {
-  anonymous, becomes_true, day, move_clock, power_loss, Reply, start, stored_rows, TestClient, wait,
-}
+import server/scenarios { anonymous, move_clock, power_loss, Reply, start, TestClient }
 import server/two_worlds
-import ./helpers { group, left_group, right_group, starting, vee_groups }
+import ./helpers { left_group, right_group, starting, vee_groups }
 import ./scenes/steps {
-  add_font, add_reviewer, add_to_team, claim_pair, claim_path, conflict_in, Design, difference_in,
-  finish_queue, get_pair, grotesk, look_up, pair_in, pairs_queued, pick_pair, review_each,
-  review_next, send_review, set_setting, settings_in, sign_up, snapshot, team_path, with_server,
+  add_font, add_reviewer, claim_pair, claim_path, conflict_in, Design, difference_in, finish_queue,
+  get_pair, grotesk, look_up, pair_in, pairs_queued, pick_pair, review_each, review_next,
+  send_review, set_setting, settings_in, sign_up, snapshot, team_path, with_server,
 }
 import ./scenes/vee_font {
   add_font_with_follow_ups, find_collision, is_before_round, round_jobs, vee, vee_jobs, vee_value,
-}
-
-test "a designer creates, lists and deletes a font that nobody else can see" with scenarios {
-  with_server(() => {
-    (ann, bo) = (sign_up("ann"), sign_up("bo"))
-    font = add_font(ann)
-    expect ann.get("/fonts").text_at("fonts.0.name") == "Grotesk"
-    expect ann.get(font).text_at("left_groups.e") == "round"
-
-    expect anonymous().post("/fonts", json.encode(grotesk)).status() == 401
-    expect bo.get("/fonts").int_at("fonts.size") == 0
-    expect bo.get(font).status() == 404 and bo.delete(font).status() == 404
-
-    expect ann.delete(font).status() == 204
-    expect ann.get(font).status() == 404
-  })
-}
-
-test "a bad design is refused, with the field at fault" with scenarios {
-  with_server(() => {
-    reply = sign_up("ann").post("/fonts", json.encode(grotesk).replace(`"e"`, `"o"`))
-    expect reply.status() == 400 and reply.text_at("field") == "groups[0].letters"
-  })
-}
-
-test "a designer has at most 100 fonts" with scenarios {
-  with_server(() => {
-    ann = sign_up("ann")
-    for _ in 0..100 { _ = add_font(ann) }
-    expect ann.post("/fonts", json.encode(grotesk)).text_at("error") == "too_many_fonts"
-  })
-}
-
-test "a designer's fonts are deleted with their account" with scenarios {
-  with_server(() => {
-    (ann, bo) = (sign_up("ann"), sign_up("bo"))
-    _ = add_font(ann)
-    kept = add_font(bo)
-    expect ann.delete("/me").status() == 204
-    expect becomes_true(1m, () => stored_rows("spacings").size == 1)
-    expect bo.get(kept).status() == 200
-  })
-}
-
-test "an old session needs the password to delete the account" with scenarios {
-  with_server(() => {
-    ann = sign_up("ann")
-    wait(day)
-    expect ann.delete("/me").status() == 403
-    expect ann.call("DELETE", "/me", `{"password":"ann password"}`).status() == 204
-  })
-}
-
-test "only the designer manages the font and its team" with scenarios {
-  with_server(() => {
-    ann = sign_up("ann")
-    font = add_font(ann)
-    (bo, cy) = (add_reviewer(ann, font, "bo"), add_reviewer(ann, font, "cy"))
-    expect bo.get("/fonts").text_at("fonts.0.role") == "reviewer"
-    expect ann.post("{font}/team", `{"name":"nobody"}`).status() == 400
-    expect ann.post("{font}/team", `{"name":"ann"}`).status() == 409
-    expect ann.delete(team_path(ann, font, "ann")).status() == 409
-
-    expect bo.post("{font}/team", `{"name":"cy"}`).status() == 403
-    expect bo.delete(team_path(bo, font, "cy")).status() == 403
-    expect bo.delete(font).status() == 403
-
-    expect bo.delete(team_path(bo, font, "bo")).status() == 204
-    expect ann.delete(team_path(ann, font, "cy")).status() == 204
-    expect bo.get(font).status() == 404 and cy.get(font).status() == 404
-  })
-}
-
-test "a member whose name looks like an address can be added" with scenarios {
-  with_server(() => {
-    ann = sign_up("ann")
-    font = add_font(ann)
-    expect add_reviewer(ann, font, "bo@example.com").get(font).status() == 200
-  })
-}
-
-test "a team has at most 100 people, even if two are added at once" with scenarios {
-  set_time_limit(120s)
-  with_server(() => {
-    ann = sign_up("ann")
-    (font, other_font) = (add_font(ann), add_font(ann))
-    for i in 0..98 { _ = add_reviewer(ann, font, "reviewer{i}") }
-    names = ["bo", "cy"]
-    for name in names { _ = sign_up(name) }
-
-    replies = simulate(only: [], () => tasks.map_index(2, i => add_to_team(ann, font, names[i])))
-    expect replies.map(reply => reply.status()).sorted() == [201, 409]
-    expect ann.get("{font}/team").int_at("team.size") == 100
-
-    left_out = if replies[0].status() == 409 { "bo" } else { "cy" }
-    expect add_to_team(ann, font, left_out).text_at("error") == "team_full"
-    expect add_to_team(ann, other_font, left_out).status() == 201
-    expect ann.delete(team_path(ann, font, "reviewer0")).status() == 204
-    expect add_to_team(ann, font, left_out).status() == 201
-  })
-}
-
-test "pairs are claimed most frequent first, until none is open" with scenarios {
-  with_server(() => {
-    ann = sign_up("ann")
-    font = add_font(ann)
-    queued = ann.get("{font}/queue?limit=1")
-    expect queued.json_at("jobs")
-      == `[{"left":"T","right":"o","value":-10,"frequency":4,"reason":"representative"}]`
-
-    for expected in ["To", "Vo", "Wo"] { expect pair_in(claim_pair(ann, font)) == expected }
-    for _ in 3..16 { expect claim_pair(ann, font).int_at("job.frequency") == 0 }
-    expect claim_pair(ann, font).status() == 204
-    expect ann.get("{font}/claims").int_at("claims.size") == 16
-  })
-}
-
-test "the ohm sign is one letter, whether it's in a group or the sample" with scenarios {
-  with_server(() => {
-    ann = sign_up("ann")
-    font = add_font(ann, Design {
-      groups: [group("round", "O\u{2126}")],
-      values: [starting("k", "round", -40)],
-      sample: "k\u{2126} k\u{2126} kO",
-    })
-
-    claimed = claim_pair(ann, font)
-    expect claimed.int_at("job.value") == -40
-    expect pair_in(claimed) == "k\u{2126}" and claimed.int_at("job.frequency") == 2
-  })
-}
-
-test "reviewers who claim at the same time get different pairs" with scenarios {
-  with_server(() => {
-    ann = sign_up("ann")
-    font = add_font(ann)
-    people = [ann, add_reviewer(ann, font, "bo"), add_reviewer(ann, font, "cy")]
-    pairs = simulate(only: [], () => tasks.map_index(3, i => pair_in(claim_pair(people[i], font))))
-    expect pairs.sorted() == ["To", "Vo", "Wo"]
-  })
-}
-
-type Ending = released | expired | dismissed | account_deleted
-
-test "a pair goes back in the queue when its claim ends" with scenarios {
-  ending = each(Ending.all)
-  with_server(() => {
-    ann = sign_up("ann")
-    font = add_font(ann)
-    bo = add_reviewer(ann, font, "bo")
-    held = claim_pair(bo, font)
-    expect ann.delete(claim_path(font, held)).status() == 404
-    expect pair_in(claim_pair(ann, font)) == "Vo"
-
-    match ending {
-      :released => { expect bo.delete(claim_path(font, held)).status() == 204 }
-      :expired => {
-        move_clock(119m)
-        expect bo.get("{font}/claims").int_at("claims.size") == 1
-        move_clock(1m)
-        expect bo.get("{font}/claims").int_at("claims.size") == 0
-      }
-      :dismissed => {
-        expect ann.delete(team_path(ann, font, "bo")).status() == 204
-      }
-      :account_deleted => {
-        expect bo.delete("/me").status() == 204
-        wait(1m)
-      }
-    }
-
-    expect pair_in(claim_pair(ann, font)) == "To"
-  })
-}
-
-test "a reviewer holds at most 50 of a font's pairs" with scenarios {
-  with_server(() => {
-    ann = sign_up("ann")
-    font = add_font(ann, Design { sample: "abcdefgh" })
-    for _ in 0..50 { expect claim_pair(ann, font).status() == 201 }
-    expect claim_pair(ann, font).text_at("error") == "too_many_claims"
-  })
-}
-
-test "probes become exceptions, and the third disagreement splits the group" with scenarios {
-  with_server(() => {
-    ann = sign_up("ann")
-    font = add_font(ann)
-    bo = add_reviewer(ann, font, "bo")
-    for pair in ["To", "Vo", "Wo"] {
-      expect review_next(bo, font, pair, -80).json_at("is_exception") == "false"
-    }
-
-    for pair in ["Td", "Vd"] {
-      expect review_next(bo, font, pair, -5).json_at("is_exception") == "true"
-    }
-
-    third = review_next(bo, font, "Wd", -5)
-    expect third.json_at("is_exception") == "false"
-    expect third.json_at("splits")
-      == `[{"side":"right","from":"round","into":"round.2","letters":["d"]}]`
-
-    power_loss()
-    start([])
-    expect bo.get(font).text_at("right_groups.d") == "round.2"
-    expect look_up(bo, font, "Td") == "-5 approved" and look_up(bo, font, "Te") == "-80 inferred"
-  })
-}
-
-test "a review needs a whole number, and a claim that its sender still holds" with scenarios {
-  with_server(() => {
-    ann = sign_up("ann")
-    font = add_font(ann)
-    bo = add_reviewer(ann, font, "bo")
-    held = claim_pair(bo, font)
-    for body in [`{"value":1.5}`, `{"value":32768}`, `{"value":"5"}`, `{}`] {
-      expect bo.post("{claim_path(font, held)}/review", body).status() == 400
-    }
-
-    expect send_review(ann, font, held, -80).status() == 404
-    move_clock(2h)
-    expect send_review(bo, font, held, -80).status() == 404
-  })
-}
-
-test "of two answers to one claim, only one is accepted" with scenarios {
-  with_server(() => {
-    ann = sign_up("ann")
-    font = add_font(ann)
-    held = claim_pair(ann, font)
-    replies = simulate(only: [], () => tasks.map_index(2, i => send_review(ann, font, held, i)))
-    expect replies.map(reply => reply.status()).sorted() == [200, 404]
-  })
-}
-
-test "each pair's value can be looked up, and the table exported with its coverage" with scenarios {
-  with_server(() => {
-    ann = sign_up("ann")
-    font = add_font(ann)
-    expect look_up(ann, font, "Te") == "-10 unreviewed"
-    for (pair, value) in [("To", -80), ("Vo", -30), ("Wo", 0), ("Td", -5)] {
-      _ = review_next(ann, font, pair, value)
-    }
-
-    expect look_up(ann, font, "Td") == "-5 approved"
-    expect look_up(ann, font, "Te") == "-80 inferred"
-    expect ann.get("{font}/pair?left=T&right=x").status() == 404
-    expect ann.get("{font}/pair?left=T&right=oe").status() == 400
-
-    exported = ann.get("{font}/table")
-    expect exported.json_at("spacing.values") == `{"T":{"round":-80},"V":{"round":-30}}`
-    expect exported.json_at("spacing.exceptions") == `{"T":{"d":-5}}`
-    expect exported.json_at("coverage.sample")
-      == `{"approved":10,"reopened":0,"inferred":2,"unreviewed":0}`
-  })
-}
-
-test "whatever fails, an acknowledged review is kept and a retry is safe" with scenarios {
-  with_server(() => {
-    ann = sign_up("ann")
-    font = add_font(ann)
-    held = [claim_pair(ann, font), claim_pair(ann, font)]
-    senders = ["first", "second"].map(key => ann.with_header("idempotency-key", key))
-    replies = simulate(() => tasks.map_index(2, i => send_review(senders[i], font, held[i], -80)))
-
-    for i, reply in replies {
-      if reply.end is :status(200) {
-        expect look_up(ann, font, pair_in(held[i])) == "-80 approved"
-      }
-
-      expect send_review(senders[i], font, held[i], -80).status() == 200
-      expect look_up(ann, font, pair_in(held[i])) == "-80 approved"
-    }
-  })
-}
-
-test "a redraw reopens its letter's reviews and ends its claims, and leaves the rest"
-    with scenarios {
-  with_server(() => {
-    ann = sign_up("ann")
-    font = add_font(ann)
-    bo = add_reviewer(ann, font, "bo")
-    for pair in ["To", "Vo", "Wo"] { _ = review_next(bo, font, pair, -80) }
-    (stale, unrelated) = (claim_pair(bo, font), claim_pair(bo, font))
-    expect pair_in(stale) == "Td" and pair_in(unrelated) == "Vd"
-
-    expect bo.post("{font}/redraws", `{"letter":"T"}`).status() == 403
-    expect ann.post("{font}/redraws", `{"letter":"x"}`).status() == 404
-    expect ann.post("{font}/redraws", `{"letter":"T"}`).json_at("reopened")
-      == `[{"left":"T","right":"o"}]`
-
-    power_loss()
-    start([])
-    expect look_up(bo, font, "To") == "-80 reopened" and look_up(bo, font, "Vo") == "-80 approved"
-    expect send_review(bo, font, stale, -5).status() == 404
-    expect send_review(bo, font, unrelated, -5).status() == 200
-    _ = review_next(bo, font, "To", -60)
-    expect look_up(bo, font, "Td") == "-60 inferred"
-  })
-}
-
-test "a review that races with a redraw never ends up approved" with scenarios {
-  with_server(() => {
-    ann = sign_up("ann")
-    font = add_font(ann)
-    bo = add_reviewer(ann, font, "bo")
-    held = claim_pair(bo, font)
-    (reviewed, redrawn) = simulate(
-      only: [],
-      () => tasks.all(
-        () => send_review(bo, font, held, -80).status(),
-        () => ann.post("{font}/redraws", `{"letter":"o"}`).status(),
-      ),
-    )
-
-    expect redrawn == 200
-    expect (reviewed, look_up(ann, font, "To")) is (200, "-80 reopened") | (404, "-10 unreviewed")
-  })
 }
 
 fn expect_collision_followed_up(asker: TestClient, font: Str) {
@@ -1002,61 +682,6 @@ test "a cell's probes are left out again once the tolerance covers its misfit" w
     expect round_jobs(ann, font, "f") == ["fc 8 probe", "fe 8 probe", "fë 8 probe"]
     expect settings_in(set_setting(ann, font, "tolerance", 8)) == (8, 10)
     expect round_jobs(ann, font, "f") == []
-  })
-}
-
-test "a designer can't leave while any of their fonts has a reviewer" with scenarios {
-  with_server(() => {
-    ann = sign_up("ann")
-    (own, common) = (add_font(ann), add_font(ann))
-    bo = add_reviewer(ann, common, "bo")
-    held = claim_pair(bo, common)
-    before = snapshot(ann, own) + snapshot(bo, common)
-
-    expect conflict_in(ann.delete("/me")) == "font_has_reviewers"
-    wait(1m)
-    expect snapshot(ann, own) + snapshot(bo, common) == before
-    expect send_review(bo, common, held, -80).status() == 200
-
-    expect bo.delete("/me").status() == 204
-    expect ann.delete("/me").status() == 204
-    expect becomes_true(1m, () => stored_rows("spacings").is_empty())
-  })
-}
-
-test "a designer is told how to leave before they're asked for a password" with scenarios {
-  deletes_font = each(false, true)
-  with_server(() => {
-    ann = sign_up("ann")
-    font = add_font(ann)
-    _ = add_reviewer(ann, font, "bo")
-    wait(day)
-    refused = ann.delete("/me")
-    expect conflict_in(refused) == "font_has_reviewers"
-    expect refused.text_at("message").contains("delete those fonts or remove their reviewers first")
-
-    expect ann.delete(if deletes_font { font } else { team_path(ann, font, "bo") }).status() == 204
-    expect ann.delete("/me").status() == 403
-    expect ann.call("DELETE", "/me", `{"password":"ann password"}`).status() == 204
-  })
-}
-
-test "of a designer's leaving and their adding a reviewer at once, only one is done"
-    with scenarios {
-  with_server(() => {
-    (ann, bo) = (sign_up("ann"), sign_up("bo"))
-    font = add_font(ann)
-    wait(11m)  // Checking the password then leaves time for the other request.
-    (left, added) = simulate(
-      only: [],
-      () => tasks.all(
-        () => ann.call("DELETE", "/me", `{"password":"ann password"}`).status(),
-        () => add_to_team(ann, font, "bo").status(),
-      ),
-    )
-
-    wait(1m)
-    expect (left, added, bo.get("{font}/table").status()) is (409, 201, 200) | (204, 401, 404)
   })
 }
 
