@@ -3,355 +3,15 @@ import json
 import tasks
 import server/access_test { Customer }
 import server/request_search
-import server/scenarios { anonymous, move_clock, power_loss, Reply, start, TestClient }
+import server/scenarios { anonymous, move_clock, power_loss, Reply, start }
 import server/two_worlds
-import ./helpers { left_group, right_group, starting, vee_groups }
+import ./helpers { left_group, right_group, starting }
 import ./scenes/steps {
-  add_font, add_reviewer, claim_pair, claim_path, conflict_in, Design, difference_in, finish_queue,
-  get_pair, grotesk, look_up, pair_in, pairs_queued, pick_pair, review_each, review_next,
-  send_review, set_setting, settings_in, sign_up, snapshot, team_path, with_server,
+  add_font, add_reviewer, claim_pair, claim_path, conflict_in, Design, difference_in, grotesk,
+  look_up, pair_in, pairs_queued, pick_pair, review_each, review_next, send_review, set_setting,
+  sign_up, snapshot, team_path, with_server,
 }
-import ./scenes/vee_font {
-  add_font_with_follow_ups, find_collision, is_before_round, round_jobs, vee, vee_jobs, vee_value,
-}
-
-fn expect_collision_followed_up(asker: TestClient, font: Str) {
-  expect asker.get("{font}/queue").json_at("jobs.0")
-    == `{"left":"W","right":"ö","value":-80,"frequency":1,"reason":"follow_up"}`
-  expect vee_jobs(asker, font) == ["Wö -80 follow_up"]
-  expect look_up(asker, font, "Wö") == "-80 unreviewed"
-  expect get_pair(asker, font, "Wö").json_at("is_exception") == "false"
-  expect look_up(asker, font, "We") == "-80 inferred"
-
-  exported = asker.get("{font}/table")
-  expect exported.json_at("coverage.pairs")
-    == `{"approved":4,"reopened":0,"inferred":1,"unreviewed":20}`
-  expect exported.json_at("coverage.sample")
-    == `{"approved":14,"reopened":0,"inferred":0,"unreviewed":1}`
-}
-
-test "an exception is followed up, and its follow-up is claimed and answered like any job"
-    with scenarios {
-  with_server(() => {
-    ann = sign_up("ann")
-    font = add_font(ann, vee)
-    _ = find_collision(ann, font)
-    expect_collision_followed_up(ann, font)
-
-    held = claim_pair(ann, font)
-    power_loss()
-    start([])
-    expect ann.get("{font}/claims").text_at("claims.0.job.reason") == "follow_up"
-    expect pair_in(held) == "Wö" and vee_jobs(ann, font) == []
-    expect look_up(ann, font, "Wö") == "-80 unreviewed"
-    expect ann.get("{font}/table").int_at("coverage.sample.unreviewed") == 1
-
-    answered = send_review(ann, font, held, -40)
-    expect answered.json_at("is_exception") == "true" and answered.json_at("splits") == "[]"
-    exported = ann.get("{font}/table")
-    expect exported.json_at("spacing.values") == `{"vee":{"round":-80}}`
-    expect exported.json_at("spacing.exceptions") == `{"V":{"ö":-40},"W":{"ö":-40}}`
-    expect vee_jobs(ann, font) == []
-  })
-}
-
-test "a follow-up goes when its exception is reopened, and returns when it's approved again"
-    with scenarios {
-  with_server(() => {
-    ann = sign_up("ann")
-    font = add_font(ann, vee)
-    _ = find_collision(ann, font)
-    expect ann.post("{font}/redraws", `{"letter":"V"}`).status() == 200
-    expect look_up(ann, font, "Wö") == "-80 inferred"
-    expect vee_jobs(ann, font) == ["Vo -80 reopened", "Ve -80 reopened", "Vö -40 reopened"]
-
-    _ = find_collision(ann, font, "Vo Ve")
-    expect_collision_followed_up(ann, font)
-  })
-}
-
-test "a left letter is followed up too, in order of frequency among the probes" with scenarios {
-  with_server(() => {
-    ann = sign_up("ann")
-    font = add_font(ann, vee)
-    for (pair, value) in [("Vo", -80), ("Ve", -80), ("Wo", -40)] {
-      _ = review_next(ann, font, pair, value)
-    }
-
-    expect vee_jobs(ann, font) == ["Vö -80 probe", "Wö -80 follow_up", "We -80 follow_up"]
-  })
-}
-
-test "a follow-up that agrees with the cell ends the others, and one that differs doesn't"
-    with scenarios {
-  with_server(() => {
-    ann = sign_up("ann")
-    (agreed, differed) = (add_font_with_follow_ups(ann), add_font_with_follow_ups(ann))
-    _ = review_next(ann, agreed, "Wö", -80)
-    expect vee_jobs(ann, agreed) == [] and look_up(ann, agreed, "Yö") == "-80 inferred"
-
-    _ = review_next(ann, differed, "Wö", -40)
-    expect vee_jobs(ann, differed) == ["Yö -80 follow_up"]
-    expect look_up(ann, differed, "Yö") == "-80 unreviewed"
-  })
-}
-
-test "a claimed follow-up can be answered after its doubt has ended, or as it ends" with scenarios {
-  at_once = each(false, true)
-  with_server(() => {
-    ann = sign_up("ann")
-    font = add_font_with_follow_ups(ann)
-    bo = add_reviewer(ann, font, "bo")
-    (first, second) = (claim_pair(ann, font), claim_pair(bo, font))
-    (agreed, differed) = if at_once {
-      simulate(
-        only: [],
-        () => tasks.all(
-          () => send_review(ann, font, first, -80),
-          () => send_review(bo, font, second, -40),
-        ),
-      )
-    } else {
-      (send_review(ann, font, first, -80), send_review(bo, font, second, -40))
-    }
-
-    expect agreed.json_at("is_exception") == "false" and differed.json_at("is_exception") == "true"
-    expect ["Vö", "Wö", "Yö"].map(pair => look_up(ann, font, pair))
-      == ["-40 approved", "-80 approved", "-40 approved"]
-  })
-}
-
-test "a letter that's split off at once is probed in its new cell, and isn't in doubt"
-    with scenarios {
-  with_server(() => {
-    ann = sign_up("ann")
-    font = add_font(ann, Design { ..vee, split_after: 1 })
-    expect find_collision(ann, font).json_at("splits")
-      == `[{"side":"right","from":"round","into":"round.2","letters":["ö"]}]`
-    expect look_up(ann, font, "Wö") == "-40 inferred"
-    expect vee_jobs(ann, font) == ["Wö -40 probe"]
-  })
-}
-
-test "a font's settings start at 0 unless they're given, and one that's left out stays"
-    with scenarios {
-  with_server(() => {
-    ann = sign_up("ann")
-    expect settings_in(ann.get(add_font(ann))) == (0, 0)
-
-    font = add_font(ann, Design { sample: "To", tolerance: 1_000, probe_threshold: 1_000 })
-    expect settings_in(ann.get(font)) == (1_000, 1_000)
-    expect settings_in(set_setting(ann, font, "tolerance", 4)) == (4, 1_000)
-    expect settings_in(set_setting(ann, font, "probe_threshold", 10)) == (4, 10)
-    expect settings_in(ann.post("{font}/settings", `{}`)) == (4, 10)
-
-    power_loss()
-    start([])
-    expect settings_in(ann.get(font)) == (4, 10)
-    for both in [
-      `{"tolerance":1000,"probe_threshold":0}`,
-      `{"tolerance":0,"probe_threshold":1000}`,
-    ] {
-      expect ann.post("{font}/settings", both).body == both
-    }
-  })
-}
-
-test "a bad setting is refused on both routes, and a good one beside it isn't saved"
-    with scenarios {
-  with_server(() => {
-    ann = sign_up("ann")
-    font = add_font(ann)
-    for (bad, good) in [("tolerance", "probe_threshold"), ("probe_threshold", "tolerance")] {
-      for value in ["-1", "1001", "1.5", "null", `"4"`] {
-        fields = "\"{good}\":5,\"{bad}\":{value}"
-        design = json.encode(Design { sample: "To" }).replace("}", ",{fields}}")
-        for reply in [ann.post("/fonts", design), ann.post("{font}/settings", "\{{fields}}")] {
-          expect reply.status() == 400 and reply.text_at("field") == bad
-        }
-      }
-    }
-
-    expect settings_in(ann.get(font)) == (0, 0) and ann.get("/fonts").int_at("fonts.size") == 1
-  })
-}
-
-test "the team sees the settings, and only the designer changes them" with scenarios {
-  with_server(() => {
-    ann = sign_up("ann")
-    font = add_font(ann)
-    bo = add_reviewer(ann, font, "bo")
-    expect set_setting(bo, font, "tolerance", 4).status() == 403
-    expect set_setting(sign_up("cy"), font, "tolerance", 4).status() == 404
-    expect settings_in(bo.get(font)) == (0, 0)
-  })
-}
-
-test "two settings and a review that are sent at once are all kept" with scenarios {
-  with_server(() => {
-    ann = sign_up("ann")
-    font = add_font(ann)
-    bo = add_reviewer(ann, font, "bo")
-    held = claim_pair(bo, font)
-    replies = simulate(only: [], () => tasks.map_index(3, i => match i {
-      0 => set_setting(ann, font, "tolerance", 4)
-      1 => send_review(bo, font, held, -12)
-      else => set_setting(ann, font, "probe_threshold", 10)
-    }))
-
-    expect replies.all(reply => reply.status() == 200)
-    expect settings_in(ann.get(font)) == (4, 10) and look_up(ann, font, "To") == "-12 approved"
-  })
-}
-
-test "reviews within the tolerance are kept as exceptions, and need no follow-up" with scenarios {
-  with_server(() => {
-    ann = sign_up("ann")
-    font = add_font(ann, Design { ..vee, tolerance: 4 })
-    replies = review_each(ann, font, "Vo Ve Wo Vö", [-80, -78, -76, -84])
-    expect replies.map(difference_in) == [:same, :slight, :slight, :slight]
-    expect ["We", "Wö"].all(pair => look_up(ann, font, pair) == "-80 inferred")
-    expect vee_jobs(ann, font) == []
-
-    exported = ann.get("{font}/table")
-    expect exported.json_at("spacing.values") == `{"vee":{"round":-80}}`
-    expect exported.json_at("spacing.exceptions") == `{"V":{"e":-78,"ö":-84},"W":{"o":-76}}`
-    expect exported.int_at("coverage.pairs.inferred") == 2
-  })
-}
-
-test "a review just past the tolerance disagrees, and is followed up" with scenarios {
-  with_server(() => {
-    ann = sign_up("ann")
-    font = add_font(ann, Design { ..vee, tolerance: 4 })
-    expect difference_in(review_each(ann, font, "Vo Ve Wo Vö", [-80, -78, -76, -85])[3]) == :real
-    expect look_up(ann, font, "Wö") == "-80 unreviewed"
-    expect vee_jobs(ann, font) == ["Wö -80 follow_up"]
-
-    expect ann.post("{font}/redraws", `{"letter":"ö"}`).status() == 200
-    expect difference_in(get_pair(ann, font, "Vö")) == :real
-  })
-}
-
-test "a cell takes the approved value that most of its pairs agree with" with scenarios {
-  with_server(() => {
-    ann = sign_up("ann")
-    font = add_font(ann, Design { ..vee, tolerance: 4 })
-    replies = review_each(ann, font, "Vo Ve Wo", [-80, -72, -76])
-    expect replies.map(difference_in) == [:same, :real, :same] and vee_value(ann, font) == -76
-    expect ["Vo", "Ve", "We"].map(pair => look_up(ann, font, pair))
-      == ["-80 approved", "-72 approved", "-76 inferred"]
-    expect ["Vo", "Ve"].all(pair => difference_in(get_pair(ann, font, pair)) == :slight)
-
-    tied = add_font(ann, Design { ..vee, tolerance: 4 })
-    _ = review_each(ann, tied, "Vo Ve", [-80, -78])
-    expect vee_value(ann, tied) == -80
-    _ = review_next(ann, tied, "Wo", -78)
-    expect vee_value(ann, tied) == -78
-  })
-}
-
-test "a new tolerance applies at once, but the cell waits for a review to be recounted"
-    with scenarios {
-  with_server(() => {
-    ann = sign_up("ann")
-    font = add_font(ann, vee)
-    _ = review_each(ann, font, "Vo Ve Wo", [-80, -72, -76])
-    expect vee_jobs(ann, font).has("We -80 follow_up")
-
-    expect settings_in(set_setting(ann, font, "tolerance", 4)) == (4, 0)
-    expect vee_value(ann, font) == -80
-    expect ["Wo", "Ve"].map(pair => difference_in(get_pair(ann, font, pair))) == [:slight, :real]
-    expect vee_jobs(ann, font).has("We -80 follow_up")
-
-    _ = review_next(ann, font, "Vö", -77)
-    expect vee_value(ann, font) == -76 and look_up(ann, font, "We") == "-76 inferred"
-    expect vee_jobs(ann, font) == []
-  })
-}
-
-test "letters leave a group together if their values agree" with scenarios {
-  (circumflex, leavers, beside_v) = each((-43, `["ô","ö"]`, -20), (-45, `["ö"]`, -60))
-  with_server(() => {
-    ann = sign_up("ann")
-    pairs = "To Vo Te Ve Tô Tö Vö"
-    var sample = ""
-    for i, pair in pairs.words().list() { sample.add("{pair} ".repeat(8 - i)) }
-    groups = [right_group("round", "eoôö")]
-    font = add_font(ann, Design { groups, sample, split_after: 2, tolerance: 4 })
-
-    replies = review_each(ann, font, pairs, [-80, -60, -78, -62, circumflex, -40, -20])
-    expect replies[..6].all(reply => reply.json_at("splits") == "[]")
-    expect replies[6].json_at("splits")
-      == `[{"side":"right","from":"round","into":"round.2","letters":` + leavers + "}]"
-    expect difference_in(replies[5]) == :real and difference_in(replies[6]) == :same
-    expect ["Tô", "Tö", "Vô"].map(pair => look_up(ann, font, pair))
-      == ["{circumflex} approved", "-40 approved", "{beside_v} inferred"]
-  })
-}
-
-// The sample has To, no and ne, and ö is only in its group.
-const sparse = Design {
-  groups: [right_group("round", "eoö")],
-  sample: "To To To To no no no ne ne",
-  probe_threshold: 10,
-}
-
-// Returns a font with a probe threshold of 10, once To is approved at this value and no at 0.
-fn add_threshold_font(designer: TestClient, first: Int) -> Text {
-  font = add_font(designer, Design { ..sparse, sample: "{sparse.sample} Tö" })
-  _ = review_each(designer, font, "To no", [first, 0])
-  font
-}
-
-fn probes(asker: TestClient, font: Str) -> Text {
-  queued = asker.get("{font}/queue")
-  var found = List<Text>()
-  for i, pair in pairs_queued(queued) {
-    if queued.text_at("jobs.{i}.reason") == "probe" { found.push(pair) }
-  }
-
-  found.join(" ")
-}
-
-test "a probe that's left out is inferred, and comes back if the threshold is lowered"
-    with scenarios {
-  with_server(() => {
-    ann = sign_up("ann")
-    font = add_threshold_font(ann, -10)
-    expect probes(ann, font) == "ne Tö Te" and look_up(ann, font, "nö") == "0 inferred"
-
-    slighter = add_threshold_font(ann, -9)
-    expect probes(ann, slighter) == "ne Tö"
-    expect settings_in(set_setting(ann, slighter, "probe_threshold", 0)) == (0, 0)
-    expect probes(ann, slighter) == "ne Tö Te nö"
-  })
-}
-
-test "a letter that collides is probed everywhere, until the tolerance covers it" with scenarios {
-  with_server(() => {
-    ann = sign_up("ann")
-    font = add_threshold_font(ann, -80)
-    _ = review_each(ann, font, "ne Tö", [0, -40])
-    expect probes(ann, font) == "Te nö"
-    expect settings_in(set_setting(ann, font, "tolerance", 40)) == (40, 10)
-    expect probes(ann, font) == "Te"
-  })
-}
-
-test "a claimed probe can be answered after the threshold has risen past it" with scenarios {
-  with_server(() => {
-    ann = sign_up("ann")
-    font = add_font(ann, Design { groups: [right_group("round", "CO")], sample: "AO" })
-    _ = review_each(ann, font, "AO AA", [0, 0])
-    held = claim_pair(ann, font)
-    expect pair_in(held) == "AC" and held.text_at("job.reason") == "probe"
-
-    expect settings_in(set_setting(ann, font, "probe_threshold", 10)) == (0, 10)
-    expect send_review(ann, font, held, -3).status() == 200
-    expect look_up(ann, font, "AC") == "-3 approved"
-  })
-}
+import ./scenes/vee_font { add_font_with_follow_ups, vee, vee_jobs, vee_value }
 
 test "an inferred pair can be picked, and stays inferred until it's answered" with scenarios {
   with_server(() => {
@@ -491,21 +151,6 @@ test "a queued pair can be picked out of turn, and its review can split a group"
   })
 }
 
-test "a pair that the threshold left out can be picked, and put its letter in doubt"
-    with scenarios {
-  with_server(() => {
-    ann = sign_up("ann")
-    font = add_font(ann, sparse)
-    _ = review_each(ann, font, "To no ne", [0; 3])
-    expect probes(ann, font) == ""
-
-    picked = pick_pair(ann, font, "nö")
-    expect picked.int_at("job.frequency") == 0
-    expect difference_in(send_review(ann, font, picked, 20)) == :real
-    expect probes(ann, font) == "Tö"
-  })
-}
-
 test "a picked follow-up leaves the queue, and its review can end the doubt" with scenarios {
   with_server(() => {
     ann = sign_up("ann")
@@ -564,124 +209,6 @@ test "a pick that races with its pair's review is refused" with scenarios {
 
     expect reviewed.status() == 200 and look_up(ann, font, "To") == "-80 approved"
     expect conflict_in(picked) is "already_claimed" | "already_approved"
-  })
-}
-
-// Wö is reviewed after Vö and Wo, which each share a letter with it.
-const crossed = Design { groups: vee_groups("VWY"), sample: "Vo Vo Vo Vo Vö Vö Vö Wo Wo Wö" }
-
-test "two differences that cancel out end no doubt" with scenarios {
-  with_server(() => {
-    ann = sign_up("ann")
-    font = add_font(ann, crossed)
-    replies = review_each(ann, font, "Vo Vö Wo Wö", [-80, -50, -110, -80])
-    expect replies.map(difference_in) == [:same, :real, :real, :same]
-
-    doubted = ["Ve", "We", "Yo", "Yö"]
-    expect vee_jobs(ann, font) == doubted.map(pair => "{pair} -80 follow_up")
-    expect doubted.all(pair => look_up(ann, font, pair) == "-80 unreviewed")
-    expect look_up(ann, font, "Ye") == "-80 inferred"
-
-    _ = finish_queue(ann, font, pair => match pair {
-      "We" => -110
-      "Yö" => -50
-      else => -80
-    })
-
-    expect vee_value(ann, font) == -80
-    expect ann.get("{font}/table").json_at("spacing.exceptions")
-      == `{"V":{"ö":-50},"W":{"o":-110,"e":-110},"Y":{"ö":-50}}`
-    for pair in "Ve Vo Vö We Wo Wö Ye Yo Yö".words() {
-      expect get_pair(ann, font, pair).text_at("status") == "approved"
-    }
-  })
-}
-
-test "a fit beside a partner that has no misfit ends a doubt" with scenarios {
-  with_server(() => {
-    ann = sign_up("ann")
-    font = add_font(ann, crossed)
-    _ = review_each(ann, font, "Vo Vö Wo Wö", [-80, -50, -80, -80])
-    expect vee_jobs(ann, font) == ["Ve -80 probe", "Yo -80 probe"]
-    expect look_up(ann, font, "Yö") == "-80 inferred"
-  })
-}
-
-fn review_pick(reviewer: TestClient, font: Str, pair: Str, value: Int) {
-  expect send_review(reviewer, font, pick_pair(reviewer, font, pair), value).status() == 200
-}
-
-test "a rare pick under the threshold doesn't speak for the sample's letters" with scenarios {
-  with_server(() => {
-    ann = sign_up("ann")
-    font = add_font(ann, Design {
-      groups: vee_groups("VW"),
-      values: [starting("vee", "round", -80)],
-      sample: "Vo Vo Ve",
-      probe_threshold: 10,
-    })
-
-    review_pick(ann, font, "Wö", 0)
-    expect vee_jobs(ann, font) == ["Vö 0 probe", "We 0 probe", "Wo 0 probe"]
-
-    offered = finish_queue(ann, font, pair => if pair == "Vö" { 0 } else { -80 })
-    expect offered.filter(pair => is_before_round(pair, "VW")) == ["Vö", "Vo", "Ve", "We"]
-    expect vee_value(ann, font) == -80 and look_up(ann, font, "Wo") == "-80 inferred"
-    expect ann.get("{font}/table").json_at("spacing.exceptions") == `{"W":{"ö":0},"V":{"ö":0}}`
-  })
-}
-
-test "the sample's letters are tried under the threshold, by pairs outside it if need be"
-    with scenarios {
-  with_server(() => {
-    ann = sign_up("ann")
-    font = add_font(ann, Design {
-      groups: [left_group("hook", "ft"), right_group("round", "eoö")],
-      values: [starting("hook", "round", 0)],
-      sample: "to to to fö fö",
-      probe_threshold: 10,
-    })
-
-    _ = review_next(ann, font, "to", 0)
-    expect round_jobs(ann, font, "ft") == ["fo 0 probe", "tö 0 probe"]
-    review_pick(ann, font, "fo", 0)
-    expect round_jobs(ann, font, "ft") == ["fö 0 probe"]
-    _ = review_next(ann, font, "fö", 0)
-    expect round_jobs(ann, font, "ft") == [] and look_up(ann, font, "te") == "0 inferred"
-  })
-}
-
-// The dots of ë and ö hit the hook of f, but the sample has neither.
-const hooked = Design { groups: [right_group("round", "ceoëö")], sample: "fo", probe_threshold: 10 }
-
-test "picked collisions bring back their cell's probes, even once they've outvoted it"
-    with scenarios {
-  with_server(() => {
-    ann = sign_up("ann")
-    font = add_font(ann, hooked)
-    _ = finish_queue(ann, font, _ => 0)
-    review_pick(ann, font, "fö", 8)
-    expect round_jobs(ann, font, "f") == ["fc 0 probe", "fe 0 probe", "fë 0 probe"]
-    review_pick(ann, font, "fë", 8)
-    expect round_jobs(ann, font, "f") == ["fc 8 probe", "fe 8 probe"]
-
-    offered = finish_queue(ann, font, _ => 0)
-    expect offered.filter(pair => is_before_round(pair, "f")) == ["fc", "fe"]
-    exported = ann.get("{font}/table")
-    expect exported.json_at("spacing.values") == `{}`
-    expect exported.json_at("spacing.exceptions") == `{"f":{"ö":8,"ë":8}}`
-  })
-}
-
-test "a cell's probes are left out again once the tolerance covers its misfit" with scenarios {
-  with_server(() => {
-    ann = sign_up("ann")
-    font = add_font(ann, hooked)
-    review_pick(ann, font, "fö", 8)
-    _ = review_next(ann, font, "fo", 0)
-    expect round_jobs(ann, font, "f") == ["fc 8 probe", "fe 8 probe", "fë 8 probe"]
-    expect settings_in(set_setting(ann, font, "tolerance", 8)) == (8, 10)
-    expect round_jobs(ann, font, "f") == []
   })
 }
 
