@@ -1,12 +1,38 @@
 // Sessions, and deleting an account.
 import tasks
-import server/scenarios { becomes_true, day, stored_rows, wait }
+import server/scenarios { anonymous, as_user, becomes_true, day, stored_rows, TestClient, wait }
 import ./steps {
   add_font, add_reviewer, add_to_team, claim_pair, conflict_in, send_review, sign_up, snapshot,
   team_path, with_server,
 }
 
 with scenarios
+
+fn log_in(name: Str) -> TestClient {
+  form = "name={name}&password={name}+password"
+  as_user(name).with_login(anonymous().post("/login", form, :form))
+}
+
+test "the health check needs no session" {
+  with_server(() => { expect anonymous().get("/healthz").status() == 200 })
+}
+
+test "logging out ends only the session that it's sent in" {
+  with_server(() => {
+    (ended, other) = (sign_up("ann"), log_in("ann"))
+    expect ended.post("/logout", "").status() == 204
+    expect ended.get("/fonts").status() == 401 and other.get("/fonts").status() == 200
+  })
+}
+
+test "a 21st session ends the least recently used one" {
+  with_server(() => {
+    first = sign_up("ann")
+    later = List.filled_by(20, _ => log_in("ann"))
+    expect first.get("/fonts").status() == 401
+    for session in later { expect session.get("/fonts").status() == 200 }
+  })
+}
 
 test "a designer's fonts are deleted with their account" {
   with_server(() => {

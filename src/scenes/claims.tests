@@ -7,6 +7,19 @@ import ./steps {
 
 with scenarios
 
+test "the queue shows 50 jobs, unless it's given a limit from 1 to 1,000" {
+  with_server(() => {
+    ann = sign_up("ann")
+    font = add_font(ann, Design { sample: "abcdefgh" })
+    expect ann.get("{font}/queue").int_at("jobs.size") == 50
+    expect ann.get("{font}/queue?limit=1000").int_at("jobs.size") == 64
+    for limit in [0, 1_001] {
+      refused = ann.get("{font}/queue?limit={limit}")
+      expect refused.status() == 400 and refused.text_at("field") == "limit"
+    }
+  })
+}
+
 test "pairs are claimed most frequent first, until none is open" {
   with_server(() => {
     ann = sign_up("ann")

@@ -3,7 +3,8 @@ import tasks
 import server/scenarios { anonymous, move_clock, power_loss, start }
 import ./steps {
   add_font, add_reviewer, claim_pair, claim_path, conflict_in, Design, difference_in, look_up,
-  pair_in, pick_pair, review_each, review_next, send_review, sign_up, snapshot, with_server,
+  pair_in, pick_pair, review_each, review_next, send_review, sign_up, snapshot, team_path,
+  with_server,
 }
 import ./vee_font { add_font_with_follow_ups, vee, vee_jobs, vee_value }
 
@@ -173,6 +174,31 @@ test "a pick outlasts a restart, but not a redraw of its letter" {
     expect send_review(ann, font, stale, -70).status() == 404
     expect send_review(ann, font, picked, -70).status() == 200
     expect look_up(ann, font, "We") == "-70 approved"
+  })
+}
+
+test "a retried pick gets its first reply, even once the font is deleted" {
+  with_server(() => {
+    ann = sign_up("ann")
+    font = add_font(ann, Design { sample: "To" })
+    keyed = ann.with_header("idempotency-key", "pick")
+    picked = pick_pair(keyed, font, "To")
+    expect picked.status() == 201 and ann.delete(font).status() == 204
+
+    retried = pick_pair(keyed, font, "To")
+    expect retried.status() == 201 and retried.body == picked.body
+    expect pick_pair(ann, font, "To").status() == 404
+  })
+}
+
+test "a retried pick isn't shown to a reviewer who has since been removed" {
+  with_server(() => {
+    ann = sign_up("ann")
+    font = add_font(ann, Design { sample: "To" })
+    keyed = add_reviewer(ann, font, "bo").with_header("idempotency-key", "pick")
+    expect pick_pair(keyed, font, "To").status() == 201
+    expect ann.delete(team_path(ann, font, "bo")).status() == 204
+    expect conflict_in(pick_pair(keyed, font, "To")) == "already_done"
   })
 }
 

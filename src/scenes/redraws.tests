@@ -2,8 +2,8 @@
 import tasks
 import server/scenarios { power_loss, start }
 import ./steps {
-  add_font, add_reviewer, claim_pair, look_up, pair_in, review_next, send_review, sign_up,
-  with_server,
+  add_font, add_reviewer, claim_pair, Design, look_up, pair_in, review_next, review_pick,
+  send_review, sign_up, with_server,
 }
 
 with scenarios
@@ -29,6 +29,21 @@ test "a redraw reopens its letter's reviews and ends its claims, and leaves the 
     expect send_review(bo, font, unrelated, -5).status() == 200
     _ = review_next(bo, font, "To", -60)
     expect look_up(bo, font, "Td") == "-60 inferred"
+  })
+}
+
+test "a redraw lists all of its letter's reviews, oldest first, even one that's already reopened" {
+  with_server(() => {
+    ann = sign_up("ann")
+    font = add_font(ann, Design { sample: "To Vo" })
+    review_pick(ann, font, "Vo", -30)
+    review_pick(ann, font, "To", -80)
+
+    expect ann.post("{font}/redraws", `{"letter":"T"}`).json_at("reopened")
+      == `[{"left":"T","right":"o"}]`
+    expect ann.post("{font}/redraws", `{"letter":"o"}`).json_at("reopened")
+      == `[{"left":"V","right":"o"},{"left":"T","right":"o"}]`
+    expect ["Vo", "To"].map(pair => look_up(ann, font, pair)) == ["-30 reopened", "-80 reopened"]
   })
 }
 

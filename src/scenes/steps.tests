@@ -118,6 +118,10 @@ pub fn review_each(reviewer: TestClient, font: Str, pairs: Str, values: [Int]) -
   List.filled_by(expected.size, i => review_next(reviewer, font, expected[i], values[i]))
 }
 
+pub fn review_pick(reviewer: TestClient, font: Str, pair: Str, value: Int) {
+  expect send_review(reviewer, font, pick_pair(reviewer, font, pair), value).status() == 200
+}
+
 // Answers one claim at a time until the queue is empty, and returns the pairs that were offered.
 pub fn finish_queue(reviewer: TestClient, font: Str, judge: fn(Str) -> Int) -> List<Text> {
   var offered = List<Text>()

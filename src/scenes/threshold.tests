@@ -3,7 +3,8 @@ import server/scenarios { TestClient }
 import /src/helpers { left_group, right_group, starting, vee_groups }
 import ./steps {
   add_font, claim_pair, Design, difference_in, finish_queue, look_up, pair_in, pairs_queued,
-  pick_pair, review_each, review_next, send_review, set_setting, settings_in, sign_up, with_server,
+  pick_pair, review_each, review_next, review_pick, send_review, set_setting, settings_in, sign_up,
+  with_server,
 }
 import ./vee_font { is_before_round, round_jobs, vee_jobs, vee_value }
 
@@ -34,10 +35,6 @@ fn probes(asker: TestClient, font: Str) -> Text {
   }
 
   found.join(" ")
-}
-
-fn review_pick(reviewer: TestClient, font: Str, pair: Str, value: Int) {
-  expect send_review(reviewer, font, pick_pair(reviewer, font, pair), value).status() == 200
 }
 
 test "a probe that's left out is inferred, and comes back if the threshold is lowered" {
