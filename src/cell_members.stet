@@ -20,8 +20,8 @@ pub spec fn share_member(spacing: Spacing, a: Pair, b: Pair, side: Side) -> Bool
 }
 
 // Whether the pair's letter on this side has an approved pair that fits the cell.
-pub spec fn fits(spacing: Spacing, pair: Pair, side: Side) -> Bool {
+pub spec fn has_fit(spacing: Spacing, pair: Pair, side: Side) -> Bool {
   any other: Pair {
-    spacing.is_typical(other) and share_member(spacing, other, pair, side)
+    spacing.fits(other) and share_member(spacing, other, pair, side)
   }
 }

@@ -25,7 +25,7 @@ pub fn measure(spacing: Spacing, sample: Sample) -> Coverage {
     if is_inferred(spacing, pair) { sample.frequency(pair) } else { 0 }
   })
 
-  (cells, doubts) = (confirmed_cells(spacing), Doubts(spacing))
+  (cells, doubts) = (cells_with_fits(spacing), Doubts(spacing))
   var coverage = Coverage {}
   for pair in spacing.pairs() {
     status = status_among(cells, doubts, spacing, pair)
@@ -78,7 +78,7 @@ pub fn status_of(spacing: Spacing, pair: Pair) -> Status {
     }
   }
 
-  status_among(confirmed_cells(spacing), Doubts(spacing), spacing, pair)
+  status_among(cells_with_fits(spacing), Doubts(spacing), spacing, pair)
 }
 
 // Whether the pair's letter on this side has an approval in the cell that disagrees with `trusted`.
@@ -93,12 +93,12 @@ spec fn ever_differs(spacing: Spacing, pair: Pair, side: Side, trusted: Int) -> 
 pub spec fn is_inferred(spacing: Spacing, pair: Pair) -> Bool {
   not spacing.reviews.has(pair)
     and spacing.cell_of(pair) is some(cell)
-    and is_confirmed(spacing, cell)
+    and cell_has_fit(spacing, cell)
     and not is_in_doubt(spacing, pair)
 }
 
 // Whether one of the cell's approved pairs fits it.
-spec fn is_confirmed(spacing: Spacing, cell: Cell) -> Bool {
+spec fn cell_has_fit(spacing: Spacing, cell: Cell) -> Bool {
   any pair, review in spacing.reviews {
     review.is_approved
       and (review.value - spacing.cell_value(cell)).abs() <= spacing.settings.tolerance
@@ -106,21 +106,21 @@ spec fn is_confirmed(spacing: Spacing, cell: Cell) -> Bool {
   }
 }
 
-fn status_among(confirmed: Set<Cell>, doubts: Doubts, spacing: Spacing, pair: Pair) -> Status {
+fn status_among(with_fits: Set<Cell>, doubts: Doubts, spacing: Spacing, pair: Pair) -> Status {
   if spacing.reviews.get(pair) is some(review) {
     return if review.is_approved { :approved } else { :reopened }
   }
 
-  if not confirmed.has(spacing.own_cell(pair)) { return :unreviewed }
+  if not with_fits.has(spacing.own_cell(pair)) { return :unreviewed }
   if doubts.has_letter_of(spacing, pair) { :unreviewed } else { :inferred }
 }
 
-fn confirmed_cells(spacing: Spacing) -> Set<Cell> {
-  claim every cell: Cell { result.has(cell) == is_confirmed(spacing, cell) }
+fn cells_with_fits(spacing: Spacing) -> Set<Cell> {
+  claim every cell: Cell { result.has(cell) == cell_has_fit(spacing, cell) }
 
   var cells = Set<Cell>()
-  for pair, _ in spacing.reviews {
-    if spacing.is_typical(pair) { cells.add(spacing.own_cell(pair)) }
+  for pair, review in spacing.reviews {
+    if review.fits(spacing, pair) { cells.add(spacing.own_cell(pair)) }
   }
 
   cells

@@ -23,9 +23,7 @@ pub spec fn is_in_doubt_anywhere(spacing: Spacing, letter: Letter, side: Side) -
 // Whether the pair's letter on this side has an approved pair that doesn't fit the cell.
 pub spec fn has_misfit(spacing: Spacing, pair: Pair, side: Side) -> Bool {
   any other, review in spacing.reviews {
-    review.is_approved
-      and not spacing.agrees_with_cell(other, review.value)
-      and share_member(spacing, other, pair, side)
+    review.is_approved and not spacing.fits(other) and share_member(spacing, other, pair, side)
   }
 }
 
@@ -33,7 +31,7 @@ pub spec fn has_misfit(spacing: Spacing, pair: Pair, side: Side) -> Bool {
 // Beside any other, two differences may have canceled out.
 spec fn is_cleared(spacing: Spacing, pair: Pair, side: Side) -> Bool {
   any other: Pair {
-    spacing.is_typical(other)
+    spacing.fits(other)
       and share_member(spacing, other, pair, side)
       and not has_misfit(spacing, other, side.opposite())
   }
@@ -82,14 +80,14 @@ fn members_with_misfits(spacing: Spacing) -> Set<Member> {
   for pair, review in spacing.reviews {
     invariant every found: Member {
       members.has(found) == any done: Pair {
-        spacing.approved_value(done) is some(value)
-          and not spacing.agrees_with_cell(done, value)
+        spacing.reviews.get(done) is some(judgment)
+          and judgment.is_misfit(spacing, done)
           and not _rest.has(done)
           and found == member(spacing, done, found.side)
       }
     }
 
-    if review.is_approved and not spacing.agrees_with_cell(pair, review.value) {
+    if review.is_misfit(spacing, pair) {
       members.add(member(spacing, pair, :left))
       members.add(member(spacing, pair, :right))
     }
@@ -121,14 +119,14 @@ fn members_in_doubt(spacing: Spacing) -> Set<Member> {
     invariant every found: Member {
       members.has(found)
         == (with_misfits.has(found) and not any done: Pair {
-          spacing.is_typical(done)
+          spacing.fits(done)
             and not _rest.has(done)
             and found == member(spacing, done, found.side)
             and not with_misfits.has(member(spacing, done, found.side.opposite()))
         })
     }
 
-    if review.is_approved and spacing.agrees_with_cell(pair, review.value) {
+    if review.fits(spacing, pair) {
       (left, right) = (member(spacing, pair, :left), member(spacing, pair, :right))
       if not with_misfits.has(right) { members.swap_remove(left) }
       if not with_misfits.has(left) { members.swap_remove(right) }

@@ -17,7 +17,7 @@ fn with_collision() -> Spacing {
   spacing
 }
 
-test "a letter is in doubt on either side, and only in the cell that has its exception" {
+test "a letter is in doubt on either side, and only in the cell that has its misfit" {
   expect pairs_in_doubt(with_collision()) == "Wö Yö"
 
   var spacing = vee_font("VWY")
@@ -26,7 +26,7 @@ test "a letter is in doubt on either side, and only in the cell that has its exc
   expect pairs_in_doubt(spacing) == "We Wö"
 }
 
-test "one approval at the cell's value ends the doubt, until it's reopened" {
+test "a fit beside a partner that has no misfit ends the doubt, until it's reopened" {
   var spacing = with_collision()
   approve_all(edit spacing, "Wö", -80)
   expect pairs_in_doubt(spacing) == ""
@@ -58,7 +58,7 @@ test "a difference within the tolerance raises no doubt, and ends one" {
   expect pairs_in_doubt(spacing) == ""
 }
 
-test "a reopened exception raises no doubt" {
+test "a reopened misfit raises no doubt" {
   var spacing = with_collision()
   spacing.redraw(letter('V'))
   expect pairs_in_doubt(spacing) == ""

@@ -3,7 +3,7 @@
 part proofs/queue
 
 import json { Json }
-import ./cell_members { fits, Member, member, share_cell, share_member }
+import ./cell_members { has_fit, Member, member, share_cell, share_member }
 import ./coverage { is_inferred }
 import ./doubt { Doubts, is_in_doubt, is_in_doubt_anywhere }
 import ./letters { Pair, Side }
@@ -37,11 +37,11 @@ pub spec fn need(
 
   if is_in_doubt(spacing, pair) { return :follow_up }
   if not is_started(spacing, held, jobs, pair) { return :representative }
-  if not is_tried(spacing, held, jobs, pair, :left) and fits(spacing, pair, :right) {
+  if not is_tried(spacing, held, jobs, pair, :left) and has_fit(spacing, pair, :right) {
     return if is_left_out(spacing, sample, pair, :left) { none } else { :probe }
   }
 
-  if not is_tried(spacing, held, jobs, pair, :right) and fits(spacing, pair, :left) {
+  if not is_tried(spacing, held, jobs, pair, :right) and has_fit(spacing, pair, :left) {
     return if is_left_out(spacing, sample, pair, :right) { none } else { :probe }
   }
 
@@ -166,7 +166,7 @@ pub fn open_jobs(spacing: Spacing, sample: Sample, held: Set<Pair>, limit: Size)
     every pair: Pair {
       every side: Side {
         if is_in_doubt_anywhere(spacing, pair.on(side), side)
-            and fits(spacing, pair, side.opposite()) {
+            and has_fit(spacing, pair, side.opposite()) {
           is_tried(spacing, held, result, pair, side)
         }
       }
@@ -266,7 +266,7 @@ fn Progress.has_tried(self, spacing: Spacing, pair: Pair, side: Side) -> Bool {
   @tried.has(member(spacing, pair, side))
 }
 
-fn Progress.has_fitted(self, spacing: Spacing, pair: Pair, side: Side) -> Bool {
+fn Progress.has_fit(self, spacing: Spacing, pair: Pair, side: Side) -> Bool {
   @fitting.has(member(spacing, pair, side))
 }
 
@@ -276,7 +276,7 @@ fn Progress.add(edit self, spacing: Spacing, pair: Pair) {
   @started.add(spacing.own_cell(pair))
   for side in Side.all {
     @tried.add(member(spacing, pair, side))
-    if spacing.is_typical(pair) { @fitting.add(member(spacing, pair, side)) }
+    if spacing.fits(pair) { @fitting.add(member(spacing, pair, side)) }
   }
 }
 
@@ -295,7 +295,7 @@ fn Progress.reason_for(
 
   is_probe = Side.all.any(side => {
     not @has_tried(spacing, pair, side)
-      and @has_fitted(spacing, pair, side.opposite())
+      and @has_fit(spacing, pair, side.opposite())
       and is_worth_probing(exemptions, doubts, spacing, pair, side)
   })
 

@@ -37,7 +37,7 @@ test "a letter is probed beside its most frequent partner that fits the cell, an
   expect queued(fits, held: "oV VV cc") == ["Wo probe", "Vc probe"]
   expect queued(fits, held: "oV VV cc Vo") == ["Vc probe"]
 
-  // Once its exception is reopened, W neither fits nor is in doubt.
+  // Once its misfit is reopened, W neither fits nor is in doubt.
   differs.redraw(letter('W'))
   expect queued(differs, held: "oV VV cc") == ["We reopened", "Vc probe", "Vo probe"]
 }

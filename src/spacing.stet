@@ -237,13 +237,22 @@ pub fn Spacing.approved_value(self, pair: Pair) -> Adjustment? {
   if review.is_approved { review.value } else { none }
 }
 
-pub fn Spacing.agrees_with_cell(self, pair: Pair, value: Adjustment) -> Bool {
-  agree(value, @group_value(pair), @settings.tolerance)
+// Whether the pair is approved at a value that agrees with its cell's.
+pub fn Spacing.fits(self, pair: Pair) -> Bool {
+  @reviews.get(pair) is some(review) and review.fits(self, pair)
 }
 
-// Whether the pair is approved and fits its cell, so that other pairs can be compared with it.
-pub fn Spacing.is_typical(self, pair: Pair) -> Bool {
-  @approved_value(pair) is some(value) and @agrees_with_cell(pair, value)
+// The same, for a loop that already has the pair's review, and may have 250,000 of them.
+pub fn Review.fits(self, spacing: Spacing, pair: Pair) -> Bool {
+  claim result
+    == (@is_approved and (@value - spacing.group_value(pair)).abs() <= spacing.settings.tolerance)
+
+  @is_approved and agree(@value, spacing.group_value(pair), spacing.settings.tolerance)
+}
+
+// A reopened pair doesn't fit, but isn't a misfit either.
+pub fn Review.is_misfit(self, spacing: Spacing, pair: Pair) -> Bool {
+  @is_approved and not @fits(spacing, pair)
 }
 
 // A pair's own review comes before its groups' value.
@@ -261,11 +270,11 @@ pub fn Spacing.value_of(self, pair: Pair) -> Adjustment {
 
 pub fn Spacing.is_exception(self, pair: Pair) -> Bool { @value_of(pair) != @group_value(pair) }
 
-// Whether the pair is an exception by more than the tolerance.
+// Whether the pair is an exception by more than the tolerance. Unlike a misfit, it may be reopened.
 pub fn Spacing.disagrees(self, pair: Pair) -> Bool {
   claim result == ((@value_of(pair) - @group_value(pair)).abs() > @settings.tolerance)
 
-  not @agrees_with_cell(pair, @value_of(pair))
+  not agree(@value_of(pair), @group_value(pair), @settings.tolerance)
 }
 
 pub spec fn Spacing.cell_value(self, cell: Cell) -> Int { @values.get(cell) else 0 }

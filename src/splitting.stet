@@ -4,7 +4,7 @@ import ./group_names { GroupId }
 import ./letters { Adjustment, Letter, Pair, Side }
 import ./spacing { Spacing }
 
-// How many cells a letter has to dissent in before it leaves its group.
+// How many cells a letter has to disagree in before it leaves its group.
 pub type SplitAfter = Int where it >= 1
 
 pub data Split { side: Side, from: GroupId, into: GroupId, letters: List<Letter> }
@@ -76,7 +76,7 @@ pub fn apply_review(
   splits
 }
 
-// Splits the group if one of its letters has dissented often enough.
+// Splits the group if one of its letters has disagreed often enough.
 fn split_if_due(
   edit spacing: Spacing,
   side: Side,
@@ -145,11 +145,12 @@ proof fn still_invents_none(first: Spacing, second: Spacing, third: Spacing) {
   claim invents_no_value(first, third)
 }
 
-// How one letter's approved pairs compare with their cells, by the opposite group.
-data Stance { agrees: Set<GroupId> = Set(), dissents: Map<GroupId, Adjustment> = Map() }
+// The cells where one letter has a pair that fits, and those where a misfit counts against it, with
+// that misfit's value. The group on the opposite side identifies each cell.
+data Stance { fits: Set<GroupId> = Set(), misfits: Map<GroupId, Adjustment> = Map() }
 
-// A pair that doesn't fit its cell could be either letter's doing. So it only counts against a
-// letter if a groupmate fits beside the same partner.
+// A misfit could be either letter's doing. So it only counts against a letter if a groupmate fits
+// beside the same partner.
 fn stances(spacing: Spacing, side: Side, group: GroupId) -> Map<Letter, Stance> {
   claim every letter, _ in result { spacing.groups(side).get(letter) == group }
 
@@ -157,9 +158,9 @@ fn stances(spacing: Spacing, side: Side, group: GroupId) -> Map<Letter, Stance> 
     review.is_approved and spacing.groups(side)[pair.on(side)] == group
   })
 
-  var typical_partners = Set<Letter>()
-  for pair, _ in approved {
-    if spacing.is_typical(pair) { typical_partners.add(pair.on(side.opposite())) }
+  var fitting_partners = Set<Letter>()
+  for pair, review in approved {
+    if review.fits(spacing, pair) { fitting_partners.add(pair.on(side.opposite())) }
   }
 
   var found = Map<Letter, Stance>()
@@ -167,17 +168,17 @@ fn stances(spacing: Spacing, side: Side, group: GroupId) -> Map<Letter, Stance> 
     partner = pair.on(side.opposite())
     opposite_group = spacing.groups(side.opposite())[partner]
     edit stance = found.get_or_insert(pair.on(side), Stance {})
-    if spacing.is_typical(pair) {
-      stance.agrees.add(opposite_group)
-    } else if typical_partners.has(partner) {
-      stance.dissents[opposite_group] = review.value
+    if review.fits(spacing, pair) {
+      stance.fits.add(opposite_group)
+    } else if fitting_partners.has(partner) {
+      stance.misfits[opposite_group] = review.value
     }
   }
 
   found
 }
 
-// Returns the letter that dissents most, if it does so often enough, and those that side with it.
+// Returns the letter that disagrees most, if it does so often enough, and those that side with it.
 fn breakaway(
   members: Map<Letter, Stance>,
   split_after: SplitAfter,
@@ -187,19 +188,19 @@ fn breakaway(
     every letter in leavers { members.has(letter) }
   }
 
-  leader = try members.keys().min_by(letter => (-members[letter].dissents.size, letter))
-  if members[leader].dissents.size < split_after { return none }
+  leader = try members.keys().min_by(letter => (-members[letter].misfits.size, letter))
+  if members[leader].misfits.size < split_after { return none }
 
   Set.of(members.keys().filter(letter => {
     letter == leader or members[letter].sides_with(members[leader], tolerance)
   }))
 }
 
-// The groupmates that the leader dissented from never pass this, so a split never empties a group.
+// The groupmates that the leader disagreed with never pass this, so a split never empties a group.
 fn Stance.sides_with(self, leader: Stance, tolerance: Tolerance) -> Bool {
-  not @dissents.is_empty()
-    and @dissents.all((group, value) => {
-      leader.dissents.get(group) is some(theirs) and agree(value, theirs, tolerance)
+  not @misfits.is_empty()
+    and @misfits.all((group, value) => {
+      leader.misfits.get(group) is some(theirs) and agree(value, theirs, tolerance)
     })
-    and not @agrees.any(group => leader.dissents.has(group))
+    and not @fits.any(group => leader.misfits.has(group))
 }

@@ -15,7 +15,7 @@ test "a letter leaves its group when it disagrees for the third time" {
   splits = review(edit spacing, "Wd", 0)
   (from, into) = (spacing.right_groups[letter('o')], spacing.right_groups[letter('d')])
   expect splits == [Split { side: :right, from, into, letters: [letter('d')] }]
-  expect spacing.is_typical(pair(each("To", "Td", "Vd", "Wd")))
+  expect spacing.fits(pair(each("To", "Td", "Vd", "Wd")))
   expect spacing.value_of(pair("Te")) == -80
   expect groups_of(spacing, "dd") == ("round", "round.2")
   expect groups_of(spacing, "oo") == ("round", "round")
@@ -34,7 +34,7 @@ test "a letter that disagrees in the same way leaves too" {
   expect review(edit spacing, "Td Vd Wd", 0)[0].letters == [letter('c'), letter('d')]
 }
 
-test "a letter stays if it disagrees in another way, or has also agreed" {
+test "a letter stays if it disagrees in another way, or fits where the leader doesn't" {
   var spacing = small_font()
   _ = review(edit spacing, "To Vo Wo Te", -80)
   if each(true, false) {
@@ -59,8 +59,8 @@ test "a letter isn't blamed for its partner's difference" {
   _ = review(edit spacing, "oo oe", -80)
   _ = review(edit spacing, "od ed", 0)
   round = spacing.left_groups[letter('o')]
-  expect stances(spacing, :left, round).all((_, stance) => stance.dissents.is_empty())
-  expect stances(spacing, :right, round)[letter('d')].dissents.size == 1
+  expect stances(spacing, :left, round).all((_, stance) => stance.misfits.is_empty())
+  expect stances(spacing, :right, round)[letter('d')].misfits.size == 1
 }
 
 test "disagreements about an old drawing don't count" {
@@ -105,5 +105,5 @@ test "a groupmate that fits beside the same partner is enough to blame a letter"
   _ = review(edit spacing, "eo", -77)
   _ = review(edit spacing, "ed", 0)
   round = spacing.right_groups[letter('o')]
-  expect stances(spacing, :right, round)[letter('d')].dissents.size == 1
+  expect stances(spacing, :right, round)[letter('d')].misfits.size == 1
 }

@@ -23,9 +23,7 @@ spec fn is_sampled(spacing: Spacing, sample: Sample, pair: Pair, side: Side) -> 
 
 spec fn cell_has_misfit(spacing: Spacing, pair: Pair) -> Bool {
   any other, review in spacing.reviews {
-    review.is_approved
-      and not spacing.agrees_with_cell(other, review.value)
-      and share_cell(spacing, other, pair)
+    review.is_approved and not spacing.fits(other) and share_cell(spacing, other, pair)
   }
 }
 
@@ -86,9 +84,7 @@ fn cells_with_misfits(spacing: Spacing) -> Set<Cell> {
 
   var cells = Set<Cell>()
   for pair, review in spacing.reviews {
-    if review.is_approved and not spacing.agrees_with_cell(pair, review.value) {
-      cells.add(spacing.own_cell(pair))
-    }
+    if review.is_misfit(spacing, pair) { cells.add(spacing.own_cell(pair)) }
   }
 
   cells

@@ -63,7 +63,7 @@ fn review_next(api: web.Client, font: Str, value: Int) {
   _ = api.post_json<json.Tree>("/fonts/{font}/claims/{id}/review", review)
 }
 
-// One exception in the largest cell puts all of its letter's other pairs in doubt.
+// One misfit in the largest cell puts all of its letter's other pairs in doubt.
 fn check_follow_ups(api: web.Client) {
   font = api.post_json<json.Tree>("/fonts", one_cell_font()).at("id").text()
   review_next(api, font, -80)

@@ -7,7 +7,7 @@ spec fn Progress.describes(self, spacing: Spacing, held: Set<Pair>, jobs: [Job])
     if spacing.has_pair(pair) {
       @has_started(spacing, pair) == is_started(spacing, held, jobs, pair) and every side: Side {
         @has_tried(spacing, pair, side) == is_tried(spacing, held, jobs, pair, side)
-          and @has_fitted(spacing, pair, side) == fits(spacing, pair, side)
+          and @has_fit(spacing, pair, side) == has_fit(spacing, pair, side)
       }
     }
   }
@@ -21,8 +21,8 @@ spec fn Progress.covers(self, spacing: Spacing, seen: [Pair]) -> Bool {
         and every side: Side {
           @has_tried(spacing, pair, side)
               == (any other in seen { share_member(spacing, other, pair, side) })
-            and @has_fitted(spacing, pair, side) == any other in seen {
-              spacing.is_typical(other) and share_member(spacing, other, pair, side)
+            and @has_fit(spacing, pair, side) == any other in seen {
+              spacing.fits(other) and share_member(spacing, other, pair, side)
             }
         }
     }
@@ -38,9 +38,8 @@ spec fn Progress.extends(self, before: Progress, spacing: Spacing, added: Pair) 
         and every side: Side {
           is_shared = share_member(spacing, added, pair, side)
           @has_tried(spacing, pair, side) == (before.has_tried(spacing, pair, side) or is_shared)
-            and @has_fitted(spacing, pair, side)
-              == (before.has_fitted(spacing, pair, side)
-                or (is_shared and spacing.is_typical(added)))
+            and @has_fit(spacing, pair, side)
+              == (before.has_fit(spacing, pair, side) or (is_shared and spacing.fits(added)))
         }
     }
   }
@@ -49,7 +48,8 @@ spec fn Progress.extends(self, before: Progress, spacing: Spacing, added: Pair) 
 // Whether the exemptions are right about every pair that could be a probe.
 spec fn covers_probes(exemptions: Exemptions, spacing: Spacing, sample: Sample) -> Bool {
   every pair: Pair {
-    if spacing.has_pair(pair) and (fits(spacing, pair, :left) or fits(spacing, pair, :right)) {
+    if spacing.has_pair(pair)
+        and (has_fit(spacing, pair, :left) or has_fit(spacing, pair, :right)) {
       exemptions.describes(spacing, sample, pair)
     }
   }
@@ -133,7 +133,7 @@ proof fn no_work_is_coverage(spacing: Spacing, sample: Sample, held: Set<Pair>, 
   }
 }
 
-// If nothing backed the cell's value, `judged` would be an exception, and its left letter in doubt.
+// If no pair fitted the cell, `judged` would be a misfit, and its left letter in doubt.
 // So `crossed` would have been followed up, and would leave the pair's right letter in doubt too.
 proof fn inferred_from(
   spacing: Spacing,
@@ -172,7 +172,7 @@ proof fn judged_or_left_out(
   claim is_judged(spacing, pair, side) or is_left_out(spacing, sample, pair, side)
 
   prove every fitting: Pair {
-    if spacing.is_typical(fitting) and share_cell(spacing, fitting, pair) {
+    if spacing.fits(fitting) and share_cell(spacing, fitting, pair) {
       is_judged(spacing, pair, side) or is_left_out(spacing, sample, pair, side)
     }
   } by {

@@ -25,7 +25,7 @@ fn expect_collision_followed_up(asker: TestClient, font: Str) {
     == `{"approved":14,"reopened":0,"inferred":0,"unreviewed":1}`
 }
 
-test "an exception is followed up, and its follow-up is claimed and answered like any job" {
+test "a misfit is followed up, and its follow-up is claimed and answered like any job" {
   with_server(() => {
     ann = sign_up("ann")
     font = add_font(ann, vee)
@@ -49,7 +49,7 @@ test "an exception is followed up, and its follow-up is claimed and answered lik
   })
 }
 
-test "a follow-up goes when its exception is reopened, and returns when it's approved again" {
+test "a follow-up goes when its misfit is reopened, and returns when it's approved again" {
   with_server(() => {
     ann = sign_up("ann")
     font = add_font(ann, vee)
@@ -75,7 +75,7 @@ test "a left letter is followed up too, in order of frequency among the probes" 
   })
 }
 
-test "a follow-up that agrees with the cell ends the others, and one that differs doesn't" {
+test "a follow-up that fits ends the others, and a misfit doesn't" {
   with_server(() => {
     ann = sign_up("ann")
     (agreed, differed) = (add_font_with_follow_ups(ann), add_font_with_follow_ups(ann))

@@ -15,7 +15,7 @@ pub fn find_collision(reviewer: TestClient, font: Str, pairs: Str = "Vo Ve Wo") 
   review_next(reviewer, font, "Vö", -40)
 }
 
-// Returns a font whose next jobs are two follow-ups of one exception.
+// Returns a font whose next jobs are two follow-ups of one misfit.
 pub fn add_font_with_follow_ups(designer: TestClient) -> Text {
   design = Design { groups: vee_groups("VWY"), sample: "{vee.sample} Yo Yo Yo Yö" }
   font = add_font(designer, design)
