@@ -1,6 +1,6 @@
 // How much of a font its reviews speak for.
 import json { Json }
-import ./cell_members { share_cell, share_member }
+import ./cell_letters { share_cell, share_cell_letter }
 import ./doubt { Doubts, has_misfit, is_in_doubt }
 import ./letters { Pair, Side }
 import ./sample { Sample }
@@ -46,11 +46,11 @@ pub fn status_of(spacing: Spacing, pair: Pair) -> Status {
     every judged: Pair {
       if result == :inferred
           and spacing.approved_value(judged) is not none
-          and share_member(spacing, judged, pair, side) {
+          and share_cell_letter(spacing, judged, pair, side) {
         any agreed: Pair {
           spacing.approved_value(agreed) is some(value)
             and (value - spacing.value_of(pair)).abs() <= spacing.settings.tolerance
-            and share_member(spacing, agreed, pair, side)
+            and share_cell_letter(spacing, agreed, pair, side)
         }
       }
     }
@@ -63,7 +63,7 @@ pub fn status_of(spacing: Spacing, pair: Pair) -> Status {
       any agreed: Pair {
         spacing.approved_value(agreed) is some(value)
           and (value - spacing.value_of(pair)).abs() <= spacing.settings.tolerance
-          and share_member(spacing, agreed, pair, side)
+          and share_cell_letter(spacing, agreed, pair, side)
           and not ever_differs(spacing, agreed, side.opposite(), spacing.value_of(pair))
       }
     }
@@ -86,7 +86,7 @@ spec fn ever_differs(spacing: Spacing, pair: Pair, side: Side, trusted: Int) -> 
   any judged: Pair {
     spacing.approved_value(judged) is some(value)
       and (value - trusted).abs() > spacing.settings.tolerance
-      and share_member(spacing, judged, pair, side)
+      and share_cell_letter(spacing, judged, pair, side)
   }
 }
 

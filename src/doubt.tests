@@ -82,6 +82,6 @@ test "a split can leave a letter in doubt, by taking away the partner that it fi
 }
 
 test "what's kept for each letter in doubt has a fixed size" {
-  Doubts { members, letters } = Doubts(with_collision())
-  expect have_fixed_size(members.keys()) and have_fixed_size(letters.keys())
+  Doubts { in_cells, anywhere } = Doubts(with_collision())
+  expect have_fixed_size(in_cells.keys()) and have_fixed_size(anywhere.keys())
 }

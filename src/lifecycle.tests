@@ -231,7 +231,7 @@ test "whatever reviewers say, approvals are kept and the queue can be finished" 
     expect measured.sample == tally(spacing, pair => text.count("{pair.left}{pair.right}"))
   }
 
-  // An empty queue means that every member of every cell has been judged there, unless it's spared.
+  // An empty queue means that every letter of every cell has been judged there, unless it's spared.
   _ = finish(edit spacing, split_after, _ => Sim.below(2) * 10)
   expect spacing.reviews.all((_, review) => review.is_approved)
   for pair, review in spacing.reviews { approved[pair] = review.value }

@@ -3,17 +3,17 @@
 part proofs/queue
 
 import json { Json }
-import ./cell_members { has_fit, Member, member, share_cell, share_member }
+import ./cell_letters { has_fit, CellLetter, cell_letter, share_cell, share_cell_letter }
 import ./coverage { is_inferred }
 import ./doubt { Doubts, is_in_doubt, is_in_doubt_anywhere }
 import ./letters { Pair, Side }
 import ./sample { Sample }
 import ./spacing { Cell, Spacing }
-import ./threshold { Exemptions, is_left_out, is_worth_probing }
+import ./threshold { KeptProbes, is_left_out, is_worth_probing }
 
 pub type Reason =
   | representative  // It's the most frequent pair of a cell that nobody has looked at.
-  | probe           // It tries one more member of a group beside a letter that fits the cell.
+  | probe           // It tries one more letter of a group beside a partner that fits the cell.
   | reopened        // One of its letters has been redrawn since its review.
   | follow_up       // One of its letters is in doubt in its cell.
   | picked          // A reviewer asked for it. The queue never gives this reason.
@@ -65,14 +65,14 @@ spec fn is_started(spacing: Spacing, held: Set<Pair>, jobs: [Job], pair: Pair) -
 // Whether the pair's letter on this side has been seen in its cell, beside any partner.
 spec fn is_tried(spacing: Spacing, held: Set<Pair>, jobs: [Job], pair: Pair, side: Side) -> Bool {
   any other: Pair {
-    is_seen(spacing, held, jobs, other) and share_member(spacing, other, pair, side)
+    is_seen(spacing, held, jobs, other) and share_cell_letter(spacing, other, pair, side)
   }
 }
 
 // Whether the pair's letter on this side has been approved in its cell, beside any partner.
 spec fn is_judged(spacing: Spacing, pair: Pair, side: Side) -> Bool {
   any other: Pair {
-    spacing.approved_value(other) is not none and share_member(spacing, other, pair, side)
+    spacing.approved_value(other) is not none and share_cell_letter(spacing, other, pair, side)
   }
 }
 
@@ -175,8 +175,8 @@ pub fn open_jobs(spacing: Spacing, sample: Sample, held: Set<Pair>, limit: Size)
 
   var progress = Progress(spacing, held), jobs = List<Job>()
   doubts = Doubts(spacing)
-  exemptions = Exemptions(spacing, sample, progress.started)
-  prove covers_probes(exemptions, spacing, sample)
+  kept = KeptProbes(spacing, sample, progress.started)
+  prove covers_probes(kept, spacing, sample)
   ranked = by_frequency(spacing, sample)
   for at, (pair, frequency) in ranked {
     invariant progress.describes(spacing, held, jobs)
@@ -196,8 +196,8 @@ pub fn open_jobs(spacing: Spacing, sample: Sample, held: Set<Pair>, limit: Size)
 
     if jobs.size == limit { break }
     if held.has(pair) or spacing.approved_value(pair) is not none { continue }
-    proof reason_is_need(progress, exemptions, doubts, spacing, sample, held, jobs, pair)
-    reason = progress.reason_for(exemptions, doubts, spacing, pair) else continue
+    proof reason_is_need(progress, kept, doubts, spacing, sample, held, jobs, pair)
+    reason = progress.reason_for(kept, doubts, spacing, pair) else continue
     job = Job { pair, frequency, reason }
     proof one_more_job(spacing, sample, held, jobs, job)
     progress.add(spacing, pair)
@@ -239,8 +239,8 @@ fn by_frequency(spacing: Spacing, sample: Sample) -> List<(Pair, Int)> {
 // What the reviewed, claimed and queued pairs cover so far.
 type Progress {
   started: Set<Cell> = Set(),
-  tried: Set<Member> = Set(),
-  fitting: Set<Member> = Set(),  // These have an approved pair that fits their cell.
+  tried: Set<CellLetter> = Set(),
+  fitting: Set<CellLetter> = Set(),  // These have an approved pair that fits their cell.
 }
 
 fn Progress.new(spacing: Spacing, held: Set<Pair>) -> Progress {
@@ -263,11 +263,11 @@ fn Progress.has_started(self, spacing: Spacing, pair: Pair) -> Bool {
 }
 
 fn Progress.has_tried(self, spacing: Spacing, pair: Pair, side: Side) -> Bool {
-  @tried.has(member(spacing, pair, side))
+  @tried.has(cell_letter(spacing, pair, side))
 }
 
 fn Progress.has_fit(self, spacing: Spacing, pair: Pair, side: Side) -> Bool {
-  @fitting.has(member(spacing, pair, side))
+  @fitting.has(cell_letter(spacing, pair, side))
 }
 
 fn Progress.add(edit self, spacing: Spacing, pair: Pair) {
@@ -275,8 +275,8 @@ fn Progress.add(edit self, spacing: Spacing, pair: Pair) {
 
   @started.add(spacing.own_cell(pair))
   for side in Side.all {
-    @tried.add(member(spacing, pair, side))
-    if spacing.fits(pair) { @fitting.add(member(spacing, pair, side)) }
+    @tried.add(cell_letter(spacing, pair, side))
+    if spacing.fits(pair) { @fitting.add(cell_letter(spacing, pair, side)) }
   }
 }
 
@@ -284,7 +284,7 @@ fn Progress.add(edit self, spacing: Spacing, pair: Pair) {
 // so that a disagreement can be put down to that letter.
 fn Progress.reason_for(
   self,
-  exemptions: Exemptions,
+  kept: KeptProbes,
   doubts: Doubts,
   spacing: Spacing,
   pair: Pair,
@@ -296,7 +296,7 @@ fn Progress.reason_for(
   is_probe = Side.all.any(side => {
     not @has_tried(spacing, pair, side)
       and @has_fit(spacing, pair, side.opposite())
-      and is_worth_probing(exemptions, doubts, spacing, pair, side)
+      and is_worth_probing(kept, doubts, spacing, pair, side)
   })
 
   if is_probe { :probe } else { none }

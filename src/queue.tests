@@ -22,7 +22,7 @@ test "a cell waits while its representative is claimed" {
   expect queued(two_groups(), held: "Ve VV cc") == ["oV representative"]
 }
 
-test "once the representative is approved, each other member is probed" {
+test "once the representative is approved, each other letter is probed" {
   var spacing = two_groups()
   spacing.approve(pair("Ve"), -50)
   expect queued(spacing, held: "oV VV cc") == ["We probe", "Vc probe", "Vo probe"]

@@ -180,19 +180,19 @@ fn stances(spacing: Spacing, side: Side, group: GroupId) -> Map<Letter, Stance> 
 
 // Returns the letter that disagrees most, if it does so often enough, and those that side with it.
 fn breakaway(
-  members: Map<Letter, Stance>,
+  letters: Map<Letter, Stance>,
   split_after: SplitAfter,
   tolerance: Tolerance,
 ) -> Set<Letter>? {
   claim if result is some(leavers) {
-    every letter in leavers { members.has(letter) }
+    every letter in leavers { letters.has(letter) }
   }
 
-  leader = try members.keys().min_by(letter => (-members[letter].misfits.size, letter))
-  if members[leader].misfits.size < split_after { return none }
+  leader = try letters.keys().min_by(letter => (-letters[letter].misfits.size, letter))
+  if letters[leader].misfits.size < split_after { return none }
 
-  Set.of(members.keys().filter(letter => {
-    letter == leader or members[letter].sides_with(members[leader], tolerance)
+  Set.of(letters.keys().filter(letter => {
+    letter == leader or letters[letter].sides_with(letters[leader], tolerance)
   }))
 }
 

@@ -179,7 +179,7 @@ test "a review or a split by the designer reopens nothing" {
 test "a font keeps its letters" {
   expect allowed_for(state => {
     state.edit_spacing(it => {
-      groups = it.named_groups(:left).filter((member, _) => member != letter('e'))
+      groups = it.named_groups(:left).filter((kept, _) => kept != letter('e'))
       it = Spacing(groups, groups, named_values(it))
     })
 

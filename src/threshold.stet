@@ -1,5 +1,5 @@
 // Decides which probes the font's `probe_threshold` leaves out of the queue.
-import ./cell_members { Member, member, share_cell, share_member }
+import ./cell_letters { CellLetter, cell_letter, share_cell, share_cell_letter }
 import ./doubt { Doubts, is_in_doubt_anywhere }
 import ./letters { Pair, Side }
 import ./sample { Sample }
@@ -17,7 +17,7 @@ pub spec fn is_left_out(spacing: Spacing, sample: Sample, pair: Pair, side: Side
 // Whether the sample has the pair's letter on this side in its cell, beside any partner.
 spec fn is_sampled(spacing: Spacing, sample: Sample, pair: Pair, side: Side) -> Bool {
   any other: Pair {
-    sample.counts.has(other) and share_member(spacing, other, pair, side)
+    sample.counts.has(other) and share_cell_letter(spacing, other, pair, side)
   }
 }
 
@@ -27,54 +27,55 @@ spec fn cell_has_misfit(spacing: Spacing, pair: Pair) -> Bool {
   }
 }
 
-// What's probed however near to 0 its cell's value is.
-pub type Exemptions { sampled: Set<Member> = Set(), with_misfits: Set<Cell> = Set() }
+// The probes that are kept in the queue, however near to 0 their cell's value is. `Doubts` has the
+// rest of those.
+pub type KeptProbes { sampled: Set<CellLetter> = Set(), with_misfits: Set<Cell> = Set() }
 
 // A font may have 250,000 cells, so this only covers those that are `started`. No other has a
 // probe.
-pub fn Exemptions.new(spacing: Spacing, sample: Sample, started: Set<Cell>) -> Exemptions {
+pub fn KeptProbes.new(spacing: Spacing, sample: Sample, started: Set<Cell>) -> KeptProbes {
   claim every pair: Pair {
     if spacing.cell_of(pair) is some(cell) and started.has(cell) {
       result.describes(spacing, sample, pair)
     }
   }
 
-  if spacing.settings.probe_threshold == 0 { return Exemptions {} }
-  Exemptions {
-    sampled: sampled_members(spacing, sample, started),
+  if spacing.settings.probe_threshold == 0 { return KeptProbes {} }
+  KeptProbes {
+    sampled: sampled_letters(spacing, sample, started),
     with_misfits: cells_with_misfits(spacing),
   }
 }
 
-fn sampled_members(spacing: Spacing, sample: Sample, cells: Set<Cell>) -> Set<Member> {
+fn sampled_letters(spacing: Spacing, sample: Sample, cells: Set<Cell>) -> Set<CellLetter> {
   claim every pair: Pair {
     every side: Side {
       if spacing.cell_of(pair) is some(cell) and cells.has(cell) {
-        result.has(member(spacing, pair, side)) == is_sampled(spacing, sample, pair, side)
+        result.has(cell_letter(spacing, pair, side)) == is_sampled(spacing, sample, pair, side)
       }
     }
   }
 
-  var members = Set<Member>()
+  var letters = Set<CellLetter>()
   for pair, _ in sample.counts {
-    invariant every found: Member {
-      members.has(found) == any done: Pair {
+    invariant every found: CellLetter {
+      letters.has(found) == any done: Pair {
         sample.counts.has(done)
           and not _rest.has(done)
           and spacing.cell_of(done) is some(cell)
           and cells.has(cell)
-          and found == member(spacing, done, found.side)
+          and found == cell_letter(spacing, done, found.side)
       }
     }
 
-    // `member` would look up both groups again, for each of up to 250,000 pairs.
+    // `cell_letter` would look up both groups again, for each of up to 250,000 pairs.
     if spacing.cell_of(pair) is some(cell) and cells.has(cell) {
-      members.add(Member { letter: pair.left, side: :left, opposite_group: cell.right })
-      members.add(Member { letter: pair.right, side: :right, opposite_group: cell.left })
+      letters.add(CellLetter { letter: pair.left, side: :left, opposite_group: cell.right })
+      letters.add(CellLetter { letter: pair.right, side: :right, opposite_group: cell.left })
     }
   }
 
-  members
+  letters
 }
 
 fn cells_with_misfits(spacing: Spacing) -> Set<Cell> {
@@ -91,22 +92,22 @@ fn cells_with_misfits(spacing: Spacing) -> Set<Cell> {
 }
 
 pub fn is_worth_probing(
-  exemptions: Exemptions,
+  kept: KeptProbes,
   doubts: Doubts,
   spacing: Spacing,
   pair: Pair,
   untried: Side,
 ) -> Bool {
   spacing.group_value(pair).abs() >= spacing.settings.probe_threshold
-    or exemptions.sampled.has(member(spacing, pair, untried))
-    or exemptions.with_misfits.has(spacing.own_cell(pair))
+    or kept.sampled.has(cell_letter(spacing, pair, untried))
+    or kept.with_misfits.has(spacing.own_cell(pair))
     or doubts.has_anywhere(pair.on(untried), untried)
 }
 
-pub spec fn Exemptions.describes(self, spacing: Spacing, sample: Sample, pair: Pair) -> Bool {
+pub spec fn KeptProbes.describes(self, spacing: Spacing, sample: Sample, pair: Pair) -> Bool {
   if spacing.settings.probe_threshold == 0 { return true }
   cell = spacing.cell_of(pair) else return false
   @with_misfits.has(cell) == cell_has_misfit(spacing, pair) and every side: Side {
-    @sampled.has(member(spacing, pair, side)) == is_sampled(spacing, sample, pair, side)
+    @sampled.has(cell_letter(spacing, pair, side)) == is_sampled(spacing, sample, pair, side)
   }
 }

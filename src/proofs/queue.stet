@@ -20,9 +20,9 @@ spec fn Progress.covers(self, spacing: Spacing, seen: [Pair]) -> Bool {
       @has_started(spacing, pair) == (any other in seen { share_cell(spacing, other, pair) })
         and every side: Side {
           @has_tried(spacing, pair, side)
-              == (any other in seen { share_member(spacing, other, pair, side) })
+              == (any other in seen { share_cell_letter(spacing, other, pair, side) })
             and @has_fit(spacing, pair, side) == any other in seen {
-              spacing.fits(other) and share_member(spacing, other, pair, side)
+              spacing.fits(other) and share_cell_letter(spacing, other, pair, side)
             }
         }
     }
@@ -36,7 +36,7 @@ spec fn Progress.extends(self, before: Progress, spacing: Spacing, added: Pair) 
       @has_started(spacing, pair)
           == (before.has_started(spacing, pair) or share_cell(spacing, added, pair))
         and every side: Side {
-          is_shared = share_member(spacing, added, pair, side)
+          is_shared = share_cell_letter(spacing, added, pair, side)
           @has_tried(spacing, pair, side) == (before.has_tried(spacing, pair, side) or is_shared)
             and @has_fit(spacing, pair, side)
               == (before.has_fit(spacing, pair, side) or (is_shared and spacing.fits(added)))
@@ -45,12 +45,12 @@ spec fn Progress.extends(self, before: Progress, spacing: Spacing, added: Pair) 
   }
 }
 
-// Whether the exemptions are right about every pair that could be a probe.
-spec fn covers_probes(exemptions: Exemptions, spacing: Spacing, sample: Sample) -> Bool {
+// Whether `kept` is right about every pair that could be a probe.
+spec fn covers_probes(kept: KeptProbes, spacing: Spacing, sample: Sample) -> Bool {
   every pair: Pair {
     if spacing.has_pair(pair)
         and (has_fit(spacing, pair, :left) or has_fit(spacing, pair, :right)) {
-      exemptions.describes(spacing, sample, pair)
+      kept.describes(spacing, sample, pair)
     }
   }
 }
@@ -63,7 +63,7 @@ spec fn all_needed(spacing: Spacing, sample: Sample, held: Set<Pair>, jobs: [Job
 
 proof fn reason_is_need(
   progress: Progress,
-  exemptions: Exemptions,
+  kept: KeptProbes,
   doubts: Doubts,
   spacing: Spacing,
   sample: Sample,
@@ -72,9 +72,9 @@ proof fn reason_is_need(
   pair: Pair,
 ) {
   require progress.describes(spacing, held, jobs), doubts.describes(spacing), spacing.has_pair(pair)
-  require doubts.describes_letters(spacing), covers_probes(exemptions, spacing, sample)
+  require doubts.describes_letters(spacing), covers_probes(kept, spacing, sample)
   require not held.has(pair), not is_queued(jobs, pair), spacing.approved_value(pair) is none
-  claim if progress.reason_for(exemptions, doubts, spacing, pair) returns reason {
+  claim if progress.reason_for(kept, doubts, spacing, pair) returns reason {
     reason == need(spacing, sample, held, jobs, pair)
   }
 }
@@ -93,7 +93,7 @@ proof fn one_more_job(spacing: Spacing, sample: Sample, held: Set<Pair>, jobs: [
     every side: Side {
       is_tried(spacing, held, jobs + [job], pair, side)
         == (is_tried(spacing, held, jobs, pair, side)
-          or share_member(spacing, job.pair, pair, side))
+          or share_cell_letter(spacing, job.pair, pair, side))
     }
   }
 
@@ -150,8 +150,8 @@ proof fn inferred_from(
   claim is_inferred(spacing, pair)
 
   crossed = Pair { left: judged.left, right: pair.right }
-  prove share_member(spacing, judged, crossed, :left)
-    and share_member(spacing, crossed, pair, :right)
+  prove share_cell_letter(spacing, judged, crossed, :left)
+    and share_cell_letter(spacing, crossed, pair, :right)
   prove need(spacing, sample, held, jobs, judged) is none
   prove need(spacing, sample, held, jobs, crossed) is none
   prove need(spacing, sample, held, jobs, pair) is none
@@ -181,8 +181,8 @@ proof fn judged_or_left_out(
       :right => Pair { left: fitting.left, right: pair.right }
     }
 
-    prove share_member(spacing, crossed, pair, side)
-      and share_member(spacing, fitting, crossed, side.opposite())
+    prove share_cell_letter(spacing, crossed, pair, side)
+      and share_cell_letter(spacing, fitting, crossed, side.opposite())
     prove need(spacing, sample, held, jobs, crossed) is none
   }
 }
