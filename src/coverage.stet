@@ -41,30 +41,16 @@ pub fn status_of(spacing: Spacing, pair: Pair) -> Status {
   claim (result is :approved | :reopened) == spacing.reviews.has(pair)
   claim (result == :inferred) == is_inferred(spacing, pair)
 
-  // A designer is never told to trust a value that all of a letter's approvals there speak against.
-  claim every side: Side {
-    every judged: Pair {
-      if result == :inferred
-          and spacing.approved_value(judged) is not none
-          and share_cell_letter(spacing, judged, pair, side) {
-        any agreed: Pair {
-          spacing.approved_value(agreed) is some(value)
-            and (value - spacing.value_of(pair)).abs() <= spacing.settings.tolerance
-            and share_cell_letter(spacing, agreed, pair, side)
-        }
-      }
-    }
-  }
-
-  // Nor one that any of them speaks against, unless the letter also bears it out beside a partner
-  // that never differs. Otherwise the partner's difference could be hiding the letter's.
+  // A designer is never told to trust a value that any of a letter's approvals there speaks
+  // against, unless the letter also bears it out beside a partner that never differs. Otherwise the
+  // partner's difference could be hiding the letter's.
   claim every side: Side {
     if result == :inferred and ever_differs(spacing, pair, side, spacing.value_of(pair)) {
-      any agreed: Pair {
-        spacing.approved_value(agreed) is some(value)
+      any fitting: Pair {
+        spacing.approved_value(fitting) is some(value)
           and (value - spacing.value_of(pair)).abs() <= spacing.settings.tolerance
-          and share_cell_letter(spacing, agreed, pair, side)
-          and not ever_differs(spacing, agreed, side.opposite(), spacing.value_of(pair))
+          and share_cell_letter(spacing, fitting, pair, side)
+          and not ever_differs(spacing, fitting, side.opposite(), spacing.value_of(pair))
       }
     }
   }

@@ -55,9 +55,27 @@ spec fn covers_probes(kept: KeptProbes, spacing: Spacing, sample: Sample) -> Boo
   }
 }
 
-spec fn all_needed(spacing: Spacing, sample: Sample, held: Set<Pair>, jobs: [Job]) -> Bool {
-  every i, job in jobs {
-    need(spacing, sample, held, jobs[..i], job.pair) == job.reason
+// Whether no pair before `at` is still needed, and the first job is as frequent as any that was.
+spec fn has_settled(
+  spacing: Spacing,
+  sample: Sample,
+  held: Set<Pair>,
+  jobs: [Job],
+  ranked: [(Pair, Int)],
+  at: Int,
+) -> Bool {
+  every i in 0..at {
+    need(spacing, sample, held, jobs, ranked[i].0) is none
+      and if need(spacing, sample, held, [], ranked[i].0) is not none {
+        jobs.size > 0 and jobs[0].frequency >= ranked[i].1
+      }
+  }
+}
+
+// Whether no pair from `at` on is queued, or is more frequent than a job.
+spec fn outranks_rest(jobs: [Job], ranked: [(Pair, Int)], at: Int) -> Bool {
+  every i in at..ranked.size {
+    not is_queued(jobs, ranked[i].0) and every job in jobs { job.frequency >= ranked[i].1 }
   }
 }
 
@@ -106,6 +124,23 @@ proof fn one_more_job(spacing: Spacing, sample: Sample, held: Set<Pair>, jobs: [
   claim if all_needed(spacing, sample, held, jobs)
       and need(spacing, sample, held, jobs, job.pair) == job.reason {
     all_needed(spacing, sample, held, jobs + [job])
+  }
+}
+
+proof fn no_need_is_well_reviewed(spacing: Spacing, sample: Sample, held: Set<Pair>, jobs: [Job]) {
+  require held.is_empty(), jobs.is_empty()
+  require every pair: Pair { need(spacing, sample, held, jobs, pair) is none }
+  claim is_well_reviewed(spacing, sample)
+
+  no_work_is_coverage(spacing, sample, held, jobs)
+  prove every pair: Pair {
+    every side: Side {
+      if spacing.has_pair(pair) {
+        is_judged(spacing, pair, side) or is_left_out(spacing, sample, pair, side)
+      }
+    }
+  } by {
+    judged_or_left_out(spacing, sample, held, jobs, pair, side)
   }
 }
 
