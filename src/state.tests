@@ -285,7 +285,8 @@ fn fault_for(member: Str, make_edit: fn(edit State)) -> Fault? {
   before = font_in_review()
   var after = copy before
   make_edit(edit after)
-  fault_in_edit(before, after, "f", member, Moment.epoch(), before.spacing(), after.spacing())
+  change = Change { before, after, user: member, time: Moment.epoch() }
+  change.fault_in_spacing("f", before.spacing(), after.spacing())
 }
 
 test "each fault is found by its own check, and not only by a later one" {
