@@ -1,4 +1,6 @@
 // A font's groups, values and reviews, which together give every pair its adjustment.
+part spacing/numbering, spacing/stored
+
 import server/store
 import ./font_settings { agree, Settings, Tolerance }
 import ./group_names { GroupId, GroupNames }
@@ -11,14 +13,6 @@ pub type Groups = Map<Letter, GroupId>
 
 // A left group and a right group. All the pairs of their letters share one value.
 pub data Cell { left: GroupId, right: GroupId }
-
-// The same two by name, as a designer sees them.
-pub type NamedGroups = Map<Letter, Text>
-pub data NamedCell { left: Text, right: Text }
-
-pub spec fn NamedCell.numbered(self, names: GroupNames) -> Cell? {
-  Cell { left: try names.id_of(@left), right: try names.id_of(@right) }
-}
 
 pub fn Cell.on(self, side: Side) -> GroupId {
   match side {
@@ -56,118 +50,6 @@ pub type Spacing {
   claim every method {
     every letter: Letter { @has_letter(letter) == (old self).has_letter(letter) }
   }
-
-pub Spacing is store.Row {
-  version = 2
-
-  fn upgrade(take old: SpacingV1) -> Spacing {
-    Spacing { ..Spacing(old.left_groups, old.right_groups, old.values), reviews: old.reviews }
-  }
-}
-
-// A Spacing as it was stored before groups had ids.
-type SpacingV1 {
-  left_groups: NamedGroups,
-  right_groups: NamedGroups,
-  values: Map<NamedCell, Adjustment>,
-  reviews: Map<Pair, Review> = Map(),
-}
-  claim every letter, _ in @left_groups { @right_groups.has(letter) }
-  claim every letter, _ in @right_groups { @left_groups.has(letter) }
-  claim every pair, _ in @reviews {
-    @left_groups.has(pair.left) and @right_groups.has(pair.right)
-  }
-
-pub SpacingV1 is store.Row
-
-pub fn Spacing.new(
-  left: NamedGroups,
-  right: NamedGroups,
-  cells: Map<NamedCell, Adjustment>,
-) -> Spacing {
-  proved require every letter: Letter { left.has(letter) == right.has(letter) }
-  claim is_numbering(result.left_groups, left, result.names)
-  claim is_numbering(result.right_groups, right, result.names)
-  claim has_cells(result.values, cells, result.names) and result.reviews.is_empty()
-
-  var names = GroupNames()
-  left_groups = number_groups(left, edit names)
-  right_groups = number_groups(right, edit names)
-  values = number_cells(cells, edit names)
-  Spacing { names, left_groups, right_groups, values }
-}
-
-// Whether the two put the same letters in the same groups.
-pub spec fn is_numbering(groups: Groups, named: NamedGroups, names: GroupNames) -> Bool {
-  every letter: Letter {
-    groups.has(letter) == named.has(letter)
-      and if named.get(letter) is some(name) { names.id_of(name) == groups.get(letter) }
-  }
-}
-
-// Whether the two give the same values to the same cells.
-pub spec fn has_cells(
-  cells: Map<Cell, Adjustment>,
-  named: Map<NamedCell, Adjustment>,
-  names: GroupNames,
-) -> Bool {
-  (every given, value in named {
-    given.numbered(names) is some(cell) and cells.get(cell) == value
-  })
-    and every cell, _ in cells {
-      any given, _ in named { given.numbered(names) == cell }
-    }
-}
-
-fn number_groups(named: NamedGroups, edit names: GroupNames) -> Groups {
-  claim is_numbering(result, named, names) and names.extends(old names)
-
-  var groups: Groups = Map()
-  for letter, name in named {
-    invariant every other: Letter {
-      groups.has(other) == (named.has(other) and not _rest.has(other))
-    }
-
-    invariant every other, group in groups {
-      named.get(other) is some(given) and names.id_of(given) == group
-    }
-
-    groups[letter] = names.add(name)
-  }
-
-  groups
-}
-
-fn number_cells(
-  named: Map<NamedCell, Adjustment>,
-  edit names: GroupNames,
-) -> Map<Cell, Adjustment> {
-  claim has_cells(result, named, names) and names.extends(old names)
-
-  var cells = Map<Cell, Adjustment>()
-  for cell, value in named {
-    left = names.add(cell.left)
-    right = names.add(cell.right)
-    cells[Cell { left, right }] = value
-  }
-
-  cells
-}
-
-// Nothing is recounted or split until a review calls for it.
-pub fn Spacing.change_settings(edit self, settings: Settings) {
-  claim identical(self, Spacing { ..old self, settings })
-
-  @settings = settings
-}
-
-pub fn Spacing.named_groups(self, side: Side) -> NamedGroups {
-  claim is_numbering(@groups(side), result, @names)
-
-  var named: NamedGroups = Map()
-  for letter, group in @groups(side) { named[letter] = @names.name_of(group) }
-  named
-}
 
 pub fn Spacing.groups(self, side: Side) -> read Groups {
   match side {
@@ -389,6 +271,13 @@ pub fn Spacing.redraw(edit self, letter: Letter) {
   for pair, edit review in @reviews {
     if pair.has(letter) { review.is_approved = false }
   }
+}
+
+// Nothing is recounted or split until a review calls for it.
+pub fn Spacing.change_settings(edit self, settings: Settings) {
+  claim identical(self, Spacing { ..old self, settings })
+
+  @settings = settings
 }
 
 // Moves some of a group's letters into a new group, and returns its id. Each half then follows
