@@ -8,8 +8,7 @@ import ./access { Viewer }
 import ./design { Group, StartingValue }
 import ./font_settings { ProbeThreshold, Settings, Tolerance }
 import ./sample { Sample }
-import ./spacing { NamedGroups, Spacing }
-import ./splitting { SplitAfter }
+import ./spacing { NamedGroups, Spacing, SplitAfter }
 import ./state { database, Font, FontName, Role, State }
 
 const max_fonts_per_designer = 100

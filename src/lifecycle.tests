@@ -10,8 +10,7 @@ import ./helpers { group, letter, starting }
 import ./letters { Adjustment, Pair, Side }
 import ./queue
 import ./sample { Sample }
-import ./spacing { Spacing }
-import ./splitting
+import ./spacing { apply_review, Spacing }
 
 const text = "Te Te To Vo Wd de oT VV ed ed ed"
 
@@ -33,7 +32,7 @@ fn exported_value(document: json.Doc, pair: Pair) -> Int {
 fn finish(edit spacing: Spacing, split_after: Int, judge: fn(Pair) -> Adjustment) -> Int {
   var count = 0
   while queue.open_jobs(spacing, Sample(text), Set(), limit: 1).first() is some(job) {
-    _ = splitting.apply_review(edit spacing, job.pair, judge(job.pair), split_after)
+    _ = apply_review(edit spacing, job.pair, judge(job.pair), split_after)
     count += 1
   }
 
@@ -163,7 +162,7 @@ fn check_follow_ups(spacing: Spacing, approved: Map<Pair, Int>) {
 test "a letter that fits but is in doubt is followed up beside a new partner, and not probed" {
   var spacing = new_font(), approved = Map<Pair, Int>()
   for (reviewed, value) in [("ed", 0), ("Te", 0), ("To", 0), ("VY", 0), ("VV", 10), ("YY", -10)] {
-    _ = splitting.apply_review(edit spacing, helpers.pair(reviewed), value, split_after: 2)
+    _ = apply_review(edit spacing, helpers.pair(reviewed), value, split_after: 2)
     approved[helpers.pair(reviewed)] = value
   }
 
@@ -198,7 +197,7 @@ test "whatever reviewers say, approvals are kept and the queue can be finished" 
         if pairs.is_empty() { continue }
         pair = pairs[Int(choice) % pairs.size]
         was = spacing.group_value(pair)
-        splits = splitting.apply_review(edit spacing, pair, opinion * 10, split_after)
+        splits = apply_review(edit spacing, pair, opinion * 10, split_after)
         for split in splits { expect spacing.groups(split.side).values().has(split.from) }
 
         approved[pair] = opinion * 10

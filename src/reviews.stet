@@ -7,7 +7,7 @@ import ./access { Viewer }
 import ./group_names { GroupNames }
 import ./history
 import ./letters { Adjustment, Letter, Pair, Side }
-import ./splitting { Split }
+import ./spacing { apply_review, Split }
 import ./state { ClaimKey, database, State }
 
 pub fn add_routes(edit router: http.Router<Text>) {
@@ -79,7 +79,7 @@ fn accept_review(
 
   pair = viewer.give_up_claim(edit state, id, now).job.pair
   var spacing = viewer.spacing(state)
-  splits = splitting.apply_review(edit spacing, pair, value, viewer.font(state).split_after)
+  splits = apply_review(edit spacing, pair, value, viewer.font(state).split_after)
   outcome = Outcome {
     left: pair.left,
     right: pair.right,

@@ -1,11 +1,10 @@
 // A font's groups, values and reviews, which together give every pair its adjustment.
-part spacing/numbering, spacing/stored
+part spacing/numbering, spacing/splitting, spacing/stored, spacing/vote
 
 import server/store
 import ./font_settings { agree, Settings, Tolerance }
 import ./group_names { GroupId, GroupNames }
 import ./letters { Adjustment, Letter, Pair, Side }
-import ./vote
 
 // Each letter's group. A letter has one group for each side of a pair, since D is
 // shaped like O when it comes first, and like H when it comes second.
@@ -18,13 +17,6 @@ pub fn Cell.on(self, side: Side) -> GroupId {
   match side {
     :left => @left
     :right => @right
-  }
-}
-
-fn Cell.with_group(self, side: Side, group: GroupId) -> Cell {
-  match side {
-    :left => Cell { left: group, right: @right }
-    :right => Cell { left: @left, right: group }
   }
 }
 
@@ -190,70 +182,6 @@ pub fn Spacing.approve(edit self, pair: Pair, value: Adjustment) {
   @recount(cell => cell == reviewed)
 }
 
-// Gives each affected cell the value that most of its approved pairs agree with, if it has any.
-fn Spacing.recount(edit self, is_affected: fn(Cell) -> Bool) {
-  claim identical(@left_groups, old @left_groups) and identical(@right_groups, old @right_groups)
-  claim identical(@reviews, old @reviews)
-  claim every cell: Cell {
-    @cell_value(cell) == (old self).cell_value(cell)
-      or (is_affected(cell) and @backs(cell, @cell_value(cell)))
-  }
-
-  claim every pair, review in @reviews {
-    if review.is_approved and @cell_of(pair) is some(cell) and is_affected(cell) {
-      @backs(cell, @cell_value(cell))
-    }
-  }
-
-  votes = @votes(is_affected)
-  elect(edit @values, votes, @settings.tolerance)
-}
-
-// For each cell, the value of each of its approved pairs.
-type Votes = Map<Cell, List<Adjustment>>
-
-spec fn has_vote(votes: Votes, cell: Cell, value: Adjustment) -> Bool {
-  votes.get(cell) is some(cast) and cast.has(value)
-}
-
-fn Spacing.votes(self, is_affected: fn(Cell) -> Bool) -> Votes {
-  claim every cell: Cell {
-    every value: Adjustment {
-      if has_vote(result, cell, value) { is_affected(cell) and @backs(cell, value) }
-    }
-  }
-
-  claim every pair, review in @reviews {
-    if review.is_approved and @cell_of(pair) is some(cell) and is_affected(cell) {
-      result.has(cell)
-    }
-  }
-
-  var votes: Votes = Map()
-  for pair, review in @reviews {
-    if review.is_approved and @cell_of(pair) is some(cell) and is_affected(cell) {
-      votes.get_or_insert(cell, []).push(review.value)
-    }
-  }
-
-  votes
-}
-
-fn elect(edit values: Map<Cell, Adjustment>, votes: Votes, tolerance: Tolerance) {
-  claim every cell: Cell {
-    if votes.has(cell) {
-      values.get(cell) is some(value) and has_vote(votes, cell, value)
-    } else {
-      values.get(cell) == (old values).get(cell)
-    }
-  }
-
-  for cell, cast in votes {
-    current = values.get(cell) else 0
-    values[cell] = vote.winner(cast.sorted(), current, tolerance)
-  }
-}
-
 // Reopens the reviews that used this letter. Their values stay in use until they're reviewed again.
 pub fn Spacing.redraw(edit self, letter: Letter) {
   claim every pair: Pair {
@@ -278,97 +206,4 @@ pub fn Spacing.change_settings(edit self, settings: Settings) {
   claim identical(self, Spacing { ..old self, settings })
 
   @settings = settings
-}
-
-// Moves some of a group's letters into a new group, and returns its id. Each half then follows
-// its own reviews, and keeps the shared value in the cells where it has none.
-pub fn Spacing.split(edit self, side: Side, group: GroupId, leavers: Set<Letter>) -> GroupId {
-  proved require every letter in leavers { @groups(side).get(letter) == group }
-  claim identical(@reviews, old @reviews) and @names.extends(old @names)
-  claim every pair: Pair {
-    if (old self).approved_value(pair) is some(approved) { @value_of(pair) == approved }
-  }
-
-  // The leavers, and nobody else, move to a group that had no letters.
-  claim identical(@groups(side.opposite()), (old self).groups(side.opposite()))
-  claim every letter, was in (old self).groups(side) {
-    was != result and @groups(side).get(letter) == if leavers.has(letter) { result } else { was }
-  }
-
-  // A value only changes within the group, and then to one that's approved in the same half.
-  claim every pair: Pair {
-    if @group_value(pair) != (old self).group_value(pair) {
-      (old self).groups(side).get(pair.on(side)) == group
-        and @cell_of(pair) is some(cell)
-        and @backs(cell, @group_value(pair))
-    }
-  }
-
-  used = @ids_in_use(side)
-  into = name_after(edit @names, group, used)
-  copy_values(edit @values, side, from: group, into)
-  match side {
-    :left => move_letters(edit @left_groups, leavers, into)
-    :right => move_letters(edit @right_groups, leavers, into)
-  }
-
-  @recount(cell => cell.on(side) == group or cell.on(side) == into)
-  into
-}
-
-fn copy_values(edit values: Map<Cell, Adjustment>, side: Side, from: GroupId, into: GroupId) {
-  proved require from != into and every cell, _ in values { cell.on(side) != into }
-  claim every cell: Cell {
-    values.get(cell)
-      == (old values).get(if cell.on(side) == into { cell.with_group(side, from) } else { cell })
-  }
-
-  inherited = values.filter((cell, _) => cell.on(side) == from)
-  for cell, value in inherited {
-    invariant every other: Cell {
-      if other.on(side) != into { values.get(other) == (old values).get(other) }
-    }
-
-    invariant every other: Cell {
-      if other.on(side) == into {
-        source = other.with_group(side, from)
-        values.get(other) == if _rest.has(source) { none } else { (old values).get(source) }
-      }
-    }
-
-    values[cell.with_group(side, into)] = value
-  }
-}
-
-fn move_letters(edit groups: Groups, leavers: Set<Letter>, into: GroupId) {
-  claim every letter: Letter {
-    if leavers.has(letter) {
-      groups.get(letter) == into
-    } else {
-      groups.get(letter) == (old groups).get(letter)
-    }
-  }
-
-  for letter in leavers { groups[letter] = into }
-}
-
-// A new group mustn't take over another's letters, or its values.
-fn Spacing.ids_in_use(self, side: Side) -> Set<GroupId> {
-  claim every _, group in @groups(side) { result.has(group) }
-  claim every cell, _ in @values { result.has(cell.on(side)) }
-
-  var used = Set.of(@groups(side).values())
-  for cell, _ in @values { used.add(cell.on(side)) }
-  used
-}
-
-fn name_after(edit names: GroupNames, parent: GroupId, used: Set<GroupId>) -> GroupId {
-  claim not used.has(result) and names.extends(old names)
-
-  var number = 2
-  loop {
-    id = names.add("{names.name_of(parent)}.{number}")
-    if not used.has(id) { return id }
-    number += 1
-  }
 }

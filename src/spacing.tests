@@ -1,14 +1,7 @@
-import ./helpers { groups_of, have_fixed_size, letter, pair, small_font }
+import ./helpers { have_fixed_size, letter, pair, small_font }
 
 fn Spacing.values_of(self, pairs: Str) -> List<Int> {
   pairs.words().map(text => Int(@value_of(pair(text))))
-}
-
-// Returns the new group's name.
-fn Spacing.split_round(edit self, side: Side, leavers: Str) -> Text {
-  round = @groups(side)[letter('o')]
-  into = @split(side, round, Set.of(leavers.char_list().map(letter)))
-  @names.name_of(into)
 }
 
 test "a cell's first review sets the value of all its pairs, and of no others" {
@@ -41,23 +34,6 @@ test "a reopened review has no vote" {
   spacing.redraw(letter('T'))
   spacing.approve(pair("To"), -50)
   expect spacing.values_of("To Te Td") == [-50, -80, -50]
-}
-
-test "each half of a split group follows its own reviews" {
-  var spacing = small_font()
-  spacing.approve(pair("To"), -80)
-  spacing.approve(pair("Te"), -40)
-  spacing.approve(pair("Vo"), -30)
-  expect spacing.split_round(:right, "ec") == "round.2"
-  expect spacing.values_of("To Td Te Tc") == [-80, -80, -40, -40]
-  expect spacing.values_of("Vo Ve") == [-30, -30]
-  expect groups_of(spacing, "ee") == ("round", "round.2")
-}
-
-test "a split never takes a name that's in use" {
-  var spacing = small_font()
-  expect spacing.split_round(:left, "e") == "round.2"
-  expect spacing.split_round(:left, "c") == "round.3"
 }
 
 // A font may have 250,000 of each, and a review reads and writes them all.

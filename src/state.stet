@@ -10,8 +10,7 @@ import ./history
 import ./letters { Letter, Pair }
 import ./queue { Job }
 import ./sample { Sample }
-import ./spacing { Spacing }
-import ./splitting { SplitAfter }
+import ./spacing { Spacing, SplitAfter }
 
 pub type FontName = Text where 1 <= it.char_count() <= 100
 

@@ -1,8 +1,5 @@
-// Decides when a group has disagreed often enough to be split, and which letters leave it.
-import ./font_settings { agree, Tolerance }
-import ./group_names { GroupId }
-import ./letters { Adjustment, Letter, Pair, Side }
-import ./spacing { Spacing }
+// Splits a group that keeps disagreeing: decides when, and which letters leave, and moves them.
+part of spacing
 
 // How many cells a letter has to disagree in before it leaves its group.
 pub type SplitAfter = Int where it >= 1
@@ -203,4 +200,104 @@ fn Stance.sides_with(self, leader: Stance, tolerance: Tolerance) -> Bool {
       leader.misfits.get(group) is some(theirs) and agree(value, theirs, tolerance)
     })
     and not @fits.any(group => leader.misfits.has(group))
+}
+
+// Moves some of a group's letters into a new group, and returns its id. Each half then follows
+// its own reviews, and keeps the shared value in the cells where it has none.
+pub fn Spacing.split(edit self, side: Side, group: GroupId, leavers: Set<Letter>) -> GroupId {
+  proved require every letter in leavers { @groups(side).get(letter) == group }
+  claim identical(@reviews, old @reviews) and @names.extends(old @names)
+  claim every pair: Pair {
+    if (old self).approved_value(pair) is some(approved) { @value_of(pair) == approved }
+  }
+
+  // The leavers, and nobody else, move to a group that had no letters.
+  claim identical(@groups(side.opposite()), (old self).groups(side.opposite()))
+  claim every letter, was in (old self).groups(side) {
+    was != result and @groups(side).get(letter) == if leavers.has(letter) { result } else { was }
+  }
+
+  // A value only changes within the group, and then to one that's approved in the same half.
+  claim every pair: Pair {
+    if @group_value(pair) != (old self).group_value(pair) {
+      (old self).groups(side).get(pair.on(side)) == group
+        and @cell_of(pair) is some(cell)
+        and @backs(cell, @group_value(pair))
+    }
+  }
+
+  used = @ids_in_use(side)
+  into = name_after(edit @names, group, used)
+  copy_values(edit @values, side, from: group, into)
+  match side {
+    :left => move_letters(edit @left_groups, leavers, into)
+    :right => move_letters(edit @right_groups, leavers, into)
+  }
+
+  @recount(cell => cell.on(side) == group or cell.on(side) == into)
+  into
+}
+
+fn copy_values(edit values: Map<Cell, Adjustment>, side: Side, from: GroupId, into: GroupId) {
+  proved require from != into and every cell, _ in values { cell.on(side) != into }
+  claim every cell: Cell {
+    values.get(cell)
+      == (old values).get(if cell.on(side) == into { cell.with_group(side, from) } else { cell })
+  }
+
+  inherited = values.filter((cell, _) => cell.on(side) == from)
+  for cell, value in inherited {
+    invariant every other: Cell {
+      if other.on(side) != into { values.get(other) == (old values).get(other) }
+    }
+
+    invariant every other: Cell {
+      if other.on(side) == into {
+        source = other.with_group(side, from)
+        values.get(other) == if _rest.has(source) { none } else { (old values).get(source) }
+      }
+    }
+
+    values[cell.with_group(side, into)] = value
+  }
+}
+
+fn Cell.with_group(self, side: Side, group: GroupId) -> Cell {
+  match side {
+    :left => Cell { left: group, right: @right }
+    :right => Cell { left: @left, right: group }
+  }
+}
+
+fn move_letters(edit groups: Groups, leavers: Set<Letter>, into: GroupId) {
+  claim every letter: Letter {
+    if leavers.has(letter) {
+      groups.get(letter) == into
+    } else {
+      groups.get(letter) == (old groups).get(letter)
+    }
+  }
+
+  for letter in leavers { groups[letter] = into }
+}
+
+// A new group mustn't take over another's letters, or its values.
+fn Spacing.ids_in_use(self, side: Side) -> Set<GroupId> {
+  claim every _, group in @groups(side) { result.has(group) }
+  claim every cell, _ in @values { result.has(cell.on(side)) }
+
+  var used = Set.of(@groups(side).values())
+  for cell, _ in @values { used.add(cell.on(side)) }
+  used
+}
+
+fn name_after(edit names: GroupNames, parent: GroupId, used: Set<GroupId>) -> GroupId {
+  claim not used.has(result) and names.extends(old names)
+
+  var number = 2
+  loop {
+    id = names.add("{names.name_of(parent)}.{number}")
+    if not used.has(id) { return id }
+    number += 1
+  }
 }

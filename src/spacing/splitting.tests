@@ -1,5 +1,4 @@
-import ./font_settings { Settings }
-import ./helpers { groups_of, letter, pair, small_font }
+import /src/helpers { groups_of, letter, pair, small_font }
 
 // Approves each pair at one value, and returns the splits that follow.
 fn review(edit spacing: Spacing, pairs: Str, value: Adjustment) -> List<Split> {
@@ -106,4 +105,28 @@ test "a groupmate that fits beside the same partner is enough to blame a letter"
   _ = review(edit spacing, "ed", 0)
   round = spacing.right_groups[letter('o')]
   expect stances(spacing, :right, round)[letter('d')].misfits.size == 1
+}
+
+// Returns the new group's name.
+fn Spacing.split_round(edit self, side: Side, leavers: Str) -> Text {
+  round = @groups(side)[letter('o')]
+  into = @split(side, round, Set.of(leavers.char_list().map(letter)))
+  @names.name_of(into)
+}
+
+test "each half of a split group follows its own reviews" {
+  var spacing = small_font()
+  spacing.approve(pair("To"), -80)
+  spacing.approve(pair("Te"), -40)
+  spacing.approve(pair("Vo"), -30)
+  expect spacing.split_round(:right, "ec") == "round.2"
+  expect spacing.values_of("To Td Te Tc") == [-80, -80, -40, -40]
+  expect spacing.values_of("Vo Ve") == [-30, -30]
+  expect groups_of(spacing, "ee") == ("round", "round.2")
+}
+
+test "a split never takes a name that's in use" {
+  var spacing = small_font()
+  expect spacing.split_round(:left, "e") == "round.2"
+  expect spacing.split_round(:left, "c") == "round.3"
 }
