@@ -77,7 +77,7 @@ pub fn Server.fonts(self) -> Map<Text, Text> {
 }
 
 pub data Job is Json { left: Text, right: Text, value: Int, frequency: Int, reason: Text }
-pub data Claim is Json { id: Text, job: Job }
+pub data Claim is Json { id: Text, job: json.Tree }
 
 pub fn Job.pair(self) -> Text { @left + @right }
 
@@ -92,7 +92,7 @@ pub fn Server.claim_next(self, font: Str) -> Claim {
 pub fn Server.pick(self, font: Str, left: Str, right: Str) -> Claim {
   pair = json.object().put("left", left).put("right", right).finish()
   picked = @api.post_json<Claim>("/fonts/{font}/picks", pair)
-  check_equal(picked.job.reason, "picked")
+  check_equal(picked.job.at("reason").text(), "picked")
   picked
 }
 

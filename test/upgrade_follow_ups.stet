@@ -2,7 +2,6 @@
 //
 // Ann has two fonts there, each with Vo, Ve and Wo approved at -80 and Vö at -40. "Begun" also has
 // a claim in another cell, and "Finished" was reviewed until its queue ended.
-import json
 import ./program { check_equal, Server }
 
 const stored = embed "before_follow_ups/"
@@ -21,7 +20,7 @@ fn check_font(server: Server, font: Str, wanted_pairs: Str) {
   )
 
   held = server.claim_next(font)
-  check_equal(json.encode(held.job), follow_up)
+  check_equal(held.job.root().json(), follow_up)
   server.review(font, held, -40)
   check_equal(server.look_up(font, "W", "ö"), "-40 approved true")
   _ = server.pick(font, "W", "e")
