@@ -28,67 +28,54 @@ The top of src/main.stet says what enforces each of these, under the same number
 13. Deleting an account never deletes a font that has anyone else on its team.
 
 ## Other rules
+
+### Fonts and their letters
 - A letter is one Unicode character, so there are no ligatures or alternates, and the ohm sign
-  isn't an omega. No pair spans a space or an invisible character.
+  isn't an omega.
 - In the sample, a letter and its accents, or the halves of a vowel sign, are joined only where
   Unicode's standard composition (NFC) joins them. Otherwise each is a letter, as in U+091C U+093C.
   Halves are joined whatever letter they follow, and it stays as it was typed. A stored font keeps the
   letters and frequencies that it was created with.
-- A font's letters, sample and starting values can't be edited once it's created.
-- A starting value is between two groups. One for a single member of a larger group is refused, as
+- A starting value is between two groups. One for a single letter of a larger group is refused, as
   are two values for one cell and a letter in two groups on the same side.
-- A reviewer sends the pair's whole adjustment, and not a change to the current one.
-- Two values agree when they differ by no more than the font's `tolerance`. An approved pair fits when
-  its value agrees with its cell's present value, and is otherwise a misfit.
-- `disagrees` goes by a pair's value and not its status, so a reopened pair may disagree too.
 - A setting of `null` gets 400. It doesn't count as left out.
-- A pick never corrects an approval. Only a redraw reopens a review.
-- A reopened pair keeps its value until it's reviewed again, but that no longer counts as approved.
+
+### The queue and claims
 - Pairs that aren't in the sample are queued too, last. Equally frequent pairs go in Unicode order.
 - A cell's probes wait for its representative's review, so an empty queue may fill again.
-- A letter is in doubt in a cell, on one side, when it has a misfit there, and no fitting pair beside a
-  partner that has none. A pair whose letters both have misfits ends no doubt, but fits in everything
-  else. Reopened reviews don't count. Doubt follows the cell's present value, the present groups and
-  the present tolerance, in fonts that were stored before this rule too.
-- A pair with no review is in doubt when its left letter is on the left of its cell, or its right
-  letter on the right. It's `unreviewed`, held or not, and is queued as a `follow_up` unless it's
-  held. It keeps its cell's value, and never takes an exception's.
-- A follow-up that's held or ahead in the queue counts as trying its letters, so neither is probed.
-- When a doubt ends, its unclaimed follow-ups leave the queue. A claimed one can still be answered.
-- A probe is left out while its cell has no misfit and a value nearer to 0 than the font's
-  `probe_threshold`, and the letter that it would try is, on that side, neither in any of the cell's
-  pairs that the sample has, nor in doubt in any cell. It then tries no letter. One that was already
-  claimed still does, and can be answered.
-- A cell takes the approved value that most of its approved pairs agree with. A tie goes to the one
-  that most have exactly, then to the nearest to its current value, and then to the lower.
-- A pair that doesn't fit counts against a letter only if a groupmate fits beside the same partner.
-  Reopened reviews don't count, and don't vote.
-- A letter leaves with the one that causes a split if its disagreements agree with that letter's, and
-  it fits in none of the cells where that letter disagrees. The leavers needn't agree with each other.
-  If a letter disagrees twice in a cell, the pair whose first review came later gives its value there.
-- Neither a redraw nor a change of settings recounts a cell or splits a group. A cell keeps its value
-  until its next review or split, even if the approvals that are left all differ from it.
-- A group splits when one of its letters has disagreed in three cells, unless the font gives another
-  number.
-- A review splits each of its two groups at most once. Any other split that's due waits for that
-  group's next review, and if none comes, the letter stays, with its exceptions.
-- A split is on one side only, names the new group like `round.2`, and is never undone. Where a half
-  has no approvals, it keeps the shared value.
-- A pick of a pair that anyone holds gets 409 `already_claimed`, even if the caller is the holder. So
-  picking it again doesn't extend a claim. A reopened pair, or one whose claim has expired, can be
-  picked.
-- If several refusals fit a pick, it gets the first of these: a letter that the font lacks, an
-  approved pair, a held pair, too many claims.
+- A pair that's held or ahead in the queue counts as trying its letters, so neither is probed. A probe
+  that's left out tries no letter.
+- A claimed job can still be answered once its doubt has ended, or the threshold would leave it out.
 - A claim that has expired, been answered or been ended by a redraw gets 404.
-- The designer may review too.
-- The service is for a studio's own trusted network. Anyone who can reach it may sign up, and there's
-  no quota on bytes. If the server fills, everyone's writes get 507.
-- Joining a team needs no consent.
-- A retry with an `Idempotency-Key` gets the first reply, even if the font has been deleted. If its
-  sender has since left any team, it gets 409 `already_done`. It's never done twice within a day.
-- A reviewer who leaves loses their claims, but their reviews stay. A designer's fonts are deleted
-  with their account. While any has a reviewer, they get 409 `font_has_reviewers` instead, before
-  they're asked for a password. A reviewer who has deleted their account stops counting at once.
+- Picking a pair again doesn't extend its claim, since even its holder gets 409. A reopened pair, or
+  one whose claim has expired, can be picked.
+- If several refusals apply to a pick, it gets the first of these: a letter that the font lacks, an
+  approved pair, a held pair, too many claims.
+
+### Redraws, doubt and splits
+- A reopened pair keeps its value until it's reviewed again, so it may still disagree. It doesn't vote,
+  and neither fits nor is a misfit.
+- A redraw's reply lists all of the letter's reviewed pairs, in the order of their first reviews, even
+  those that were already reopened.
+- A redraw recounts no cell and splits no group. A cell keeps its value until its next review or
+  split, even if the approvals that are left all differ from it.
+- Doubt follows the cell's present value and the present groups, whenever the font was stored.
+- A misfit only counts towards splitting a letter off if a groupmate fits beside the same partner.
+- A letter doesn't leave with the one that causes a split if it fits in a cell where that one
+  disagrees. The leavers needn't agree with each other. If a letter disagrees twice in a cell, the pair
+  whose first review came later gives its value there.
+- If a second split of a group is due, it waits for that group's next review. If none comes, the
+  letter stays, with its exceptions.
+- A split is on one side only, and names the new group like `round.2`. Where a half has no approvals,
+  it keeps the shared value.
+
+### Members and requests
+- A member's name is only a handle. One that looks like an email address isn't verified.
+- A designer who has reviewers gets 409 `font_has_reviewers` before they're asked for a password. A
+  reviewer who has deleted their account stops counting at once. A reviewer's reviews stay when they
+  leave.
 - If an earlier build deleted a designer's account, and stopped before it removed their fonts, those
   that have reviewers stay, with no designer.
-- A member's name is only a handle. One that looks like an email address isn't verified.
+- A retry with an `Idempotency-Key` gets the first reply, even if the font has been deleted. If its
+  sender has since left any team, it gets 409 `already_done`. It's never done twice within a day.
+- If the server fills, everyone's writes get 507.
